@@ -1,0 +1,25 @@
+# Notes
+
+## Open questions about the spec
+- **How many officials are "enough"?** It's a setting, the quorum, from 2 to one less than the number
+  of stations. A liar counts toward it, so it can stand in for one official, but never for more. The
+  default (3 of 4, 4 of 5, 4 of 6, 5 of 7) is the least at which officials who each ask once can't get
+  two starts. With a lower one, those who ask after the signal may be enough for another.
+- **Does a request lapse?** No. It stands until a signal answers it, and can't be withdrawn. So one
+  that comes just after its signal counts toward the next.
+- **Where does a recall rank?** Below a postponement and above a start. It needs no earlier start,
+  since that's for the officials to judge.
+- **What becomes of a start that loses?** It's canceled, and not put off: a postponement or a recall
+  wipes out every start request made before it. A recall that loses is given on the next beat.
+
+## Rules that must always hold
+These hold with four or more stations, of which at most one is faulty, as long as a message between
+healthy stations arrives before the next beat.
+
+1. All healthy stations give the same signal on exactly the same beat.
+2. A faulty station alone can never cause a start, or any other signal.
+3. When a start and a postponement are agreed on the same beat, the postponement wins everywhere.
+4. Once enough officials at healthy stations have asked, a faulty station can't block or delay the
+   answer.
+5. No request is used twice, and none is forgotten until a signal answers it.
+6. No station needs to know the beat's number.
