@@ -1,0 +1,59 @@
+// The three signals, which of them wins, and which requests each one answers.
+
+// These are in order of rank, highest first.
+pub type Signal = postponement | recall | start
+
+// A set of signals, such as those that one official has asked for.
+pub data Signals { postponement: Bool = false, recall: Bool = false, start: Bool = false }
+
+pub fn Signals.where_true(is_member: fn(Signal) -> Bool) -> Signals {
+  Signals {
+    postponement: is_member(:postponement),
+    recall: is_member(:recall),
+    start: is_member(:start),
+  }
+}
+
+pub fn Signals.only(signal: Signal) -> Signals { Signals.where_true(each => each == signal) }
+
+pub fn Signals.has(self, signal: Signal) -> Bool {
+  match signal {
+    :postponement => @postponement
+    :recall => @recall
+    :start => @start
+  }
+}
+
+pub fn Signals.union(self, other: Signals) -> Signals {
+  claim every signal: Signal { result.has(signal) == (@has(signal) or other.has(signal)) }
+
+  Signals.where_true(signal => @has(signal) or other.has(signal))
+}
+
+// Returns the one signal to give when all of these are agreed on the same beat.
+pub fn Signals.winner(self) -> Signal? {
+  claim (result == :postponement) == @postponement
+  claim (result == :recall) == (@recall and not @postponement)
+  claim (result == :start) == (@start and not @postponement and not @recall)
+
+  Signal.all.first_where(signal => @has(signal))
+}
+
+// Says whether giving a signal settles a request. Every signal settles a request for a start, so a
+// start that lost can't sound just after the signal that beat it.
+pub table answers(given: Signal?, request: Signal) -> Bool {
+  none          | _             => false
+  _             | :start        => true
+  :postponement | :postponement => true
+  :recall       | :recall       => true
+  _             | _             => false
+}
+
+// Returns the requests that still stand once this signal has been given.
+pub fn Signals.left_after(self, given: Signal?) -> Signals {
+  claim every request: Signal {
+    result.has(request) == (@has(request) and not answers(given, request))
+  }
+
+  Signals.where_true(request => @has(request) and not answers(given, request))
+}
