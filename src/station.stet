@@ -1,0 +1,50 @@
+// The rules that each station follows.
+//
+// A station can't know which beat the others think is the one to agree on, so it begins a new
+// agreement on every beat, and each ends two beats later for everyone at once. It keeps no count of
+// beats, and reads no clock.
+import ./agreement { Message, agreed_signals, confirmed_count }
+import ./signals { Signal, Signals, answers }
+
+// How many stations have to ask for a signal. With fewer than two, a liar could do it alone.
+pub type Quorum = Int where it >= 2
+
+pub type Station {
+  pub readonly quorum: Quorum,
+  // What this station's official has asked for, and no signal has answered yet.
+  pub readonly standing: Signals,
+  // What each station announced on the last beat, less what has been answered since.
+  pub readonly heard: Frozen<List<Signals>>,
+}
+
+pub fn Station.new(quorum: Quorum, station_count: Size) -> Station {
+  Station { quorum, standing: Signals {}, heard: Frozen.of(List.filled(station_count, Signals {})) }
+}
+
+// Returns what to send to every station after a beat.
+pub fn Station.message(self) -> Message { Message { announced: @standing, relayed: @heard } }
+
+fn announcement(message: Message?) -> Signals {
+  if message is some(sent) { sent.announced } else { Signals {} }
+}
+
+// Takes the messages and the official's requests that have come since the last beat, and returns
+// the signal to give on this one.
+pub fn Station.beat(edit self, inbox: [Message?], requests: Signals) -> Signal? {
+  // A postponement that's agreed is given, whatever else is agreed.
+  claim (result == :postponement) == (confirmed_count(inbox, :postponement) >= @quorum)
+
+  // A request stands until a signal answers it, and no longer.
+  claim every request: Signal {
+    @standing.has(request)
+      == (((old @standing).has(request) or requests.has(request)) and not answers(result, request))
+  }
+
+  given = agreed_signals(inbox, @quorum).winner()
+  @standing = @standing.union(requests).left_after(given)
+
+  // The next agreement is half done, and carries the requests that have just been answered. Every
+  // healthy station drops the same ones from it, or the signal would sound twice.
+  @heard = Frozen.of(inbox.map(message => announcement(message).left_after(given)))
+  given
+}
