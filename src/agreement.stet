@@ -31,9 +31,12 @@ pub fn relays(message: Message?, origin: Int, signal: Signal) -> Bool {
   message is some(sent) and sent.relayed.get(origin) is some(heard) and heard.has(signal)
 }
 
+pub spec fn is_witness(inbox: [Message?], sender: Int, origin: Int, signal: Signal) -> Bool {
+  sender != origin and 0 <= sender < inbox.size and relays(inbox[sender], origin, signal)
+}
+
 pub spec fn witness_count(inbox: [Message?], origin: Int, signal: Signal) -> Int {
-  range_list(0, inbox.size)
-    .count(witness => witness != origin and relays(inbox[witness], origin, signal))
+  range_list(0, inbox.size).count(sender => is_witness(inbox, sender, origin, signal))
 }
 
 pub spec fn confirmed_count(inbox: [Message?], signal: Signal) -> Int {

@@ -1,7 +1,11 @@
 // All the stations together, taking one beat at a time. No station ever sees this: it's where the
 // rules about the whole regatta are stated.
-import ./agreement { Inbox, min_stations }
-import ./signals { Signal, Signals }
+part fleet_lemmas
+
+import ./agreement {
+  Inbox, Message, confirmed_count, is_witness, min_stations, relays, witness_count,
+}
+import ./signals { Signal, Signals, answers }
 import ./station { Quorum, Station }
 
 pub type Fleet {
@@ -10,6 +14,29 @@ pub type Fleet {
   // The position of the faulty station, if there is one. It has a Station like the others, which
   // works out what it should have said, but nothing is assumed about what it does say.
   pub readonly faulty: Int?,
+}
+  claim @stations.size >= min_stations
+  claim every at, station in @stations {
+    if at != @faulty {
+      station.quorum == @quorum and station.heard.size == @stations.size
+    }
+  }
+  // Healthy stations relay the same thing about each healthy station.
+  claim every at, station in @stations {
+    every origin in 0..@stations.size {
+      if at != @faulty and origin != @faulty {
+        station.heard[origin] == @stations[first_healthy(@faulty)].heard[origin]
+      }
+    }
+  }
+
+pub spec fn first_healthy(faulty: Int?) -> Int {
+  if faulty == 0 { 1 } else { 0 }
+}
+
+// Says whether a healthy station's request is in the agreement that ends on the next beat.
+pub spec fn Fleet.is_underway(self, origin: Int, request: Signal) -> Bool {
+  origin != @faulty and @stations[first_healthy(@faulty)].heard[origin].has(request)
 }
 
 pub fn Fleet.new(size: Size, quorum: Quorum, faulty: Int?) -> Fleet {
@@ -20,7 +47,7 @@ pub fn Fleet.new(size: Size, quorum: Quorum, faulty: Int?) -> Fleet {
 
 // Says whether an inbox holds the latest message of every healthy station. The faulty station's
 // slot may hold anything.
-fn Fleet.has_heard_healthy(self, inbox: Inbox) -> Bool {
+fn Fleet.has_heard_healthy(self, inbox: [Message?]) -> Bool {
   inbox.size == @stations.size and every sender, station in @stations {
     sender == @faulty or inbox[sender] == station.message()
   }
@@ -33,7 +60,30 @@ pub fn Fleet.beat(edit self, inboxes: [Inbox], requests: [Signals]) -> List<Sign
   // This is all that's asked of the network.
   require every at, inbox in inboxes { at == @faulty or @has_heard_healthy(inbox) }
 
-  var given = List<Signal?>()
-  for at, edit station in @stations { given.push(station.beat(inboxes[at], requests[at])) }
+  claim @quorum == old @quorum and @faulty == old @faulty
+  claim result.size == @stations.size == (old @stations).size
+
+  // All healthy stations give the same signal, or none of them gives any.
+  claim every a, one in result {
+    every b, other in result {
+      if a != @faulty and b != @faulty { one == other }
+    }
+  }
+
+  spec before = self
+  var stations = List<Station>(), given = List<Signal?>()
+  for at, station in @stations {
+    invariant stations.size == at and given.size == at
+    invariant every i in 0..at {
+      @stations[i].steps_to(stations[i], inboxes[i], requests[i], given[i])
+    }
+
+    var next = station
+    given.push(next.beat(inboxes[at], requests[at]))
+    stations.push(next)
+  }
+
+  proof healthy_agree(self, stations, inboxes, requests, given)
+  @stations = stations
   given
 }

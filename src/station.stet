@@ -28,6 +28,27 @@ fn announcement(message: Message?) -> Signals {
   if message is some(sent) { sent.announced } else { Signals {} }
 }
 
+// All that one beat does to a station, for the proofs about the fleet.
+pub spec fn Station.steps_to(
+  self,
+  next: Station,
+  inbox: [Message?],
+  requests: Signals,
+  given: Signal?,
+) -> Bool {
+  agreed = Signals {
+    postponement: confirmed_count(inbox, :postponement) >= @quorum,
+    recall: confirmed_count(inbox, :recall) >= @quorum,
+    start: confirmed_count(inbox, :start) >= @quorum,
+  }
+
+  given == agreed.winner()
+    and next.quorum == @quorum
+    and next.standing == @standing.union(requests).left_after(given)
+    and next.heard.size == inbox.size
+    and every at, message in inbox { next.heard[at] == announcement(message).left_after(given) }
+}
+
 // Takes the messages and the official's requests that have come since the last beat, and returns
 // the signal to give on this one.
 pub fn Station.beat(edit self, inbox: [Message?], requests: Signals) -> Signal? {
@@ -39,6 +60,8 @@ pub fn Station.beat(edit self, inbox: [Message?], requests: Signals) -> Signal? 
     @standing.has(request)
       == (((old @standing).has(request) or requests.has(request)) and not answers(result, request))
   }
+
+  claim (old self).steps_to(self, inbox, requests, result)
 
   given = agreed_signals(inbox, @quorum).winner()
   @standing = @standing.union(requests).left_after(given)

@@ -1,0 +1,144 @@
+// Why the claims in fleet.stet hold.
+part of fleet
+
+// If `f` implies `g`, apart perhaps from at one position, it's true at most once more often.
+proof fn count_at_most(n: Int, except: Int?, f: fn(Int) -> Bool, g: fn(Int) -> Bool) {
+  require every i in 0..n {
+    if i != except and f(i) { g(i) }
+  }
+
+  claim range_list(0, n).count(f)
+    <= range_list(0, n).count(g) + Int(except is some(i) and 0 <= i < n)
+  decreases n
+
+  if n > 0 { count_at_most(n - 1, except, f, g) }
+}
+
+proof fn count_at_most_one(n: Int, except: Int?, f: fn(Int) -> Bool) {
+  require every i in 0..n {
+    if i != except { not f(i) }
+  }
+
+  claim range_list(0, n).count(f) <= 1
+
+  count_at_most(n, except, f, _ => false)
+}
+
+// Leaving out a liar and an origin leaves all but two.
+proof fn count_all_but_two(n: Int, liar: Int?, origin: Int, f: fn(Int) -> Bool) {
+  require every i in 0..n {
+    if i != liar and i != origin { f(i) }
+  }
+
+  claim range_list(0, n).count(f) >= n - 2
+
+  count_at_most(n, origin, _ => true, i => i != origin)
+  count_at_most(n, liar, i => i != origin, f)
+}
+
+// A healthy station's request is confirmed just when it was really announced.
+proof fn healthy_origin(fleet: Fleet, inbox: [Message?], origin: Int, signal: Signal) {
+  require fleet.has_heard(inbox), 0 <= origin < inbox.size, origin != fleet.faulty
+  claim (witness_count(inbox, origin, signal) >= 2) == fleet.is_underway(origin, signal)
+
+  prove every witness in 0..inbox.size {
+    if witness != fleet.faulty {
+      relays(inbox[witness], origin, signal) == fleet.is_underway(origin, signal)
+    }
+  }
+
+  if fleet.is_underway(origin, signal) {
+    count_all_but_two(
+      inbox.size,
+      fleet.faulty,
+      origin,
+      witness => is_witness(inbox, witness, origin, signal),
+    )
+  } else {
+    count_at_most_one(
+      inbox.size,
+      fleet.faulty,
+      witness => is_witness(inbox, witness, origin, signal),
+    )
+  }
+}
+
+// The liar is no witness to its own request, so everyone counts the same witnesses to that.
+proof fn faulty_origin(fleet: Fleet, a: [Message?], b: [Message?], origin: Int, signal: Signal) {
+  require fleet.has_heard(a), fleet.has_heard(b), origin == fleet.faulty, 0 <= origin < a.size
+  claim witness_count(a, origin, signal) == witness_count(b, origin, signal)
+
+  count_same(
+    range_list(0, a.size),
+    witness => is_witness(a, witness, origin, signal),
+    witness => is_witness(b, witness, origin, signal),
+  )
+}
+
+proof fn same_count(fleet: Fleet, a: [Message?], b: [Message?], signal: Signal) {
+  require fleet.has_heard(a), fleet.has_heard(b)
+  claim confirmed_count(a, signal) == confirmed_count(b, signal)
+
+  prove every origin in 0..a.size {
+    (witness_count(a, origin, signal) >= 2) == (witness_count(b, origin, signal) >= 2)
+  } by {
+    if origin == fleet.faulty {
+      faulty_origin(fleet, a, b, origin, signal)
+    } else {
+      healthy_origin(fleet, a, origin, signal)
+      healthy_origin(fleet, b, origin, signal)
+    }
+  }
+
+  count_same(
+    range_list(0, a.size),
+    origin => witness_count(a, origin, signal) >= 2,
+    origin => witness_count(b, origin, signal) >= 2,
+  )
+}
+
+spec fn Fleet.has_heard(self, inbox: [Message?]) -> Bool {
+  inbox.size == @stations.size and every sender, station in @stations {
+    sender == @faulty or inbox[sender] == station.message()
+  }
+}
+
+// What one beat of the whole fleet does, station by station.
+spec fn Fleet.steps_to(
+  self,
+  next: [Station],
+  inboxes: [Inbox],
+  requests: [Signals],
+  given: [Signal?],
+) -> Bool {
+  next.size == @stations.size
+    and inboxes.size == next.size
+    and requests.size == next.size
+    and given.size == next.size
+    and (every at in 0..next.size { at == @faulty or @has_heard(inboxes[at]) })
+    and every at in 0..next.size {
+      @stations[at].steps_to(next[at], inboxes[at], requests[at], given[at])
+    }
+}
+
+proof fn healthy_agree(
+  fleet: Fleet,
+  next: [Station],
+  inboxes: [Inbox],
+  requests: [Signals],
+  given: [Signal?],
+) {
+  require fleet.steps_to(next, inboxes, requests, given)
+  claim every at in 0..given.size {
+    if at != fleet.faulty { given[at] == given[first_healthy(fleet.faulty)] }
+  }
+
+  first = first_healthy(fleet.faulty)
+  prove every at in 0..given.size {
+    if at != fleet.faulty { given[at] == given[first] }
+  } by {
+    same_count(fleet, inboxes[at], inboxes[first], :postponement)
+    same_count(fleet, inboxes[at], inboxes[first], :recall)
+    same_count(fleet, inboxes[at], inboxes[first], :start)
+  }
+}
