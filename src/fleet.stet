@@ -29,18 +29,42 @@ pub type Fleet {
       }
     }
   }
+  // Only a request that stands is ever underway.
+  claim every origin, station in @stations {
+    every request: Signal {
+      if @is_underway(origin, request) { station.standing.has(request) }
+    }
+  }
 
 pub spec fn first_healthy(faulty: Int?) -> Int {
   if faulty == 0 { 1 } else { 0 }
 }
 
+// Says whether a station is healthy, and holds this request from its official.
+pub spec fn Fleet.is_standing(self, origin: Int, request: Signal) -> Bool {
+  origin != @faulty and @stations.get(origin) is some(station) and station.standing.has(request)
+}
+
 // Says whether a healthy station's request is in the agreement that ends on the next beat.
 pub spec fn Fleet.is_underway(self, origin: Int, request: Signal) -> Bool {
-  origin != @faulty and @stations[first_healthy(@faulty)].heard[origin].has(request)
+  origin != @faulty
+    and @stations.get(first_healthy(@faulty)) is some(witness)
+    and witness.heard.get(origin) is some(heard)
+    and heard.has(request)
+}
+
+pub spec fn Fleet.standing_count(self, request: Signal) -> Int {
+  range_list(0, @stations.size).count(origin => @is_standing(origin, request))
+}
+
+pub spec fn Fleet.underway_count(self, request: Signal) -> Int {
+  range_list(0, @stations.size).count(origin => @is_underway(origin, request))
 }
 
 pub fn Fleet.new(size: Size, quorum: Quorum, faulty: Int?) -> Fleet {
   require size >= min_stations
+  claim result.stations.size == size and result.quorum == quorum and result.faulty == faulty
+  claim every station in result.stations { station.standing == Signals {} }
 
   Fleet { stations: List.filled(size, Station.new(quorum, size)), quorum, faulty }
 }
@@ -70,20 +94,44 @@ pub fn Fleet.beat(edit self, inboxes: [Inbox], requests: [Signals]) -> List<Sign
     }
   }
 
-  spec before = self
-  var stations = List<Station>(), given = List<Signal?>()
+  // The liar can stand in for one official at most.
+  claim every at, given in result {
+    if at != @faulty and given is some(signal) {
+      (old self).standing_count(signal) >= if @faulty is none { @quorum } else { @quorum - 1 }
+    }
+  }
+
+  // So there's never a signal that no official at a healthy station is waiting for.
+  claim every at, given in result {
+    if at != @faulty and given is some(signal) {
+      any origin, station in old @stations { origin != @faulty and station.standing.has(signal) }
+    }
+  }
+
+  // A request stands from when an official makes it until a signal answers it, and no longer.
+  claim every at, station in @stations {
+    every request: Signal {
+      was_asked = (old @stations)[at].standing.has(request) or requests[at].has(request)
+      if at != @faulty {
+        station.standing.has(request) == (was_asked and not answers(result[at], request))
+      }
+    }
+  }
+
+  var stations = List<Station>(), signals = List<Signal?>()
   for at, station in @stations {
-    invariant stations.size == at and given.size == at
+    invariant stations.size == at and signals.size == at
     invariant every i in 0..at {
-      @stations[i].steps_to(stations[i], inboxes[i], requests[i], given[i])
+      @stations[i].steps_to(stations[i], inboxes[i], requests[i], signals[i])
     }
 
     var next = station
-    given.push(next.beat(inboxes[at], requests[at]))
+    signals.push(next.beat(inboxes[at], requests[at]))
     stations.push(next)
   }
 
-  proof healthy_agree(self, stations, inboxes, requests, given)
+  proof healthy_agree(self, stations, inboxes, requests, signals)
+  proof only_when_asked(self, stations, inboxes, requests, signals)
   @stations = stations
-  given
+  signals
 }

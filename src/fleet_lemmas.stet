@@ -142,3 +142,66 @@ proof fn healthy_agree(
     same_count(fleet, inboxes[at], inboxes[first], :start)
   }
 }
+
+// Of the confirmed requests, all but the liar's are real, and no real one is missed.
+proof fn count_is_close(fleet: Fleet, inbox: [Message?], signal: Signal) {
+  require fleet.has_heard(inbox)
+  claim fleet.underway_count(signal) <= confirmed_count(inbox, signal)
+  claim confirmed_count(inbox, signal)
+    <= fleet.underway_count(signal) + Int(fleet.faulty is not none)
+
+  prove every origin in 0..inbox.size {
+    if origin != fleet.faulty {
+      (witness_count(inbox, origin, signal) >= 2) == fleet.is_underway(origin, signal)
+    }
+  } by {
+    healthy_origin(fleet, inbox, origin, signal)
+  }
+
+  count_at_most(
+    inbox.size,
+    none,
+    origin => fleet.is_underway(origin, signal),
+    origin => witness_count(inbox, origin, signal) >= 2,
+  )
+  count_at_most(
+    inbox.size,
+    fleet.faulty,
+    origin => witness_count(inbox, origin, signal) >= 2,
+    origin => fleet.is_underway(origin, signal),
+  )
+}
+
+proof fn underway_is_standing(fleet: Fleet, signal: Signal) {
+  claim fleet.underway_count(signal) <= fleet.standing_count(signal)
+
+  count_at_most(
+    fleet.stations.size,
+    none,
+    origin => fleet.is_underway(origin, signal),
+    origin => fleet.is_standing(origin, signal),
+  )
+}
+
+proof fn only_when_asked(
+  fleet: Fleet,
+  next: [Station],
+  inboxes: [Inbox],
+  requests: [Signals],
+  given: [Signal?],
+) {
+  require fleet.steps_to(next, inboxes, requests, given)
+  claim if given[first_healthy(fleet.faulty)] is some(signal) {
+    fleet.standing_count(signal) >= fleet.quorum - Int(fleet.faulty is not none)
+      and any origin, station in fleet.stations {
+        origin != fleet.faulty and station.standing.has(signal)
+      }
+  }
+
+  first = first_healthy(fleet.faulty)
+  if given[first] is some(signal) {
+    count_is_close(fleet, inboxes[first], signal)
+    underway_is_standing(fleet, signal)
+    count_range(range_list(0, fleet.stations.size), origin => fleet.is_standing(origin, signal))
+  }
+}
