@@ -118,6 +118,35 @@ pub fn Fleet.beat(edit self, inboxes: [Inbox], requests: [Signals]) -> List<Sign
     }
   }
 
+  // If any healthy station finds a postponement agreed, they all give it, whatever else is agreed,
+  // and no request for a start is left to sound later.
+  claim every finder, inbox in inboxes {
+    if finder != @faulty and confirmed_count(inbox, :postponement) >= @quorum {
+      every at, given in result {
+        if at != @faulty { given == :postponement and not @stations[at].standing.start }
+      }
+    }
+  }
+
+  // The liar can't block or delay a signal. One beat after a quorum of healthy stations hold a
+  // request, it has been answered or is underway for all of them…
+  claim every at, given in result {
+    every request: Signal {
+      if at != @faulty and (old self).standing_count(request) >= @quorum {
+        answers(given, request) or @underway_count(request) >= @quorum
+      }
+    }
+  }
+
+  // …and on the beat after that, it's given, unless a signal that outranks it is.
+  claim every at, given in result {
+    every request: Signal {
+      if at != @faulty and (old self).underway_count(request) >= @quorum {
+        given is some(signal) and Int(signal) <= Int(request)
+      }
+    }
+  }
+
   var stations = List<Station>(), signals = List<Signal?>()
   for at, station in @stations {
     invariant stations.size == at and signals.size == at
@@ -132,6 +161,9 @@ pub fn Fleet.beat(edit self, inboxes: [Inbox], requests: [Signals]) -> List<Sign
 
   proof healthy_agree(self, stations, inboxes, requests, signals)
   proof only_when_asked(self, stations, inboxes, requests, signals)
+  proof quorum_is_confirmed(self, inboxes[first_healthy(@faulty)])
+  spec before = self
   @stations = stations
+  proof standing_gets_underway(before, self, inboxes, requests, signals)
   signals
 }

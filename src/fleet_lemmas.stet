@@ -205,3 +205,34 @@ proof fn only_when_asked(
     count_range(range_list(0, fleet.stations.size), origin => fleet.is_standing(origin, signal))
   }
 }
+
+proof fn quorum_is_confirmed(fleet: Fleet, inbox: [Message?]) {
+  require fleet.has_heard(inbox)
+  claim every signal: Signal {
+    fleet.underway_count(signal) <= confirmed_count(inbox, signal)
+  } by {
+    count_is_close(fleet, inbox, signal)
+  }
+}
+
+proof fn standing_gets_underway(
+  fleet: Fleet,
+  next: Fleet,
+  inboxes: [Inbox],
+  requests: [Signals],
+  given: [Signal?],
+) {
+  require fleet.steps_to(next.stations, inboxes, requests, given), next.faulty == fleet.faulty
+  claim every request: Signal {
+    if not answers(given[first_healthy(fleet.faulty)], request) {
+      fleet.standing_count(request) <= next.underway_count(request)
+    }
+  } by {
+    count_at_most(
+      fleet.stations.size,
+      none,
+      origin => fleet.is_standing(origin, request),
+      origin => next.is_underway(origin, request),
+    )
+  }
+}
