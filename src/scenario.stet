@@ -1,0 +1,188 @@
+// A scenario is what the simulator plays. This module reads one from the text that README.md
+// describes.
+import time
+import ./agreement { min_stations }
+import ./faults { Conduct }
+import ./signals { Signal }
+import ./station { Quorum }
+
+pub data Scenario {
+  names: List<Text>,
+  quorum: Quorum,
+  beat: Duration,
+  // The longest that a message between healthy stations takes.
+  max_delay: Duration,
+  // The simulator numbers the beats from 0. The stations never learn these numbers.
+  last_beat: Int,
+  faulty: Int?,
+  // These are in order of time.
+  events: List<Event>,
+}
+
+pub data Event { time: Duration, station: Int, action: Action }
+
+// A fault sets how its station treats the targets from then on.
+pub type Action = request(Signal) | fault(conduct: Conduct, targets: List<Int>)
+
+pub data Mistake { message: Text, line_number: Int? = none }
+
+// The most that a request takes: two beats, and one more if a recall has to wait for a
+// postponement.
+const beats_to_settle = 3
+
+// What the lines so far have said.
+type Draft {
+  names: List<Text>,
+  quorum: Quorum? = none,
+  beat: Duration? = none,
+  max_delay: Duration? = none,
+  until: Duration? = none,
+  faulty: Int? = none,
+  events: List<Event> = [],
+}
+
+pub fn parse(text: Str) -> Scenario {
+  var draft: Draft? = none
+  for index, line in text.lines() {
+    words = line.cut('#').0.words().list()
+    if words.is_empty() { continue }
+    {
+      if edit draft is some(started) { started.add(words) } else { draft = Draft.new(words) }
+    } catch mistake {
+      fail Mistake { ..mistake, line_number: index + 1 }
+    }
+  }
+
+  (draft else fail Mistake { message: "the scenario is empty" }).finish()
+}
+
+fn Draft.new(words: [Str]) -> Draft {
+  ["stations", ..] = words else fail Mistake { message: "begin with `stations` and their names" }
+  var names = Set<Text>()
+  for name in words[1..] {
+    if name.chars.any(c => c.is_unsafe_to_print()) {
+      fail Mistake { message: "a name can't have control characters" }
+    }
+
+    if not names.add(name) { fail Mistake { message: "two stations are named {name}" } }
+  }
+
+  if names.size < min_stations {
+    fail Mistake { message: "it takes at least {min_stations} stations to outvote a liar" }
+  }
+
+  Draft { names: names.keys() }
+}
+
+fn Draft.add(edit self, words: [Str]) {
+  match words {
+    ["quorum", word] => set_once(edit @quorum, "quorum", parse_quorum(word, @names.size))
+    ["beat", word] => set_once(edit @beat, "beat", parse_time(word))
+    ["delay", word] => set_once(edit @max_delay, "delay", parse_time(word))
+    ["until", word] => set_once(edit @until, "until", parse_time(word))
+    ["at", when, name, ..] => @add_event(Event {
+      time: parse_time(when),
+      station: @find_station(name),
+      action: @parse_action(words[3..]),
+    })
+    else => fail Mistake {
+      message: "expected `quorum N`, `beat TIME`, `delay TIME`, `until TIME` or `at TIME STATION ACTION`",
+    }
+  }
+}
+
+fn set_once<T: Owned>(edit setting: T?, name: Str, take value: T) {
+  if setting is not none { fail Mistake { message: "{name} is set twice" } }
+  setting = value
+}
+
+// A quorum of every station would let the faulty one block a signal by saying nothing.
+fn parse_quorum(word: Str, station_count: Int) -> Quorum {
+  if word.to_int() is some(quorum) and 2 <= quorum < station_count { return quorum }
+  fail Mistake {
+    message: "the quorum must be from 2 to {station_count - 1}, so that one station can neither cause a signal nor block one",
+  }
+}
+
+fn parse_time(word: Str) -> Duration {
+  if time.parse_duration(word) is some(length) and length >= 0s { return length }
+  fail Mistake { message: "expected a time such as 0s, 250ms or 1m30s, but found {word}" }
+}
+
+fn parse_signal(word: Str) -> Signal {
+  Signal.from_name(word)
+    else fail Mistake { message: "expected start, postponement or recall, but found {word}" }
+}
+
+fn Draft.find_station(self, name: Str) -> Int {
+  @names.find_where(each => each == name)
+    else fail Mistake { message: "no station is named {name}" }
+}
+
+fn Draft.parse_action(self, words: [Str]) -> Action {
+  match words {
+    ["requests", signal] => :request(parse_signal(signal))
+    ["invents", signal, ..] => :fault(:inventing(parse_signal(signal)), @parse_targets(words[2..]))
+    ["hides", signal, ..] => :fault(:hiding(parse_signal(signal)), @parse_targets(words[2..]))
+    ["lags", lag, ..] => :fault(:lagging(parse_time(lag)), @parse_targets(words[2..]))
+    ["babbles", ..] => :fault(:babbling, @parse_targets(words[1..]))
+    ["vanishes", ..] => :fault(:vanished, @parse_targets(words[1..]))
+    ["recovers", ..] => :fault(:honest, @parse_targets(words[1..]))
+    else => fail Mistake {
+      message: "expected `requests SIGNAL`, `invents SIGNAL`, `hides SIGNAL`, `lags TIME`, `babbles`, `vanishes` or `recovers`",
+    }
+  }
+}
+
+fn Draft.parse_targets(self, words: [Str]) -> List<Int> {
+  match words {
+    [] => List.filled_by(@names.size, at => at)
+    ["for", _, ..] => words[1..].map(name => @find_station(name))
+    else => fail Mistake { message: "a fault can only be followed by `for` and some stations" }
+  }
+}
+
+fn Draft.add_event(edit self, take event: Event) {
+  if event.action is :fault(_, _) {
+    if @faulty is some(faulty) and faulty != event.station {
+      fail Mistake { message: "only one station may be faulty, and {@names[faulty]} already is" }
+    }
+
+    @faulty = event.station
+  }
+
+  @events.push(event)
+}
+
+// Returns the least quorum at which officials who each ask once can't get a signal twice.
+fn default_quorum(station_count: Size) -> Quorum {
+  require station_count >= min_stations
+
+  // The liar can back both signals, but there aren't enough other stations for both.
+  claim 2 * (result - 1) > station_count - 1
+  claim result < station_count
+
+  (station_count + 1) / 2 + 1
+}
+
+fn Draft.finish(self) -> Scenario {
+  beat = @beat else 1s
+  max_delay = @max_delay else beat / 2
+
+  // With no beat number in a message, only its arrival says which round it belongs to.
+  if max_delay >= beat {
+    fail Mistake { message: "the beat must be longer than the delay" }
+  }
+
+  events = @events.sorted_by(event => event.time)
+  last_beat = match @until {
+    some(until) => until / beat
+    none => (events.last()?.time else 0s).micros().ceil_div(beat.micros()) + beats_to_settle
+  }
+
+  // A Duration stops growing at about 36,000 years, and the beats would then run together.
+  if beat * (last_beat + 1) / beat <= last_beat { fail Mistake { message: "the run is too long" } }
+
+  quorum = @quorum else default_quorum(@names.size)
+  Scenario { names: @names, quorum, beat, max_delay, last_beat, faulty: @faulty, events }
+}

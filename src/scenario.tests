@@ -1,0 +1,69 @@
+const four = "stations A B C D\n"
+
+test "a scenario has defaults for everything but its stations" {
+  expect parse(four) == Scenario {
+    names: ["A", "B", "C", "D"],
+    quorum: 3,
+    beat: 1s,
+    max_delay: 500ms,
+    last_beat: 3,
+    faulty: none,
+    events: [],
+  }
+
+  expect [4, 5, 6, 7].map(size => default_quorum(size)) == [3, 4, 4, 5]
+}
+
+test "settings, comments and blank lines" {
+  scenario = parse("# A race.\n\n{four}quorum 2  # the least\r\nbeat 2s\ndelay 0s\nuntil 1m1s")
+  expect (scenario.quorum, scenario.beat, scenario.max_delay, scenario.last_beat) == (2, 2s, 0s, 30)
+}
+
+test "events are put in order of time, and the run goes on until the last has settled" {
+  scenario = parse("{four}at 2.5s B requests recall\nat 1s D hides start for A C\nat 1s D lags 2s")
+  expect scenario.events == [
+    Event { time: 1s, station: 3, action: :fault(:hiding(:start), [0, 2]) },
+    Event { time: 1s, station: 3, action: :fault(:lagging(2s), [0, 1, 2, 3]) },
+    Event { time: 2.5s, station: 1, action: :request(:recall) },
+  ]
+
+  expect scenario.faulty == 3 and scenario.last_beat == 6
+}
+
+fn is_refused(text: Str, line_number: Int?, reason: Str) -> Bool {
+  _ = parse(text) catch mistake {
+    return mistake.line_number == line_number and mistake.message.contains(reason)
+  }
+
+  false
+}
+
+test "a scenario in which the rules couldn't hold is refused" {
+  expect is_refused("stations A B C", 1, "at least 4 stations")
+  expect is_refused("{four}quorum {each("1", "4", "-2", "two")}", 2, "from 2 to 3")
+  expect is_refused("{four}{each("delay 1s", "beat 0s")}", none, "longer than the delay")
+  expect is_refused("{four}at 0s A babbles\nat 9s B vanishes", 3, "A already is")
+  expect is_refused("{four}beat 10000y", none, "too long")
+}
+
+test "a line that can't be understood is refused" {
+  expect is_refused("# Nothing here.", none, "empty")
+  expect is_refused("quorum 2", 1, "begin with `stations`")
+  expect is_refused("stations A B C A", 1, "two stations are named A")
+  expect is_refused("stations A B C D\u{1b}", 1, "control characters")
+  expect is_refused("{four}{each(four, "quorum", "at 1s")}", 2, "expected `quorum N`")
+  expect is_refused("{four}beat 1s\nbeat 2s", 3, "beat is set twice")
+  expect is_refused("{four}at {each("-1s", "soon", "99999y")} A babbles", 2, "expected a time")
+  expect is_refused(
+    "{four}at 1s {each("E babbles", "A babbles for E")}",
+    2,
+    "no station is named E",
+  )
+  expect is_refused("{four}at 1s A requests lunch", 2, "but found lunch")
+  expect is_refused(
+    "{four}at 1s A {each("sinks", "requests", "")}",
+    2,
+    "expected `requests SIGNAL`",
+  )
+  expect is_refused("{four}at 1s A babbles {each("for", "B")}", 2, "followed by `for`")
+}
