@@ -1,0 +1,101 @@
+import ./scenario { parse }
+
+// Returns each station's signals, with the numbers of their beats.
+fn play(scenario: Scenario, seed: Int) -> List<List<(Int, Signal)>> {
+  var logs = List.filled(scenario.names.size, List<(Int, Signal)>())
+  for beat in Simulation.new(scenario, seed) {
+    for at, given in beat.signals {
+      if given is some(signal) { logs[at].push((beat.number, signal)) }
+    }
+  }
+
+  logs
+}
+
+// Plays these lines with four stations, and checks the signals of A, B and C.
+fn healthy_give(lines: [Str], expected: [(Int, Signal)]) -> Bool {
+  logs = play(parse("stations A B C D\nuntil 30s\n{lines.join("\n")}"), 1)
+  logs[..3].all(log => log == expected)
+}
+
+const two_ask: List<Text> = ["at 0.2s A requests start", "at 3s B requests start"]
+
+test "requests that come at different moments give one start" {
+  expect healthy_give(two_ask, [])
+  expect healthy_give(two_ask + ["at 5.5s C requests start"], [(8, :start)])
+}
+
+test "a lie that reaches two stations counts everywhere, and one that reaches one counts nowhere" {
+  expect healthy_give(two_ask + ["at 6s D invents start for A B"], [(8, :start)])
+  expect healthy_give(two_ask + ["at 6s D invents start for A"], [])
+}
+
+test "a lagging station's request counts from when it arrives" {
+  expect healthy_give(two_ask + ["delay 0s", "at 0s D lags 4s", "at 5s D requests start"], [
+    (11, :start),
+  ])
+}
+
+test "a vanished station misses the signals until it recovers" {
+  asks = ["A", "B", "C"].map(name => "at 1s {name} requests start\nat 9s {name} requests recall")
+  logs = play(parse("stations A B C D\nat 0s D vanishes\nat 6s D recovers\n{asks.join("\n")}"), 1)
+  expect logs[0] == [(3, :start), (11, :recall)]
+  expect logs[3] == [(11, :recall)]
+}
+
+// Generated scenarios have 4 to 7 stations, and station 0 is the faulty one.
+type Size4To7 = Int where 4 <= it <= 7
+type Tenths = Int where 0 <= it <= 100
+
+data Trouble { when: Tenths, conduct: Conduct, targets: [Bool; 7] }
+
+fn troubled(size: Int, troubles: [Trouble], lines: [Text]) -> Scenario {
+  names = List.filled_by(size, at => "S{at}").join(" ")
+  plain = parse("stations {names}\ndelay 999999us\nuntil 20s\n{lines.join("\n")}")
+  faults = troubles.map(trouble => Event {
+    time: trouble.when * 100ms,
+    station: 0,
+    action: :fault(
+      trouble.conduct,
+      List.filled_by(size, at => at).filter(at => trouble.targets[at]),
+    ),
+  })
+
+  Scenario { ..plain, faulty: 0, events: (plain.events + faults).sorted_by(event => event.time) }
+}
+
+test "with no request at a healthy station, there's no signal" (
+  size: Size4To7,
+  troubles: List<Trouble>,
+  seed: Int,
+) {
+  logs = play(troubled(size, troubles, ["quorum 2", "at 0s S0 requests start"]), seed)
+  expect logs[1..].all(log => log.is_empty())
+}
+
+test "officials who each ask once get one signal, together and in time" (
+  size: Size4To7,
+  troubles: List<Trouble>,
+  times: [Tenths; 7],
+  signal: Signal,
+  seed: Int,
+) {
+  asks = List.filled_by(size, at => "at {times[at] * 100}ms S{at} requests {signal.name}")
+  scenario = troubled(size, troubles, asks)
+  logs = play(scenario, seed)
+  [(beat, given)] = logs[1] else panic("expected one signal, but got {logs[1]}")
+  expect given == signal and logs[1..].all(log => log == logs[1])
+
+  // The liar can hurry the signal by one official, and can't slow it.
+  beats = times[1..size].map(tenths => tenths.ceil_div(10)).sorted()
+  expect beats[scenario.quorum - 2] + 2 <= beat <= beats[scenario.quorum - 1] + 2
+}
+
+test "a postponement that's asked for together with a start wins everywhere" (
+  size: Size4To7,
+  troubles: List<Trouble>,
+  seed: Int,
+) {
+  asks = List.filled_by(size, at => "at 5s S{at} requests start\nat 5s S{at} requests postponement")
+  expect play(troubled(size, troubles, asks), seed)[1..].all(log => log == [(7, :postponement)])
+}
