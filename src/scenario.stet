@@ -26,6 +26,10 @@ pub type Action = request(Signal) | fault(conduct: Conduct, targets: List<Int>)
 
 pub data Mistake { message: Text, line_number: Int? = none }
 
+pub fn Mistake.describe(self) -> Text {
+  if @line_number is some(number) { "line {number}: {@message}" } else { @message }
+}
+
 // The most that a request takes: two beats, and one more if a recall has to wait for a
 // postponement.
 const beats_to_settle = 3
