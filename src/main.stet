@@ -1,4 +1,4 @@
-// one-start [SCENARIO]
+// one-start [SCENARIO] [--seed N] [--trace]
 //
 // Plays the scenario in the named file, or on standard input, and prints each station's signals.
 import cli
@@ -7,11 +7,13 @@ import system
 import ./report { SignalTable }
 import ./scenario { Mistake, Scenario, parse }
 import ./simulation { Simulation }
+import ./trace { describe }
 
 // Simulates race signal stations, one of which may lie, and prints each station's signals.
 data Options {
   scenario: cli.FileOrDash?,  // the scenario to play, or else standard input
   seed: Int = 1,              // chooses the delays, and what a babbling station says
+  trace: Bool,                // first tell what happens on each beat
 }
 
 Options is cli.Cli { scenario as "SCENARIO" }
@@ -24,7 +26,11 @@ fn read_scenario(file: cli.FileOrDash?) -> Scenario {
 
 fn play(scenario: Scenario, options: Options, print: fn([u8]) fails io.Error) {
   var table = SignalTable.new(scenario)
-  for beat in Simulation.new(scenario, options.seed) { table.add(beat) }
+  for beat in Simulation.new(scenario, options.seed) {
+    if options.trace { print(describe(scenario, beat)) }
+    table.add(beat)
+  }
+
   print(table.render())
 }
 

@@ -33,6 +33,14 @@ test "it prints each station's signals, from a file or from standard input" with
   })
 }
 
+test "--trace tells the story before the signals" with scenarios {
+  with_tool(() => {
+    printed = run_command("race --trace").stdout
+    expect printed.starts_with("beat 1 (1s)\n  Committee requests start\n")
+    expect printed.ends_with(race_signals)
+  })
+}
+
 test "it says so when there's no signal" with scenarios {
   with_tool(() => {
     expect run_command("", input: "stations A B C D\nquorum 2\nat 0s D invents start")

@@ -1,0 +1,54 @@
+import ./scenario { parse }
+import ./simulation { Simulation }
+
+fn story(lines: [Str]) -> Text {
+  scenario = parse("stations A B C D\n{lines.join("\n")}")
+  var text = ""
+  for beat in Simulation.new(scenario, 1) { text += describe(scenario, beat) }
+  text
+}
+
+test "a quiet run has no story" { expect story([]) == "" }
+
+test "it tells of requests, lies, what's confirmed and the signals" {
+  expect story([
+    "quorum 2",
+    "until 4s",
+    "at 0.5s A requests start",
+    "at 2s D invents start for B C",
+  ]) == """
+    beat 1 (1s)
+      A requests start
+    beat 2 (2s)
+      D invents start for B C
+    beat 3 (3s)
+      D tells B C: I ask for start; I heard start from A B C D
+      confirmed: start from A
+    beat 4 (4s)
+      D tells B C: I ask for start; I heard start from A B C D
+      confirmed: start from A D
+      SIGNAL: start at A B C D
+
+    """
+}
+
+test "it tells silence from a denial, and takes a healthy station's view" {
+  expect story([
+    "until 2s",
+    "at 0s A vanishes for B",
+    "at 0s A hides recall for C",
+    "at 0s D requests recall",
+  ]) == """
+    beat 0 (0s)
+      A vanishes for B
+      A hides recall for C
+      D requests recall
+    beat 1 (1s)
+      A tells B: nothing
+    beat 2 (2s)
+      A tells B: nothing
+      A tells C: nobody has asked
+      confirmed: recall from D
+
+    """
+}
