@@ -28,6 +28,7 @@ pub type Simulation {
   next_beat: Int = 0,
   next_event: Size = 0,
 }
+  claim @fleet.faulty == @scenario.faulty and @fleet.quorum == @scenario.quorum
 
 // The seed chooses each message's delay, and what a babbling station says.
 pub fn Simulation.new(take scenario: Scenario, seed: Int) -> Simulation {
@@ -43,6 +44,16 @@ pub fn Simulation.new(take scenario: Scenario, seed: Int) -> Simulation {
 
 pub Simulation is Iterator {
   fn next(edit self) -> Beat? {
+    // The beat that's reported has the same signal for every station that the scenario calls
+    // healthy.
+    claim if result is some(beat) {
+      every a, one in beat.signals {
+        every b, other in beat.signals {
+          if a != @scenario.faulty and b != @scenario.faulty { one == other }
+        }
+      }
+    }
+
     number = @next_beat
     if number > @scenario.last_beat { return none }
     @next_beat += 1

@@ -99,3 +99,23 @@ test "a postponement that's asked for together with a start wins everywhere" (
   asks = List.filled_by(size, at => "at 5s S{at} requests start\nat 5s S{at} requests postponement")
   expect play(troubled(size, troubles, asks), seed)[1..].all(log => log == [(7, :postponement)])
 }
+
+test "no beat is special: requests that come later get the same signals, that much later" (
+  asks: List<(Tenths, Size4To7, Signal)>,
+  later: Tenths,
+) {
+  early = play(asked_after(0, asks), 1)
+  late = play(asked_after(later, asks), 2)
+  expect late == early.map(log => log.map(((beat, signal)) => (beat + later, signal)))
+}
+
+fn asked_after(seconds: Int, asks: [(Tenths, Size4To7, Signal)]) -> Scenario {
+  lines = asks.map(
+    ((
+      tenths,
+      boat,
+      signal,
+    )) => "at {seconds * 1000 + tenths * 100}ms S{boat} requests {signal.name}"
+  )
+  parse("stations S4 S5 S6 S7\nquorum 2\n{lines.join("\n")}")
+}
