@@ -23,3 +23,14 @@ healthy stations arrives before the next beat.
    answer.
 5. No request is used twice, and none is forgotten until a signal answers it.
 6. No station needs to know the beat's number.
+
+## Other rules
+- The simulator numbers beats from 0, at time 0s. An event takes effect on the first beat at or after
+  its time, and events at the same time go in the order of their lines. Those after the last beat never
+  happen.
+- A request that reaches a station by the beat of a signal that would answer it is answered by it.
+- A message that arrives on the stroke of a beat waits for the next. Of two from one sender between
+  beats, the later one counts.
+- The faulty station's column shows what the ordinary rules made of the messages that reached it.
+  Nothing is promised about it.
+- Names are single words, and their case matters. A `#` begins a comment.

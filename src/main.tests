@@ -33,6 +33,22 @@ test "it prints each station's signals, from a file or from standard input" with
   })
 }
 
+const race_example: [u8] = embed "../examples/race.txt"
+const lone_liar_example: [u8] = embed "../examples/lone-liar.txt"
+
+test "the examples print what they should" with scenarios {
+  with_tool(() => {
+    expect run_command("", input: race_example).stdout == """
+      beat  time  Committee     Pin           Mark          Safety (faulty)
+         7    7s  start         start         start         start
+        14   14s  recall        recall        recall        recall
+        21   21s  postponement  postponement  postponement  -
+
+      """
+    expect run_command("", input: lone_liar_example).stdout == "No station gave a signal.\n"
+  })
+}
+
 test "--trace tells the story before the signals" with scenarios {
   with_tool(() => {
     printed = run_command("race --trace").stdout
