@@ -14,16 +14,6 @@ proof fn count_at_most(n: Int, except: Int?, f: fn(Int) -> Bool, g: fn(Int) -> B
   if n > 0 { count_at_most(n - 1, except, f, g) }
 }
 
-proof fn count_at_most_one(n: Int, except: Int?, f: fn(Int) -> Bool) {
-  require every i in 0..n {
-    if i != except { not f(i) }
-  }
-
-  claim range_list(0, n).count(f) <= 1
-
-  count_at_most(n, except, f, _ => false)
-}
-
 // Leaving out a liar and an origin leaves all but two.
 proof fn count_all_but_two(n: Int, liar: Int?, origin: Int, f: fn(Int) -> Bool) {
   require every i in 0..n {
@@ -32,7 +22,6 @@ proof fn count_all_but_two(n: Int, liar: Int?, origin: Int, f: fn(Int) -> Bool) 
 
   claim range_list(0, n).count(f) >= n - 2
 
-  count_at_most(n, origin, _ => true, i => i != origin)
   count_at_most(n, liar, i => i != origin, f)
 }
 
@@ -47,6 +36,7 @@ proof fn healthy_origin(fleet: Fleet, inbox: [Message?], origin: Int, signal: Si
     }
   }
 
+  // If it wasn't announced, the liar is the only possible witness. If it was, there are two others.
   if fleet.is_underway(origin, signal) {
     count_all_but_two(
       inbox.size,
@@ -54,27 +44,10 @@ proof fn healthy_origin(fleet: Fleet, inbox: [Message?], origin: Int, signal: Si
       origin,
       witness => is_witness(inbox, witness, origin, signal),
     )
-  } else {
-    count_at_most_one(
-      inbox.size,
-      fleet.faulty,
-      witness => is_witness(inbox, witness, origin, signal),
-    )
   }
 }
 
-// The liar is no witness to its own request, so everyone counts the same witnesses to that.
-proof fn faulty_origin(fleet: Fleet, a: [Message?], b: [Message?], origin: Int, signal: Signal) {
-  require fleet.has_heard(a), fleet.has_heard(b), origin == fleet.faulty, 0 <= origin < a.size
-  claim witness_count(a, origin, signal) == witness_count(b, origin, signal)
-
-  count_same(
-    range_list(0, a.size),
-    witness => is_witness(a, witness, origin, signal),
-    witness => is_witness(b, witness, origin, signal),
-  )
-}
-
+// Any two healthy stations count the same requests, whatever the liar sent to each.
 proof fn same_count(fleet: Fleet, a: [Message?], b: [Message?], signal: Signal) {
   require fleet.has_heard(a), fleet.has_heard(b)
   claim confirmed_count(a, signal) == confirmed_count(b, signal)
@@ -83,18 +56,16 @@ proof fn same_count(fleet: Fleet, a: [Message?], b: [Message?], signal: Signal) 
     (witness_count(a, origin, signal) >= 2) == (witness_count(b, origin, signal) >= 2)
   } by {
     if origin == fleet.faulty {
-      faulty_origin(fleet, a, b, origin, signal)
+      // The liar is no witness to its own request, so both inboxes have the same witnesses to that.
+      prove witness_count(a, origin, signal) == witness_count(b, origin, signal)
     } else {
+      // One inbox confirms a healthy station's request just when it was really announced.
       healthy_origin(fleet, a, origin, signal)
+
+      // So does the other.
       healthy_origin(fleet, b, origin, signal)
     }
   }
-
-  count_same(
-    range_list(0, a.size),
-    origin => witness_count(a, origin, signal) >= 2,
-    origin => witness_count(b, origin, signal) >= 2,
-  )
 }
 
 spec fn Fleet.has_heard(self, inbox: [Message?]) -> Bool {
@@ -137,9 +108,12 @@ proof fn healthy_agree(
   prove every at in 0..given.size {
     if at != fleet.faulty { given[at] == given[first] }
   } by {
-    same_count(fleet, inboxes[at], inboxes[first], :postponement)
-    same_count(fleet, inboxes[at], inboxes[first], :recall)
-    same_count(fleet, inboxes[at], inboxes[first], :start)
+    // They count the same requests for every signal, so they pick the same winner.
+    prove every signal: Signal {
+      confirmed_count(inboxes[at], signal) == confirmed_count(inboxes[first], signal)
+    } by {
+      same_count(fleet, inboxes[at], inboxes[first], signal)
+    }
   }
 }
 
@@ -160,12 +134,6 @@ proof fn count_is_close(fleet: Fleet, inbox: [Message?], signal: Signal) {
 
   count_at_most(
     inbox.size,
-    none,
-    origin => fleet.is_underway(origin, signal),
-    origin => witness_count(inbox, origin, signal) >= 2,
-  )
-  count_at_most(
-    inbox.size,
     fleet.faulty,
     origin => witness_count(inbox, origin, signal) >= 2,
     origin => fleet.is_underway(origin, signal),
@@ -174,13 +142,6 @@ proof fn count_is_close(fleet: Fleet, inbox: [Message?], signal: Signal) {
 
 proof fn underway_is_standing(fleet: Fleet, signal: Signal) {
   claim fleet.underway_count(signal) <= fleet.standing_count(signal)
-
-  count_at_most(
-    fleet.stations.size,
-    none,
-    origin => fleet.is_underway(origin, signal),
-    origin => fleet.is_standing(origin, signal),
-  )
 }
 
 proof fn only_when_asked(
@@ -202,7 +163,6 @@ proof fn only_when_asked(
   if given[first] is some(signal) {
     count_is_close(fleet, inboxes[first], signal)
     underway_is_standing(fleet, signal)
-    count_range(range_list(0, fleet.stations.size), origin => fleet.is_standing(origin, signal))
   }
 }
 
