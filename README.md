@@ -50,7 +50,8 @@ station thus ends the same agreement on the same beat with the same count, and s
 quorum.
 
 src/station.stet, agreement.stet and signals.stet are all that a boat would run. src/fleet.stet states
-the rules for the whole regatta, and the rest is the simulator.
+the rules for the whole regatta, and the rest is the simulator. A beat's work grows with the cube of
+the number of stations: a start among 300 takes a second to simulate, and among 1,000 half a minute.
 
 ## What's proved
 
@@ -62,8 +63,8 @@ faulty station sends:
   or one fewer if there's a faulty station. So a faulty station alone can't cause a start.
 - If any healthy station finds a postponement agreed, every healthy station gives it on that beat,
   whatever else is agreed, and drops its request for a start.
-- Two beats after a quorum of healthy stations hold a request, that signal has been given, or one that
-  outranks it has.
+- Once a quorum of healthy stations hold a request, that signal or one that outranks it is given within
+  two beats. A postponement outranks a recall, and a recall outranks a start.
 - A healthy station's request stands until a signal answers it, and no longer.
 
 The proofs assume that a message between healthy stations arrives before the next beat. The simulator

@@ -49,6 +49,16 @@ pub table answers(given: Signal?, request: Signal) -> Bool {
   _             | _             => false
 }
 
+// The claims about the fleet lean on `answers`, so it's held to its own: a request is settled by
+// its own signal, and otherwise only by one that outranks it.
+claim every request: Signal { answers(request, request) and not answers(none, request) }
+
+claim every given: Signal {
+  every request: Signal {
+    if answers(given, request) { Int(given) <= Int(request) }
+  }
+}
+
 // Returns the requests that still stand once this signal has been given.
 pub fn Signals.left_after(self, given: Signal?) -> Signals {
   claim every request: Signal {
