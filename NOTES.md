@@ -30,7 +30,8 @@ healthy stations arrives before the next beat.
   happen.
 - A request that reaches a station by the beat of a signal that would answer it is answered by it.
 - A message that arrives on the stroke of a beat waits for the next. Of two from one sender between
-  beats, the later one counts.
+  beats, the one that arrives later counts, and if they arrive at the same instant, the one that was
+  sent later.
 - The faulty station's column shows what the ordinary rules made of the messages that reached it.
   Nothing is promised about it.
 - Names are single words, and their case matters. A `#` begins a comment.

@@ -22,3 +22,43 @@ test "of two messages from one sender, the one that arrives last is kept" {
   network.send(to_station_1(:recall, 100ms))
   expect network.deliver(1s)[1][0] == asking(:start)
 }
+
+test "of messages that arrive at the same instant, the one that was sent last is kept" {
+  var network = Network.new(2)
+  for _ in 0..each(1..9) { network.send(to_station_1(:start, 500ms)) }
+  network.send(to_station_1(:recall, 500ms))
+  expect network.deliver(1s)[1][0] == asking(:recall)
+}
+
+// There are so few stations and moments that many packets tie.
+type Pair = Int where 0 <= it <= 1
+type Halves = Int where 0 <= it <= 3
+
+data Post { sender: Pair, receiver: Pair, takes: Halves }
+
+test "the network agrees with a plain list of all that was sent" (rounds: List<List<Post>>) {
+  var network = Network.new(2), sent = List<Packet>()
+  for round, posts in rounds {
+    began = round * 1s
+    for post in posts {
+      // Each message has a length of its own, to tell it from the others.
+      relayed = Frozen.of(List.filled(sent.size, Signals {}))
+      packet = Packet {
+        sender: post.sender,
+        receiver: post.receiver,
+        message: Message { announced: Signals {}, relayed },
+        arrives: began + post.takes * 500ms,
+      }
+
+      network.send(packet)
+      sent.push(packet)
+    }
+
+    // The sort is stable, so packets that tie stay in the order that they were sent.
+    arrived = sent.filter(one => began <= one.arrives < began + 1s).sorted_by(one => one.arrives)
+    expect network.deliver(began + 1s)
+      == List.filled_by(2, receiver => List.filled_by(2, sender => {
+        arrived.last_where(one => one.sender == sender and one.receiver == receiver)?.message
+      }))
+  }
+}

@@ -52,3 +52,17 @@ test "it tells silence from a denial, and takes a healthy station's view" {
 
     """
 }
+
+test "stations that are treated alike hear the same, when a late message ties with a fresh one" {
+  expect story(["delay 0s", "until 6s", "at 0s D lags 1s", "at 5s D invents start"]) == """
+    beat 0 (0s)
+      D lags 1s for A B C
+    beat 1 (1s)
+      D tells A B C: nothing
+    beat 5 (5s)
+      D invents start for A B C
+    beat 6 (6s)
+      D tells A B C: I ask for start; I heard start from A B C D
+
+    """
+}
