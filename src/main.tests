@@ -57,6 +57,18 @@ test "--trace tells the story before the signals" with scenarios {
   })
 }
 
+test "--seed chooses the babble and the delays, and is 1 by default" with scenarios {
+  // A lag of half a beat makes a message late or not, according to its delay.
+  fault = each("babbles", "lags 500ms")
+  input = "stations A B C D\ndelay 999ms\nuntil 20s\nat 0s D {fault}"
+  with_tool(() => {
+    stories = [0, 1, 2, -1].map(seed => run_command("--trace --seed {seed}", input).stdout)
+    expect Set.of(stories).size == 4
+    expect run_command("--trace --seed 2", input) == CommandResult { stdout: stories[2] }
+    expect run_command("--trace", input) == CommandResult { stdout: stories[1] }
+  })
+}
+
 test "it says so when there's no signal" with scenarios {
   with_tool(() => {
     expect run_command("", input: "stations A B C D\nquorum 2\nat 0s D invents start")

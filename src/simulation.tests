@@ -43,6 +43,50 @@ test "a vanished station misses the signals until it recovers" {
   expect logs[3] == [(11, :recall)]
 }
 
+test "a station that vanishes for one other is cut off from just that one, both ways" {
+  faulty = each(0..4)
+  other = each(0..4)
+  scenario = parse("stations S0 S1 S2 S3\nat 0s S{faulty} vanishes for S{other}")
+  inboxes = Simulation.new(scenario, 1).list()[1].inboxes
+  for receiver, inbox in inboxes {
+    for sender, message in inbox {
+      is_cut = faulty != other and [(faulty, other), (other, faulty)].has((sender, receiver))
+      expect (message is none) == is_cut
+    }
+  }
+}
+
+// Sends a round of messages at 0s, and returns when each link's arrived, in microseconds.
+fn Simulation.time_messages(edit self) -> Map<(Int, Int), Int> {
+  @send_messages(0s)
+  var arrivals = Map<(Int, Int), Int>()
+  for micros in -1..20 {
+    for receiver, inbox in @network.deliver((micros + 1) * 1us) {
+      for sender, message in inbox {
+        if message is not none { arrivals[(sender, receiver)] = micros }
+      }
+    }
+  }
+
+  arrivals
+}
+
+test "every link takes every delay from none to the longest, after any lag" {
+  scenario = parse("stations A B C D\nbeat 5us\ndelay 3us\nat 0s C lags 7us for B")
+  var simulation = Simulation.new(scenario, 1)
+  _ = simulation.next()
+  rounds = List.filled_by(100, _ => simulation.time_messages())
+  for sender in 0..4 {
+    for receiver in 0..4 {
+      expected = if (sender, receiver) == (2, 1) { [7, 8, 9, 10] } else { [0, 1, 2, 3] }
+      expect Set.of(rounds.map(arrivals => arrivals[(sender, receiver)])) == Set.of(expected)
+    }
+  }
+
+  // Each message has a delay of its own.
+  expect rounds.all(arrivals => Set.of(arrivals.values()).size > 2)
+}
+
 // Generated scenarios have 4 to 7 stations, and station 0 is the faulty one.
 type Size4To7 = Int where 4 <= it <= 7
 type Tenths = Int where 0 <= it <= 100
