@@ -53,6 +53,7 @@ test "a line that can't be understood is refused" {
   expect is_refused("stations A B C D\u{1b}", 1, "control characters")
   expect is_refused("{four}{each(four, "quorum", "at 1s")}", 2, "expected `quorum N`")
   expect is_refused("{four}beat 1s\nbeat 2s", 3, "beat is set twice")
+  expect is_refused("{four}at 1s A lags -1s", 2, "expected a time")
   expect is_refused("{four}at {each("-1s", "soon", "99999y")} A babbles", 2, "expected a time")
   expect is_refused(
     "{four}at 1s {each("E babbles", "A babbles for E")}",

@@ -1,3 +1,4 @@
+import ./regattas { Regatta, Size4To7, Tenths }
 import ./scenario { parse }
 
 // Returns each station's signals, with the numbers of their beats.
@@ -87,61 +88,48 @@ test "every link takes every delay from none to the longest, after any lag" {
   expect rounds.all(arrivals => Set.of(arrivals.values()).size > 2)
 }
 
-// Generated scenarios have 4 to 7 stations, and station 0 is the faulty one.
-type Size4To7 = Int where 4 <= it <= 7
-type Tenths = Int where 0 <= it <= 100
-
-data Trouble { when: Tenths, conduct: Conduct, targets: [Bool; 7] }
-
-fn troubled(size: Int, troubles: [Trouble], lines: [Text]) -> Scenario {
-  names = List.filled_by(size, at => "S{at}").join(" ")
-  plain = parse("stations {names}\ndelay 999999us\nuntil 20s\n{lines.join("\n")}")
-  faults = troubles.map(trouble => Event {
-    time: trouble.when * 100ms,
-    station: 0,
-    action: :fault(
-      trouble.conduct,
-      List.filled_by(size, at => at).filter(at => trouble.targets[at]),
-    ),
-  })
-
-  Scenario { ..plain, faulty: 0, events: (plain.events + faults).sorted_by(event => event.time) }
+// The delays are as long as they can be.
+fn troubled(regatta: Regatta, lines: [Text]) -> Scenario {
+  parse(regatta.script(["delay 999999us", "until 20s"] + lines))
 }
 
-test "with no request at a healthy station, there's no signal" (
-  size: Size4To7,
-  troubles: List<Trouble>,
-  seed: Int,
-) {
-  logs = play(troubled(size, troubles, ["quorum 2", "at 0s S0 requests start"]), seed)
-  expect logs[1..].all(log => log.is_empty())
+fn healthy_logs(regatta: Regatta, scenario: Scenario, seed: Int) -> List<List<(Int, Signal)>> {
+  logs = play(scenario, seed)
+  regatta.healthy().map(at => logs[at])
+}
+
+test "with no request at a healthy station, there's no signal" (regatta: Regatta, seed: Int) {
+  var lines: List<Text> = ["quorum 2"]
+  if regatta.faulty() is some(faulty) { lines.push("at 0s S{faulty} requests start") }
+  expect healthy_logs(regatta, troubled(regatta, lines), seed).all(log => log.is_empty())
 }
 
 test "officials who each ask once get one signal, together and in time" (
-  size: Size4To7,
-  troubles: List<Trouble>,
+  regatta: Regatta,
   times: [Tenths; 7],
   signal: Signal,
   seed: Int,
 ) {
-  asks = List.filled_by(size, at => "at {times[at] * 100}ms S{at} requests {signal.name}")
-  scenario = troubled(size, troubles, asks)
-  logs = play(scenario, seed)
-  [(beat, given)] = logs[1] else panic("expected one signal, but got {logs[1]}")
-  expect given == signal and logs[1..].all(log => log == logs[1])
+  asks = regatta.stations().map(at => "at {times[at] * 100}ms S{at} requests {signal.name}")
+  scenario = troubled(regatta, asks)
+  logs = healthy_logs(regatta, scenario, seed)
+  [(beat, given)] = logs[0] else panic("expected one signal, but got {logs[0]}")
+  expect given == signal and logs.all(log => log == logs[0])
 
-  // The liar can hurry the signal by one official, and can't slow it.
-  beats = times[1..size].map(tenths => tenths.ceil_div(10)).sorted()
-  expect beats[scenario.quorum - 2] + 2 <= beat <= beats[scenario.quorum - 1] + 2
+  // A liar can hurry the signal by one official, and can't slow it.
+  beats = regatta.healthy().map(at => times[at].ceil_div(10)).sorted()
+  fewest = if regatta.liar is none { scenario.quorum } else { scenario.quorum - 1 }
+  expect beats[fewest - 1] + 2 <= beat <= beats[scenario.quorum - 1] + 2
 }
 
 test "a postponement that's asked for together with a start wins everywhere" (
-  size: Size4To7,
-  troubles: List<Trouble>,
+  regatta: Regatta,
   seed: Int,
 ) {
-  asks = List.filled_by(size, at => "at 5s S{at} requests start\nat 5s S{at} requests postponement")
-  expect play(troubled(size, troubles, asks), seed)[1..].all(log => log == [(7, :postponement)])
+  asks =
+    regatta.stations().map(at => "at 5s S{at} requests start\nat 5s S{at} requests postponement")
+  expect healthy_logs(regatta, troubled(regatta, asks), seed)
+    .all(log => log == [(7, :postponement)])
 }
 
 test "no beat is special: requests that come later get the same signals, that much later" (

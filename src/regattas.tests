@@ -1,0 +1,58 @@
+// Generated fleets and faults, which tests write out as a scenario's text.
+import ./faults { Conduct }
+
+pub type Size4To7 = Int where 4 <= it <= 7
+pub type Tenths = Int where 0 <= it <= 100
+
+// This is counted around the fleet, however small that is.
+pub type Seat = Int where 0 <= it <= 6
+
+// A generated Duration is seldom a few beats long, so such lags have a case of their own.
+pub type Fault = of_any_kind(Conduct) | short_lag(Tenths)
+
+pub data Trouble { when: Tenths, fault: Fault, targets: [Bool; 7] }
+
+// The stations are named S0, S1 and so on. Any one of them may be the faulty one, or none.
+pub data Regatta { size: Size4To7, liar: Seat?, troubles: List<Trouble> }
+
+pub fn Trouble.conduct(self) -> Conduct {
+  match @fault {
+    :of_any_kind(:lagging(lag)) => :lagging(lag.abs())  // A scenario can't have a negative time.
+    :of_any_kind(conduct) => conduct
+    :short_lag(tenths) => :lagging(tenths * 100ms)
+  }
+}
+
+pub fn Regatta.stations(self) -> List<Int> { List.filled_by(@size, at => at) }
+
+pub fn Regatta.faulty(self) -> Int? { @liar.map(seat => seat % @size) }
+
+pub fn Regatta.healthy(self) -> List<Int> { @stations().filter(at => at != @faulty()) }
+
+// Returns a scenario with the regatta's stations and faults, and then these lines.
+pub fn Regatta.script(self, lines: [Text]) -> Text {
+  var script = "stations {names(@stations())}\n"
+  if @faulty() is some(faulty) {
+    script += "at 0s S{faulty} recovers\n"  // This makes it the faulty one, even with no troubles.
+    for trouble in @troubles {
+      // It's always a target itself, which changes nothing, since `for` needs at least one name.
+      targets = names(@stations().filter(at => at == faulty or trouble.targets[at]))
+      script += "at {trouble.when * 100}ms S{faulty} {verb(trouble.conduct())} for {targets}\n"
+    }
+  }
+
+  script + lines.join("\n")
+}
+
+fn names(stations: [Int]) -> Text { stations.map(at => "S{at}").join(" ") }
+
+fn verb(conduct: Conduct) -> Text {
+  match conduct {
+    :honest => "recovers"
+    :vanished => "vanishes"
+    :inventing(signal) => "invents {signal.name}"
+    :hiding(signal) => "hides {signal.name}"
+    :babbling => "babbles"
+    :lagging(lag) => "lags {lag.micros()}us"
+  }
+}
