@@ -1,5 +1,6 @@
 // Generated fleets and faults, which tests write out as a scenario's text.
 import ./faults { Conduct }
+import ./signals { Signal }
 
 pub type Size4To7 = Int where 4 <= it <= 7
 pub type Tenths = Int where 0 <= it <= 100
@@ -42,6 +43,11 @@ pub fn Regatta.script(self, lines: [Text]) -> Text {
   }
 
   script + lines.join("\n")
+}
+
+// Returns a scenario's line for each of these requests.
+pub fn Regatta.requests(self, asks: [(Tenths, Seat, Signal)]) -> List<Text> {
+  asks.map(((when, seat, signal)) => "at {when * 100}ms S{seat % @size} requests {signal.name}")
 }
 
 fn names(stations: [Int]) -> Text { stations.map(at => "S{at}").join(" ") }

@@ -1,4 +1,4 @@
-import ./regattas { Regatta, Size4To7, Tenths }
+import ./regattas { Regatta, Seat, Size4To7, Tenths }
 import ./scenario { parse }
 
 // Returns each station's signals, with the numbers of their beats.
@@ -150,4 +150,64 @@ fn asked_after(seconds: Int, asks: [(Tenths, Size4To7, Signal)]) -> Scenario {
     )) => "at {seconds * 1000 + tenths * 100}ms S{boat} requests {signal.name}"
   )
   parse("stations S4 S5 S6 S7\nquorum 2\n{lines.join("\n")}")
+}
+
+// This model of the faults and the network works from the regatta, and not from the scenario.
+fn Regatta.conduct_after(self, beat: Int, target: Int) -> Conduct {
+  begun = @troubles.filter(trouble => trouble.when <= beat * 10 and trouble.targets[target])
+  begun.sorted_by(trouble => trouble.when).last()?.conduct() else :honest
+}
+
+// Returns the beat after which the message that a station has from the faulty one was sent, if
+// there's no delay. Beat -1 is the one before the run.
+fn Regatta.sending_beat(self, beat: Int, receiver: Int) -> Int? {
+  var arrivals = List<(Duration, Int)>()
+  for sent in -1..beat {
+    conduct = @conduct_after(sent, receiver)
+    arrives = sent * 1s + if conduct is :lagging(lag) { lag } else { 0s }
+    if conduct != :vanished and (beat - 1) * 1s <= arrives < beat * 1s {
+      arrivals.push((arrives, sent))
+    }
+  }
+
+  arrivals.max()?.1
+}
+
+test "each fault changes the messages that it should, from its beat on, and no others" (
+  regatta: Regatta,
+  asks: List<(Tenths, Seat, Signal)>,
+) {
+  scenario = parse(regatta.script(["delay 0s", "until 15s"] + regatta.requests(asks)))
+  beats = Simulation.new(scenario, 1).list()
+  faulty = regatta.faulty()
+  var rng = random.new(0)
+  for number, beat in beats {
+    for receiver, inbox in beat.inboxes {
+      for sender, message in inbox {
+        truth = beat.inboxes[sender][sender] else panic("a station always hears itself")
+        if sender == faulty and receiver != faulty {
+          sent = regatta.sending_beat(number, receiver) else {
+            expect message is none
+            continue
+          }
+
+          // Babble can't be predicted, and nor can whether there is any.
+          if regatta.conduct_after(number - 1, receiver) == :babbling { continue }
+          meant = beats[sent + 1].inboxes[sender][sender] else panic("it heard itself then too")
+          expect message == regatta.conduct_after(sent, receiver).distort(meant, edit rng)
+        } else if receiver == faulty and sender != faulty {
+          is_deaf = regatta.conduct_after(number - 1, sender) == :vanished
+          expect message == if is_deaf { none } else { some(truth) }
+        } else {
+          expect message == truth
+        }
+      }
+    }
+  }
+}
+
+test "a babbling station says something else to each of its targets, and the truth to the rest" {
+  beats = Simulation.new(parse("stations A B C D\nuntil 20s\nat 0s B babbles for A D"), 1).list()
+  expect beats.any(beat => Set.of([0, 1, 3].map(at => beat.inboxes[at][1])).size == 3)
+  expect beats.all(beat => beat.inboxes[2][1] == beat.inboxes[1][1])
 }
