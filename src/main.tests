@@ -1,5 +1,7 @@
 // These tests run the real main on a simulated machine.
 import server/scenarios { CommandResult, run_command, start_command }
+import ./regattas { Regatta, Seat, Tenths }
+import ./signals { Signal }
 
 const race = """
   stations Committee Pin Mark Safety
@@ -46,6 +48,36 @@ test "the examples print what they should" with scenarios {
 
       """
     expect run_command("", input: lone_liar_example).stdout == "No station gave a signal.\n"
+  })
+}
+
+// The claims stop at the simulation's beats, and this follows them to what's printed.
+test "the table has each station's signals under its name, and nothing else" (
+  regatta: Regatta,
+  asks: List<(Tenths, Seat, Signal)>,
+  seed: Int,
+) with scenarios {
+  // These ensure a signal, often on the last beat.
+  recall = regatta.stations().map(at => "at 11s S{at} requests recall")
+  input = regatta.script(["quorum 2", "beat 2s", "until 16s"] + regatta.requests(asks) + recall)
+
+  var heading = "beat time"
+  for at in regatta.stations() {
+    heading += if at == regatta.faulty() { " S{at} (faulty)" } else { " S{at}" }
+  }
+
+  var expected: List<Text> = [heading]
+  for beat in Simulation.new(parse(input), seed) {
+    if beat.signals.any(given => given is not none) {
+      cells = beat.signals.map(given => if given is some(signal) { "{signal.name}" } else { "-" })
+      expected.push("{beat.number} {2 * beat.number}s {cells.join(" ")}")
+    }
+  }
+
+  with_tool(() => {
+    run = run_command("--seed {seed}", input)
+    expect run.exit_code == 0 and run.stderr == ""
+    expect run.stdout.lines().map(line => line.words().list().join(" ")) == expected
   })
 }
 

@@ -1,3 +1,5 @@
+import ./regattas { Regatta, Seat, Tenths }
+
 const four = "stations A B C D\n"
 
 test "a scenario has defaults for everything but its stations" {
@@ -28,6 +30,44 @@ test "events are put in order of time, and the run goes on until the last has se
   ]
 
   expect scenario.faulty == 3 and scenario.last_beat == 6
+}
+
+test "every line is read as its event, and those at the same time keep their order" (
+  regatta: Regatta,
+  asks: List<(Tenths, Seat, Signal)>,
+) {
+  var written = List<Event>()
+  if regatta.faulty() is some(station) {
+    written.push(Event { time: 0s, station, action: :fault(:honest, regatta.stations()) })
+    for trouble in regatta.troubles {
+      targets = regatta.stations().filter(at => at == station or trouble.targets[at])
+      action = Action.fault(trouble.conduct(), targets)
+      written.push(Event { time: trouble.when * 100ms, station, action })
+    }
+  }
+
+  for (when, seat, signal) in asks {
+    written.push(Event {
+      time: when * 100ms,
+      station: seat % regatta.size,
+      action: :request(signal),
+    })
+  }
+
+  var expected = List<Event>()
+  for tenths in 0..=100 {
+    expected += written.filter(event => event.time == tenths * 100ms)
+  }
+
+  scenario = parse(regatta.script(regatta.requests(asks)))
+  expect scenario.events == expected and scenario.faulty == regatta.faulty()
+}
+
+test "the limits themselves are allowed" {
+  scenario = parse("{four}quorum 3\nbeat 1us\nuntil 0s")
+  expect (scenario.quorum, scenario.max_delay, scenario.last_beat) == (3, 0s, 0)
+  expect parse("{four}delay 999999us").max_delay == 999999us
+  expect parse("{four}until {each("2s", "2999999us")}").last_beat == 2
 }
 
 fn is_refused(text: Str, line_number: Int?, reason: Str) -> Bool {

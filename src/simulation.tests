@@ -31,6 +31,14 @@ test "a lie that reaches two stations counts everywhere, and one that reaches on
   expect healthy_give(two_ask + ["at 6s D invents start for A"], [])
 }
 
+test "by default a run lasts until a recall that lost to a postponement has been given" {
+  asks = ["A", "B", "C"].map(
+    name => "at 0.1s {name} requests recall\nat 1s {name} requests postponement"
+  )
+  logs = play(parse("stations A B C D\n{asks.join("\n")}"), 1)
+  expect logs.all(log => log == [(3, :postponement), (4, :recall)])
+}
+
 test "a lagging station's request counts from when it arrives" {
   expect healthy_give(two_ask + ["delay 0s", "at 0s D lags 4s", "at 5s D requests start"], [
     (11, :start),

@@ -66,3 +66,8 @@ test "stations that are treated alike hear the same, when a late message ties wi
 
     """
 }
+
+test "it tells of babbling and recovering, in the order of their lines" {
+  expect story(["until 0s", "at 0s B babbles for A D", "at 0s B recovers for D"])
+    == "beat 0 (0s)\n  B babbles for A D\n  B recovers for D\n"
+}

@@ -36,3 +36,11 @@ code=0
 printf 'stations A B C \377\n' | "$PROGRAM" 2> err || code=$?
 test "$code" = 1
 grep -qF "isn't UTF-8" err
+
+# Output that can't be written exits with 3.
+if [ -w /dev/full ]; then
+  code=0
+  "$PROGRAM" day > /dev/full 2> err || code=$?
+  test "$code" = 3
+  grep -qF "the output is incomplete" err
+fi
