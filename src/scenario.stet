@@ -6,17 +6,37 @@ import ./faults { Conduct }
 import ./signals { Signal }
 import ./station { Quorum }
 
-pub data Scenario {
-  names: List<Text>,
-  quorum: Quorum,
-  beat: Duration,
+// Only this module can make one, so these claims hold of every scenario that's played.
+pub type Scenario {
+  pub readonly names: List<Text>,
+  pub readonly quorum: Quorum,
+  pub readonly beat: Duration,
   // The longest that a message between healthy stations takes.
-  max_delay: Duration,
+  pub readonly max_delay: Duration,
   // The simulator numbers the beats from 0. The stations never learn these numbers.
-  last_beat: Int,
-  faulty: Int?,
-  // These are in order of time.
-  events: List<Event>,
+  pub readonly last_beat: Int,
+  pub readonly faulty: Int?,
+  pub readonly events: List<Event>,
+}
+  claim @names.size >= min_stations
+  // The healthy stations can make a quorum by themselves.
+  claim @quorum < @names.size
+  claim 0s <= @max_delay < @beat
+  // Every beat's time fits in a Duration.
+  claim @last_beat >= 0 and @beat.micros() * (@last_beat + 1) <= 1 << 60
+  claim are_possible(@events, @names.size, @faulty)
+  // The events are in order of time.
+  claim every j in 0..@events.size {
+    every i in 0..j { @events[i].time <= @events[j].time }
+  }
+
+// Says whether each event happens from 0s on at a real station, and each fault at the faulty one.
+pub spec fn are_possible(events: [Event], station_count: Int, faulty: Int?) -> Bool {
+  (if faulty is some(at) { 0 <= at < station_count }) and every event in events {
+    event.time >= 0s
+      and 0 <= event.station < station_count
+      and if event.action is :fault(_, _) { event.station == faulty }
+  }
 }
 
 pub data Event { time: Duration, station: Int, action: Action }
@@ -44,6 +64,10 @@ type Draft {
   faulty: Int? = none,
   events: List<Event> = [],
 }
+  claim @names.size >= min_stations
+  claim if @quorum is some(quorum) { quorum < @names.size }
+  claim (@beat else 0s) >= 0s and (@max_delay else 0s) >= 0s and (@until else 0s) >= 0s
+  claim are_possible(@events, @names.size, @faulty)
 
 pub fn parse(text: Str) -> Scenario {
   var draft: Draft? = none
@@ -147,6 +171,8 @@ fn Draft.parse_targets(self, words: [Str]) -> List<Int> {
 }
 
 fn Draft.add_event(edit self, take event: Event) {
+  proved require event.time >= 0s and 0 <= event.station < @names.size
+
   if event.action is :fault(_, _) {
     if @faulty is some(faulty) and faulty != event.station {
       fail Mistake { message: "only one station may be faulty, and {@names[faulty]} already is" }
