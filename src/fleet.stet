@@ -108,6 +108,21 @@ pub fn Fleet.beat(edit self, inboxes: [Inbox], requests: [Signals]) -> List<Sign
     }
   }
 
+  // Those officials' requests have to be underway, and a request is underway just when it has stood
+  // for a beat without an answer.
+  claim every at, given in result {
+    if at != @faulty and given is some(signal) {
+      (old self).underway_count(signal) >= if @faulty is none { @quorum } else { @quorum - 1 }
+    }
+  }
+
+  claim every origin, given in result {
+    every request: Signal {
+      @is_underway(origin, request)
+        == ((old self).is_standing(origin, request) and not answers(given, request))
+    }
+  }
+
   // A request stands from when an official makes it until a signal answers it, and no longer.
   claim every at, station in @stations {
     every request: Signal {

@@ -153,7 +153,9 @@ proof fn only_when_asked(
 ) {
   require fleet.steps_to(next, inboxes, requests, given)
   claim if given[first_healthy(fleet.faulty)] is some(signal) {
-    fleet.standing_count(signal) >= fleet.quorum - Int(fleet.faulty is not none)
+    fleet.standing_count(signal)
+        >= fleet.underway_count(signal)
+        >= fleet.quorum - Int(fleet.faulty is not none)
       and any origin, station in fleet.stations {
         origin != fleet.faulty and station.standing.has(signal)
       }

@@ -59,6 +59,11 @@ claim every given: Signal {
   }
 }
 
+// Any signal cancels a start, but a recall outlasts a postponement.
+claim every given: Signal {
+  answers(given, :start) and answers(given, :recall) == (given == :recall)
+}
+
 // Returns the requests that still stand once this signal has been given.
 pub fn Signals.left_after(self, given: Signal?) -> Signals {
   claim every request: Signal {
