@@ -1,10 +1,11 @@
 // Plays a scenario: it carries the fleet's messages over the network, and lets the faulty station
 // distort its own.
 import random
-import ./agreement { Inbox }
+import ./agreement { Inbox, confirmed_count }
 import ./faults { Conduct }
-import ./fleet { Fleet }
+import ./fleet { Fleet, first_healthy }
 import ./network { Network, Packet }
+import ./rules { due_count, due_was_asked, is_due, is_request, is_waiting, time_of, was_asked_by }
 import ./scenario { Event, Scenario }
 import ./signals { Signal, Signals }
 
@@ -27,11 +28,29 @@ pub type Simulation {
   rng: random.Rng,
   next_beat: Int = 0,
   next_event: Size = 0,
+  // The signal that the healthy stations gave on each beat so far.
+  history: ProofOnly<List<Signal?>> = proof_only([]),
 }
   claim @fleet.faulty == @scenario.faulty and @fleet.quorum == @scenario.quorum
+  claim @fleet.stations.size == @scenario.names.size == @conduct.size
+  claim @history.size == @next_beat <= @scenario.last_beat + 1
+  // The events that have been taken are those up to the latest beat.
+  claim @next_event <= @scenario.events.size
+  claim every at, event in @scenario.events {
+    (at < @next_event) == (event.time.micros() <= time_of(@scenario, @next_beat - 1))
+  }
+  // The stations hold the requests that the scenario's officials are waiting on, and no others.
+  claim every origin in 0..@conduct.size {
+    every request: Signal {
+      @fleet.is_standing(origin, request) == is_waiting(@scenario, @history, origin, request)
+        and @fleet.is_underway(origin, request) == is_due(@scenario, @history, origin, request)
+    }
+  }
 
 // The seed chooses each message's delay, and what a babbling station says.
 pub fn Simulation.new(take scenario: Scenario, seed: Int) -> Simulation {
+  claim result.scenario == scenario and result.history.is_empty()
+
   size = scenario.names.size
   Simulation {
     fleet: Fleet.new(size, scenario.quorum, scenario.faulty),
@@ -44,6 +63,17 @@ pub fn Simulation.new(take scenario: Scenario, seed: Int) -> Simulation {
 
 pub Simulation is Iterator {
   fn next(edit self) -> Beat? {
+    claim @scenario == old @scenario
+
+    // Every beat is reported, in order, with a signal or none for every station.
+    claim (result is none) == ((old @history).size > @scenario.last_beat)
+    claim if result is none { @history == old @history }
+    claim if result is some(beat) {
+      beat.number == (old @history).size
+        and beat.time.micros() == time_of(@scenario, beat.number)
+        and beat.signals.size == beat.inboxes.size == @scenario.names.size
+    }
+
     // The beat that's reported has the same signal for every station that the scenario calls
     // healthy.
     claim if result is some(beat) {
@@ -54,23 +84,84 @@ pub Simulation is Iterator {
       }
     }
 
+    // That signal goes into the history.
+    claim if result is some(beat) {
+      @history == old @history + [beat.signals[first_healthy(@scenario.faulty)]]
+    }
+
+    // A signal takes a quorum of officials who have waited two beats for it, of whom the liar can
+    // stand in for one. So no request is used twice.
+    claim if result is some(beat) {
+      every at, given in beat.signals {
+        if at != @scenario.faulty and given is some(signal) {
+          due_count(@scenario, old @history, signal)
+            >= @scenario.quorum - Int(@scenario.faulty is not none)
+        }
+      }
+    }
+
+    // A faulty station alone never causes a signal: some line of the scenario has an official at a
+    // healthy station ask for it, two beats earlier or more.
+    claim if result is some(beat) {
+      every at, given in beat.signals {
+        if at != @scenario.faulty and given is some(signal) {
+          was_asked_by(@scenario, beat.number - 2, signal)
+        }
+      }
+    }
+
+    // Once a quorum of officials at healthy stations have waited two beats, they get their signal
+    // or one that outranks it, whatever the liar does.
+    claim if result is some(beat) {
+      every at, given in beat.signals {
+        every request: Signal {
+          if at != @scenario.faulty
+              and due_count(@scenario, old @history, request) >= @scenario.quorum {
+            given is some(signal) and Int(signal) <= Int(request)
+          }
+        }
+      }
+    }
+
+    // If any healthy station finds a postponement agreed, even by the liar's vote, they all give
+    // it, whatever else is agreed, and nobody is left waiting for a start.
+    claim if result is some(beat) {
+      every finder, inbox in beat.inboxes {
+        if finder != @scenario.faulty
+            and confirmed_count(inbox, :postponement) >= @scenario.quorum {
+          every at, given in beat.signals {
+            (at == @scenario.faulty or given == :postponement)
+              and not is_waiting(@scenario, @history, at, :start)
+          }
+        }
+      }
+    }
+
     number = @next_beat
     if number > @scenario.last_beat { return none }
-    @next_beat += 1
     now = @scenario.beat * number
 
     // The stations were already running before the first beat.
     @send_messages(now - @scenario.beat)
     inboxes = @network.deliver(now)
 
-    events = @take_events(now)
+    events = @events_by(now)
     requests = @apply(events)
     signals = @fleet.beat(inboxes, requests)
+    proof if signals[first_healthy(@scenario.faulty)] is some(signal) {
+      due_was_asked(@scenario, @history, signal)
+    }
+
+    @next_beat += 1
+    @next_event += events.size
+    @history = proof_only(@history + [signals[first_healthy(@scenario.faulty)]])
     Beat { number, time: now, events, inboxes, signals }
   }
 }
 
 fn Simulation.send_messages(edit self, now: Duration) {
+  claim identical(self, Simulation { ..old self, network: @network, rng: @rng })
+
   for sender, station in @fleet.stations {
     truth = station.message()
     for receiver in 0..@conduct.size {
@@ -88,14 +179,29 @@ fn Simulation.conduct_between(self, sender: Int, receiver: Int) -> Conduct {
   if receiver == @fleet.faulty and @conduct[sender] == :vanished { :vanished } else { :honest }
 }
 
-fn Simulation.take_events(edit self, now: Duration) -> List<Event> {
-  first = @next_event
-  while @scenario.events.get(@next_event) is some(event) and event.time <= now { @next_event += 1 }
-  @scenario.events[first..@next_event]
+// Returns the events that have happened by this time, and haven't been taken yet.
+fn Simulation.events_by(self, now: Duration) -> List<Event> {
+  claim @next_event + result.size <= @scenario.events.size
+  claim result == @scenario.events[@next_event..@next_event + result.size]
+  claim every at in @next_event..@scenario.events.size {
+    (at < @next_event + result.size) == (@scenario.events[at].time <= now)
+  }
+
+  var end = @next_event
+  while @scenario.events.get(end) is some(event) and event.time <= now { end += 1 }
+  @scenario.events[@next_event..end]
 }
 
 // Starts the faults, and returns what each station's official has asked for.
 fn Simulation.apply(edit self, events: [Event]) -> List<Signals> {
+  claim identical(self, Simulation { ..old self, conduct: @conduct })
+  claim result.size == @conduct.size
+  claim every origin, asked in result {
+    every request: Signal {
+      asked.has(request) == any event in events { is_request(event, origin, request) }
+    }
+  }
+
   var requests = List.filled(@conduct.size, Signals {})
   for event in events {
     match event.action {
