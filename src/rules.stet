@@ -44,33 +44,54 @@ pub spec fn due_count(scenario: Scenario, history: [Signal?], request: Signal) -
   range_list(0, scenario.names.size).count(origin => is_due(scenario, history, origin, request))
 }
 
-// Says whether the official at some healthy station has asked for a signal by this beat.
-pub spec fn was_asked_by(scenario: Scenario, beat: Int, request: Signal) -> Bool {
+// Says whether the official at some healthy station asks for a signal after one beat and by
+// another.
+pub spec fn is_asked_between(scenario: Scenario, after: Int, until: Int, request: Signal) -> Bool {
   any event in scenario.events {
     event.station != scenario.faulty
       and event.action == :request(request)
-      and event.time.micros() <= time_of(scenario, beat)
+      and time_of(scenario, after) < event.time.micros() <= time_of(scenario, until)
   }
 }
 
-proof fn waiting_has_asked(scenario: Scenario, history: [Signal?], origin: Int, request: Signal) {
-  require is_waiting(scenario, history, origin, request)
-  claim was_asked_by(scenario, history.size - 1, request)
+// Says whether a beat answered these requests, or is the one before the run.
+spec fn is_clean_slate(history: [Signal?], beat: Int, request: Signal) -> Bool {
+  beat == -1 or (0 <= beat < history.size and answers(history[beat], request))
+}
+
+proof fn waiting_has_asked(
+  scenario: Scenario,
+  history: [Signal?],
+  origin: Int,
+  request: Signal,
+  since: Int,
+) {
+  require is_waiting(scenario, history, origin, request), is_clean_slate(history, since, request)
+  claim is_asked_between(scenario, since, history.size - 1, request)
   decreases history.size
 
   earlier = history[..history.size - 1]
   if is_waiting(scenario, earlier, origin, request) {
-    waiting_has_asked(scenario, earlier, origin, request)
+    waiting_has_asked(scenario, earlier, origin, request, since)
   }
 }
 
+// A request that's due was made after every signal that would have answered it.
 pub proof fn due_was_asked(scenario: Scenario, history: [Signal?], request: Signal) {
-  claim if due_count(scenario, history, request) > 0 {
-    was_asked_by(scenario, history.size - 2, request)
+  require due_count(scenario, history, request) > 0
+  claim is_asked_between(scenario, -1, history.size - 2, request)
+  claim every beat, given in history {
+    if answers(given, request) { is_asked_between(scenario, beat, history.size - 2, request) }
   }
 
-  if range_list(0, scenario.names.size).first_where(at => is_due(scenario, history, at, request))
-      is some(origin) {
-    waiting_has_asked(scenario, history[..history.size - 1], origin, request)
+  stations = range_list(0, scenario.names.size)
+  if stations.first_where(at => is_due(scenario, history, at, request)) is some(origin) {
+    earlier = history[..history.size - 1]
+    waiting_has_asked(scenario, earlier, origin, request, -1)
+    prove every beat, given in history {
+      if answers(given, request) { is_asked_between(scenario, beat, history.size - 2, request) }
+    } by {
+      waiting_has_asked(scenario, earlier, origin, request, beat)
+    }
   }
 }

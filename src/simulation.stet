@@ -5,7 +5,9 @@ import ./agreement { Inbox, confirmed_count }
 import ./faults { Conduct }
 import ./fleet { Fleet, first_healthy }
 import ./network { Network, Packet }
-import ./rules { due_count, due_was_asked, is_due, is_request, is_waiting, time_of, was_asked_by }
+import ./rules {
+  due_count, due_was_asked, is_due, is_request, is_waiting, time_of, is_asked_between,
+}
 import ./scenario { Event, Scenario }
 import ./signals { Signal, Signals }
 
@@ -90,7 +92,7 @@ pub Simulation is Iterator {
     }
 
     // A signal takes a quorum of officials who have waited two beats for it, of whom the liar can
-    // stand in for one. So no request is used twice.
+    // stand in for one.
     claim if result is some(beat) {
       every at, given in beat.signals {
         if at != @scenario.faulty and given is some(signal) {
@@ -105,7 +107,18 @@ pub Simulation is Iterator {
     claim if result is some(beat) {
       every at, given in beat.signals {
         if at != @scenario.faulty and given is some(signal) {
-          was_asked_by(@scenario, beat.number - 2, signal)
+          is_asked_between(@scenario, -1, beat.number - 2, signal)
+        }
+      }
+    }
+
+    // Nor can it have a signal given again, or revive a start that another signal canceled. That
+    // takes a new request.
+    claim if result is some(beat)
+        and beat.signals[first_healthy(@scenario.faulty)] is some(signal) {
+      every earlier, given in old @history {
+        if given == signal or (signal == :start and given is not none) {
+          is_asked_between(@scenario, earlier, beat.number - 2, signal)
         }
       }
     }
