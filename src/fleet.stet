@@ -81,8 +81,10 @@ fn Fleet.has_heard_healthy(self, inbox: [Message?]) -> Bool {
 pub fn Fleet.beat(edit self, inboxes: [Inbox], requests: [Signals]) -> List<Signal?> {
   require inboxes.size == @stations.size and requests.size == @stations.size
 
-  // This is all that's asked of the network.
+  // This is all that's asked of the network. It's checked on every beat, and the program has to
+  // prove that the check passes.
   require every at, inbox in inboxes { at == @faulty or @has_heard_healthy(inbox) }
+  proved require every at, inbox in inboxes { at == @faulty or @has_heard(inbox) }
 
   claim @quorum == old @quorum and @faulty == old @faulty
   claim result.size == @stations.size == (old @stations).size

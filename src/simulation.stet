@@ -34,12 +34,17 @@ pub type Simulation {
   history: ProofOnly<List<Signal?>> = proof_only([]),
 }
   claim @fleet.faulty == @scenario.faulty and @fleet.quorum == @scenario.quorum
-  claim @fleet.stations.size == @scenario.names.size == @conduct.size
+  claim @fleet.stations.size == @scenario.names.size == @conduct.size == @network.station_count
   claim @history.size == @next_beat <= @scenario.last_beat + 1
   // The events that have been taken are those up to the latest beat.
   claim @next_event <= @scenario.events.size
   claim every at, event in @scenario.events {
     (at < @next_event) == (event.time.micros() <= time_of(@scenario, @next_beat - 1))
+  }
+  // A healthy station's message is never stale or late.
+  claim every flight in @network.flights() {
+    flight.packet.sender == @fleet.faulty
+      or is_true_and_timely(flight.packet, @fleet, time_of(@scenario, @next_beat))
   }
   // The stations hold the requests that the scenario's officials are waiting on, and no others.
   claim every origin in 0..@conduct.size {
@@ -48,6 +53,21 @@ pub type Simulation {
         and @fleet.is_underway(origin, request) == is_due(@scenario, @history, origin, request)
     }
   }
+
+spec fn is_true_and_timely(packet: Packet, fleet: Fleet, deadline: Int) -> Bool {
+  fleet.stations.get(packet.sender) is some(station)
+    and packet.message == station.message()
+    and packet.arrives.micros() < deadline
+}
+
+// Says whether a healthy sender has a packet on its way to every healthy station below `end`.
+spec fn has_sent(network: Network, faulty: Int?, sender: Int, end: Int) -> Bool {
+  every receiver in 0..end {
+    if sender != faulty and receiver != faulty {
+      any flight in network.flights() { flight.is_on(sender, receiver) }
+    }
+  }
+}
 
 // The seed chooses each message's delay, and what a babbling station says.
 pub fn Simulation.new(take scenario: Scenario, seed: Int) -> Simulation {
@@ -173,11 +193,19 @@ pub Simulation is Iterator {
 }
 
 fn Simulation.send_messages(edit self, now: Duration) {
+  proved require @next_beat <= @scenario.last_beat
+  proved require now.micros() == time_of(@scenario, @next_beat - 1)
   claim identical(self, Simulation { ..old self, network: @network, rng: @rng })
+  claim every from in 0..@conduct.size { has_sent(@network, @fleet.faulty, from, @conduct.size) }
 
   for sender, station in @fleet.stations {
+    invariant every from in 0..sender { has_sent(@network, @fleet.faulty, from, @conduct.size) }
+
     truth = station.message()
     for receiver in 0..@conduct.size {
+      invariant every from in 0..sender { has_sent(@network, @fleet.faulty, from, @conduct.size) }
+      invariant has_sent(@network, @fleet.faulty, sender, receiver)
+
       conduct = @conduct_between(sender, receiver)
       message = conduct.distort(truth, edit @rng) else continue
       delay = @rng.between(0, @scenario.max_delay.micros()) * 1us
