@@ -21,8 +21,6 @@ proof fn count_all_but_two(n: Int, liar: Int?, origin: Int, f: fn(Int) -> Bool) 
   }
 
   claim range_list(0, n).count(f) >= n - 2
-
-  count_at_most(n, liar, i => i != origin, f)
 }
 
 // A healthy station's request is confirmed just when it was really announced.
@@ -164,6 +162,8 @@ proof fn only_when_asked(
   first = first_healthy(fleet.faulty)
   if given[first] is some(signal) {
     count_is_close(fleet, inboxes[first], signal)
+
+    // So enough requests are underway, and each of those stands.
     underway_is_standing(fleet, signal)
   }
 }
