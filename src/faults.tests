@@ -17,6 +17,25 @@ test "each conduct changes just what it lies about" {
   expect Conduct.hiding(:recall).distort(truth, edit rng) == message(quiet, [quiet, start, start])
 }
 
+test "any signal can be invented or hidden, in every part of a message" (
+  announced: Signals,
+  relayed: List<Signals>,
+) {
+  signal = each(Signal.all)
+  invents = each(true, false)
+  conduct: Conduct = if invents { :inventing(signal) } else { :hiding(signal) }
+  var rng = random.new(0)
+  lie = conduct.distort(message(announced, relayed), edit rng) else panic("it said nothing")
+  expect lie.relayed.size == relayed.size
+
+  truths = [announced] + relayed
+  for at, said in [lie.announced] + lie.relayed.value {
+    for other in Signal.all {
+      expect said.has(other) == if other == signal { invents } else { truths[at].has(other) }
+    }
+  }
+}
+
 test "only a lagging station is late" {
   expect Conduct.lagging(2s).lag() == 2s
   expect Conduct.babbling.lag() == 0s

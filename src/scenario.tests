@@ -16,6 +16,11 @@ test "a scenario has defaults for everything but its stations" {
   expect [4, 5, 6, 7].map(size => default_quorum(size)) == [3, 4, 4, 5]
 }
 
+test "the defaults follow the size of the fleet and the length of a beat" {
+  scenario = parse("stations A B C D E F G\nbeat 10s\nat 21s A requests start")
+  expect (scenario.quorum, scenario.max_delay, scenario.last_beat) == (5, 5s, 6)
+}
+
 test "settings, comments and blank lines" {
   scenario = parse("# A race.\n\n{four}quorum 2  # the least\r\nbeat 2s\ndelay 0s\nuntil 1m1s")
   expect (scenario.quorum, scenario.beat, scenario.max_delay, scenario.last_beat) == (2, 2s, 0s, 30)

@@ -71,3 +71,26 @@ test "it tells of babbling and recovering, in the order of their lines" {
   expect story(["until 0s", "at 0s B babbles for A D", "at 0s B recovers for D"])
     == "beat 0 (0s)\n  B babbles for A D\n  B recovers for D\n"
 }
+
+test "what a faulty first station misses is still confirmed, and signaled by the others" {
+  expect story([
+    "quorum 2",
+    "beat 2s",
+    "until 4s",
+    "at 0s A vanishes",
+    "at 0s B requests start",
+    "at 0s C requests start",
+  ]) == """
+    beat 0 (0s)
+      A vanishes for B C D
+      B requests start
+      C requests start
+    beat 1 (2s)
+      A tells B C D: nothing
+    beat 2 (4s)
+      A tells B C D: nothing
+      confirmed: start from B C
+      SIGNAL: start at B C D
+
+    """
+}
