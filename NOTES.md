@@ -10,7 +10,8 @@
 - **Where does a recall rank?** Below a postponement and above a start. It needs no earlier start,
   since that's for the officials to judge.
 - **What becomes of a start that loses?** It's canceled, and not put off: a postponement or a recall
-  wipes out every start request made before it. A recall that loses is given on the next beat.
+  wipes out every start request made before it. A recall that loses is given on the next beat, if it
+  still has its quorum. It may not, if it needed the liar's vote and the liar takes that back.
 
 ## Rules that must always hold
 These hold with four or more stations, of which at most one is faulty, as long as a message between
@@ -34,4 +35,5 @@ healthy stations arrives before the next beat.
   sent later.
 - The faulty station's column shows what the ordinary rules made of the messages that reached it.
   Nothing is promised about it.
+- The faulty station always hears its own true message, so naming it after `for` changes nothing.
 - Names are single words, and their case matters. A `#` begins a comment.

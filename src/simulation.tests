@@ -39,6 +39,18 @@ test "by default a run lasts until a recall that lost to a postponement has been
   expect logs.all(log => log == [(3, :postponement), (4, :recall)])
 }
 
+test "a recall that lost, and had needed the liar's vote, is only given if that vote is kept" {
+  tie: List<Text> = [
+    "quorum 2",
+    "at 0s D invents recall",
+    "at 0s A requests recall",
+    "at 0s B requests postponement",
+    "at 0s C requests postponement",
+  ]
+  expect healthy_give(tie, [(2, :postponement), (3, :recall)])
+  expect healthy_give(tie + ["at 1s D recovers"], [(2, :postponement)])
+}
+
 test "a lagging station's request counts from when it arrives" {
   expect healthy_give(two_ask + ["delay 0s", "at 0s D lags 4s", "at 5s D requests start"], [
     (11, :start),
