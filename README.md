@@ -50,27 +50,53 @@ station thus ends the same agreement on the same beat with the same count, and s
 quorum.
 
 src/station.stet, agreement.stet and signals.stet are all that a boat would run. src/fleet.stet states
-the rules for the whole regatta, and the rest is the simulator. A beat's work grows with the cube of
-the number of stations: a start among 300 takes a second to simulate, and among 1,000 half a minute.
+the rules for one beat of the whole regatta, and the rest is the simulator. A beat's work grows with
+the cube of the number of stations: a start among 300 takes a second to simulate, and among 1,000 half
+a minute.
 
 ## What's proved
 
-For four or more stations, any quorum of two or more, any requests, and anything at all that one
-faulty station sends:
+These hold of the simulation that the command runs, for every scenario that it accepts and every seed.
+They're the claims on `next` in src/simulation.stet, in the terms of src/rules.stet. An official is
+*waiting* from the first beat at or after their request until a signal answers it. A signal answers
+the requests for itself and those for a start, and no others.
 
+- Every beat up to the last is reported, in order, with a signal or none for every station.
 - All healthy stations give the same signal on each beat, or none of them gives any.
-- A signal is only given if officials at healthy stations are waiting for it: a full quorum of them,
-  or one fewer if there's a faulty station. So a faulty station alone can't cause a start.
+- A signal is only given if officials at healthy stations have waited two beats for it: a full quorum
+  of them, or one fewer if there's a faulty station. So a faulty station alone can't cause a start.
+- No signal is given again, and no start follows another signal, unless an official at a healthy
+  station has asked for it since.
+- Once a quorum of officials at healthy stations have waited two beats, their signal or one that
+  outranks it is given on that beat. A postponement outranks a recall, and a recall outranks a start.
 - If any healthy station finds a postponement agreed, every healthy station gives it on that beat,
-  whatever else is agreed, and drops its request for a start.
-- Once a quorum of healthy stations hold a request, that signal or one that outranks it is given within
-  two beats. A postponement outranks a recall, and a recall outranks a start.
-- A healthy station's request stands until a signal answers it, and no longer.
+  whatever else is agreed, and nobody is left waiting for a start.
+- A healthy station holds a request just while its official is waiting.
 
-The proofs assume that a message between healthy stations arrives before the next beat. The simulator
-checks that on every beat, and would panic if it didn't.
+They rest on three more proofs:
 
-Only tested: the network, the faults, reading a scenario, passing its requests to the stations, and
-what's printed; that shifting the requests by some beats just shifts the signals; and that at the
-default quorum, officials who each ask once get one signal. The tests also compare a fleet of four with
-an all-seeing umpire, under generated lies.
+- The stations keep the rules on each beat against anything at all that one faulty station sends, and
+  not just the faults above, as long as healthy stations' messages arrive before the next beat
+  (src/fleet.stet). On real boats, that's an assumption.
+- In the simulator they always do arrive. Of one sender's messages between two beats, a station gets
+  the last to arrive, and of those that tie, the last that was sent (src/network.stet).
+- A scenario is only accepted if it has four or more stations, faults at one of them at most, a quorum
+  of two or more that the rest can make without it, and a delay below a beat (src/scenario.stet).
+
+The proofs begin at the scenario as it was read, and stop at the beats that the simulation reports.
+They promise nothing of the faulty station's signals. Nor do they rule out a panic: overflows and
+indexes that the compiler can't prove safe are checked at run time.
+
+## What's only tested
+
+- That a scenario's text is read as it was meant, with its defaults, and that a good one is accepted.
+- That each fault does what the table says, that the delays cover their range, and that `--seed`
+  chooses them.
+- What's printed, and the exit codes.
+- That no station needs the beat's number: shifting the requests by some beats just shifts the signals.
+- That at the default quorum, officials who each ask once get one signal.
+- Just when the liar's own vote counts. A fleet of four is compared with an all-seeing umpire, under
+  generated lies.
+
+The generated scenarios with faults have four to seven stations, of which any one may be faulty, or
+none. test/run.sh plays a fleet of 200, and a day's racing.
