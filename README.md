@@ -57,9 +57,9 @@ a minute.
 ## What's proved
 
 These hold of the simulation that the command runs, for every scenario that it accepts and every seed.
-They're the claims on `next` in src/simulation.stet, in the terms of src/rules.stet. An official is
-*waiting* from the first beat at or after their request until a signal answers it. A signal answers
-the requests for itself and those for a start, and no others.
+They're claimed in src/simulation.stet, in the terms of src/rules.stet. An official is *waiting* from
+the first beat at or after their request until a signal answers it. A signal answers the requests for
+itself and those for a start, and no others.
 
 - Every beat up to the last is reported, in order, with a signal or none for every station.
 - All healthy stations give the same signal on each beat, or none of them gives any.
