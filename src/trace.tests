@@ -94,3 +94,8 @@ test "what a faulty first station misses is still confirmed, and signaled by the
 
     """
 }
+
+test "it says so when a fault names only the faulty station" {
+  expect story(["until 0s", "at 0s D vanishes for D"])
+    == "beat 0 (0s)\n  D vanishes for no other station\n"
+}
