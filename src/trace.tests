@@ -1,3 +1,4 @@
+import ./regattas { Regatta, Seat, Tenths }
 import ./scenario { parse }
 import ./simulation { Simulation }
 
@@ -98,4 +99,30 @@ test "what a faulty first station misses is still confirmed, and signaled by the
 test "it says so when a fault names only the faulty station" {
   expect story(["until 0s", "at 0s D vanishes for D"])
     == "beat 0 (0s)\n  D vanishes for no other station\n"
+}
+
+// Returns what follows each word of a line that promises some stations.
+fn promised_in(line: Str) -> List<Text> {
+  words = line.replace("I ask for", "I request").replace(";", "").replace(":", "").words().list()
+  var promised = List<Text>()
+  for at, word in words {
+    if word is "for" | "from" | "at" | "tells" { promised.push(words[at + 1..].join(" ")) }
+  }
+
+  promised
+}
+
+test "every line says which stations it's about" (
+  regatta: Regatta,
+  asks: List<(Tenths, Seat, Signal)>,
+  seed: Int,
+) {
+  scenario = parse(regatta.script(regatta.requests(asks)))
+  for beat in Simulation.new(scenario, seed) {
+    for line in describe(scenario, beat).lines() {
+      for rest in promised_in(line) {
+        expect scenario.names.has(rest.cut(' ').0) or rest == "no other station"
+      }
+    }
+  }
 }
