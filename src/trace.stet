@@ -13,13 +13,13 @@ pub fn describe(scenario: Scenario, beat: Beat) -> Text {
   // Every healthy station confirms the same requests, so one can speak for them all.
   inbox = beat.inboxes[if scenario.faulty == 0 { 1 } else { 0 }]
   for signal in Signal.all {
-    origins = names_where(scenario.names, origin => is_confirmed(inbox, origin, signal))
-    if not origins.is_empty() { lines.push("confirmed: {signal.name} from {origins}") }
+    origins = names_where(scenario.names, at => is_confirmed(inbox, at, signal)) else continue
+    lines.push("confirmed: {signal.name} from {origins}")
   }
 
   for signal in Signal.all {
-    givers = names_where(scenario.names, at => beat.signals[at] == signal)
-    if not givers.is_empty() { lines.push("SIGNAL: {signal.name} at {givers}") }
+    givers = names_where(scenario.names, at => beat.signals[at] == signal) else continue
+    lines.push("SIGNAL: {signal.name} at {givers}")
   }
 
   if lines.is_empty() { return "" }
@@ -39,7 +39,8 @@ fn describe_event(names: [Text], event: Event) -> Text {
         :lagging(lag) => "lags {time.format_duration(lag)}"
       }
 
-      "{names[event.station]} {verb} for {names_where(names, at => at != event.station and targets.has(at))}"
+      others = names_where(names, at => at != event.station and targets.has(at))
+      "{names[event.station]} {verb} for {others else "no other station"}"
     }
   }
 }
@@ -62,18 +63,19 @@ fn describe_message(names: [Text], message: Message?) -> Text {
   var parts = List<Text>()
   for signal in Signal.all {
     if sent.announced.has(signal) { parts.push("I ask for {signal.name}") }
-    origins = names_where(names, origin => relays(sent, origin, signal))
-    if not origins.is_empty() { parts.push("I heard {signal.name} from {origins}") }
+    origins = names_where(names, origin => relays(sent, origin, signal)) else continue
+    parts.push("I heard {signal.name} from {origins}")
   }
 
   if parts.is_empty() { "nobody has asked" } else { parts.join("; ") }
 }
 
-fn names_where(names: [Text], is_wanted: fn(Int) -> Bool) -> Text {
+// Returns none if no station is wanted.
+fn names_where(names: [Text], is_wanted: fn(Int) -> Bool) -> Text? {
   var wanted = List<Str>()
   for at, name in names {
     if is_wanted(at) { wanted.push(name) }
   }
 
-  wanted.join(" ")
+  if wanted.is_empty() { none } else { wanted.join(" ") }
 }
