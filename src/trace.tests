@@ -54,6 +54,18 @@ test "it tells silence from a denial, and takes a healthy station's view" {
     """
 }
 
+test "it tells what the liar asks for apart from what it says it heard" {
+  told = story([
+    "until 2s",
+    "at 0s A requests recall",
+    "at 1s D requests postponement",
+    "at 1s D invents start for B",
+  ])
+  expect told.lines().has(
+    "  D tells B: I ask for postponement; I heard recall from A; I ask for start; I heard start from A B C D"
+  )
+}
+
 test "stations that are treated alike hear the same, when a late message ties with a fresh one" {
   expect story(["delay 0s", "until 6s", "at 0s D lags 1s", "at 5s D invents start"]) == """
     beat 0 (0s)
