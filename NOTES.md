@@ -12,6 +12,8 @@
 - **What becomes of a start that loses?** It's canceled, and not put off: a postponement or a recall
   wipes out every start request made before it. A recall that loses is given on the next beat, if it
   still has its quorum. It may not, if it needed the liar's vote and the liar takes that back.
+- **May the liar's vote decide which signal wins?** It may. If a higher signal is one official short,
+  the liar can complete it, and so cancel a start that has a full quorum, or put a recall off by a beat.
 
 ## Rules that must always hold
 These hold with four or more stations, of which at most one is faulty, as long as a message between
@@ -20,8 +22,8 @@ healthy stations arrives before the next beat.
 1. All healthy stations give the same signal on exactly the same beat.
 2. A faulty station alone can never cause a start, or any other signal.
 3. When a start and a postponement are agreed on the same beat, the postponement wins everywhere.
-4. Once enough officials at healthy stations have asked, a faulty station can't block or delay the
-   answer.
+4. Once enough officials at healthy stations have asked, their signal or one that outranks it is given
+   two beats later, whatever a faulty station does.
 5. No request is used twice, and none is forgotten until a signal answers it.
 6. No station needs to know the beat's number.
 

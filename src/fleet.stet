@@ -145,7 +145,7 @@ pub fn Fleet.beat(edit self, inboxes: [Inbox], requests: [Signals]) -> List<Sign
     }
   }
 
-  // The liar can't block or delay a signal. One beat after a quorum of healthy stations hold a
+  // The liar can't keep the fleet silent. One beat after a quorum of healthy stations hold a
   // request, it has been answered or is underway for all of them…
   claim every at, given in result {
     every request: Signal {

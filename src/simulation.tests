@@ -51,6 +51,20 @@ test "a recall that lost, and had needed the liar's vote, is only given if that 
   expect healthy_give(tie + ["at 1s D recovers"], [(2, :postponement)])
 }
 
+test "the liar's vote for a postponement can cancel a start, or put a recall off by a beat" {
+  signal = each(Signal.start, Signal.recall)
+  asks = ["A", "B", "C"].map(name => "at 10s {name} requests {signal.name}")
+    + ["A", "B"].map(name => "at 0s {name} requests postponement")
+  expect healthy_give(asks, [(12, signal)])
+
+  lied_to = asks + ["at 10s D invents postponement"]
+  if signal == :start {
+    expect healthy_give(lied_to, [(12, :postponement)])
+  } else {
+    expect healthy_give(lied_to, [(12, :postponement), (13, :recall)])
+  }
+}
+
 test "a lagging station's request counts from when it arrives" {
   expect healthy_give(two_ask + ["delay 0s", "at 0s D lags 4s", "at 5s D requests start"], [
     (11, :start),
