@@ -1,12 +1,17 @@
 # Notes
 
 ## Open questions about the spec
+- **Does a request lapse?** No, and that can cause a false start. A request stands until a signal
+  answers it, and can't be withdrawn, so one that comes after its signal counts toward the next. These
+  add up. If four officials ask five seconds apart for each race, the third race starts on the first
+  official's request, and starts again 15 seconds later. And once the leftovers are one short of a
+  quorum, a liar can set off a start whenever it likes. A request could instead lapse after some time,
+  or be ignored for a while after its signal. Either needs a length of time from the committee.
 - **How many officials are "enough"?** It's a setting, the quorum, from 2 to one less than the number
   of stations. A liar counts toward it, so it can stand in for one official, but never for more. The
   default (3 of 4, 4 of 5, 4 of 6, 5 of 7) is the least at which officials who each ask once can't get
-  two starts. With a lower one, those who ask after the signal may be enough for another.
-- **Does a request lapse?** No. It stands until a signal answers it, and can't be withdrawn. So one
-  that comes just after its signal counts toward the next.
+  two starts, unless requests are left over from an earlier race. With a lower one, those who ask after
+  the signal may be enough for another.
 - **Where does a recall rank?** Below a postponement and above a start. It needs no earlier start,
   since that's for the officials to judge.
 - **What becomes of a start that loses?** It's canceled, and not put off: a postponement or a recall

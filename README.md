@@ -41,6 +41,9 @@ until another takes its place.
 | `vanishes` | neither sends nor receives |
 | `recovers` | is honest again, though it still counts as the faulty one |
 
+A request never lapses. One that comes after its signal counts toward the next, and over several races
+such leftovers can cause an extra start. NOTES.md has an example.
+
 ## How it works
 
 With no agreed beat number, the stations can't pick a beat on which to agree. So they begin a new
@@ -94,7 +97,7 @@ indexes that the compiler can't prove safe are checked at run time.
   chooses them.
 - What's printed, and the exit codes.
 - That no station needs the beat's number: shifting the requests by some beats just shifts the signals.
-- That at the default quorum, officials who each ask once get one signal.
+- That at the default quorum, officials who each ask once in the whole run get one signal.
 - Just when the liar's own vote counts. A fleet of four is compared with an all-seeing umpire, under
   generated lies.
 

@@ -71,6 +71,35 @@ test "a lagging station's request counts from when it arrives" {
   ])
 }
 
+// Whether requests should lapse is an open question in NOTES.md. These two show what's at stake.
+test "requests that come after their start add up, until a race gets two starts" {
+  var asks = List<Text>()
+  for race in 0..3 {
+    for turn, name in ["A", "B", "C", "D"] {
+      asks.push("at {race * 600 + turn * 5}s {name} requests start")
+    }
+  }
+
+  logs = play(parse("stations A B C D\n{asks.join("\n")}"), 1)
+  expect logs.all(log => log == [(12, :start), (607, :start), (1202, :start), (1217, :start)])
+}
+
+test "requests that are left over let the liar choose the moment of a start" {
+  asks: List<Text> = [
+    "at 0s D invents start",
+    "at 0s A requests start",
+    "at 0s B requests start",
+    "at 3s C requests start",
+    "at 10s A requests start",
+    "at 11s D recovers",
+    "at 13s B requests start",
+    "at 13s C requests start",
+  ]
+  races = [(2, Signal.start), (12, Signal.start)]
+  expect healthy_give(asks, races)
+  expect healthy_give(asks + ["at 25s D invents start"], races + [(27, Signal.start)])
+}
+
 test "a vanished station misses the signals until it recovers" {
   asks = ["A", "B", "C"].map(name => "at 1s {name} requests start\nat 9s {name} requests recall")
   logs = play(parse("stations A B C D\nat 0s D vanishes\nat 6s D recovers\n{asks.join("\n")}"), 1)
