@@ -22,7 +22,8 @@
 
 ## Rules that must always hold
 These hold with four or more stations, of which at most one is faulty, as long as a message between
-healthy stations arrives before the next beat.
+healthy stations arrives before the next beat, and nobody can send under another's name. A station that
+restarts counts as the faulty one.
 
 1. All healthy stations give the same signal on exactly the same beat.
 2. A faulty station alone can never cause a start, or any other signal.

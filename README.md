@@ -67,7 +67,8 @@ itself and those for a start, and no others.
 - Every beat up to the last is reported, in order, with a signal or none for every station.
 - All healthy stations give the same signal on each beat, or none of them gives any.
 - A signal is only given if officials at healthy stations have waited two beats for it: a full quorum
-  of them, or one fewer if there's a faulty station. So a faulty station alone can't cause a start.
+  of them, or one fewer if there's a faulty station. So a faulty station alone can't cause a start,
+  though the requests that it completes may be of any age.
 - No signal is given again, and no start follows another signal, unless an official at a healthy
   station has asked for it since.
 - Once a quorum of officials at healthy stations have waited two beats, their signal or one that
@@ -79,10 +80,12 @@ itself and those for a start, and no others.
 They rest on three more proofs:
 
 - The stations keep the rules on each beat against anything at all that one faulty station sends, and
-  not just the faults above, as long as healthy stations' messages arrive before the next beat
-  (src/fleet.stet). On real boats, that's an assumption.
-- In the simulator they always do arrive. Of one sender's messages between two beats, a station gets
-  the last to arrive, and of those that tie, the last that was sent (src/network.stet).
+  not just the faults above (src/fleet.stet). That assumes three things, which real boats would have to
+  provide: healthy stations' messages arrive before the next beat, nobody can send under another's
+  name, and the healthy stations begin together, with one quorum and one list of stations, and never
+  restart.
+- In the simulator all three hold. Of one sender's messages between two beats, a station gets the last
+  to arrive, and of those that tie, the last that was sent (src/network.stet).
 - A scenario is only accepted if it has four or more stations, faults at one of them at most, a quorum
   of two or more that the rest can make without it, and a delay below a beat (src/scenario.stet).
 
