@@ -19,6 +19,10 @@
   still has its quorum. It may not, if it needed the liar's vote and the liar takes that back.
 - **May the liar's vote decide which signal wins?** It may. If a higher signal is one official short,
   the liar can complete it, and so cancel a start that has a full quorum, or put a recall off by a beat.
+- **Should a run wait for the faulty station?** It doesn't. With no `until`, it ends three beats after
+  the last event, which is enough for healthy stations' requests. A signal that needs a lagging or
+  babbling station's vote may come later, and is then missed with no warning. The run could instead be
+  extended by the longest lag.
 
 ## Rules that must always hold
 These hold with four or more stations, of which at most one is faulty, as long as a message between

@@ -15,8 +15,8 @@ prints each station's signals:
 
 `--trace` first tells what happened on each beat: the requests, the lies, and what was confirmed.
 `--seed N` chooses other delays and other babble. With no file, it reads standard input. It exits
-with 1 for a mistake in the scenario, 2 for a bad option or an unreadable file, and 3 if output was
-lost.
+with 1 for a mistake in the scenario, 2 for a bad option or an unreadable file, and 3 if the table or
+the trace couldn't be written.
 
 ## Scenarios
 

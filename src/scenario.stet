@@ -50,8 +50,8 @@ pub fn Mistake.describe(self) -> Text {
   if @line_number is some(number) { "line {number}: {@message}" } else { @message }
 }
 
-// The most that a request takes: two beats, and one more if a recall has to wait for a
-// postponement.
+// The most that healthy stations' requests take: two beats, and one more if a recall has to wait
+// for a postponement.
 const beats_to_settle = 3
 
 // What the lines so far have said.
