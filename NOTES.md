@@ -33,7 +33,7 @@ restarts counts as the faulty one.
 2. A faulty station alone can never cause a start, or any other signal.
 3. When a start and a postponement are agreed on the same beat, the postponement wins everywhere.
 4. Once enough officials at healthy stations have asked, their signal or one that outranks it is given
-   two beats later, whatever a faulty station does.
+   within two beats, whatever a faulty station does.
 5. No request is used twice, and none is forgotten until a signal answers it.
 6. No station needs to know the beat's number.
 
