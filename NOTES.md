@@ -7,18 +7,6 @@
   official's request, and starts again 15 seconds later. And once the leftovers are one short of a
   quorum, a liar can set off a start whenever it likes. A request could instead lapse after some time,
   or be ignored for a while after its signal. Either needs a length of time from the committee.
-- **How many officials are "enough"?** It's a setting, the quorum, from 2 to one less than the number
-  of stations. A liar counts toward it, so it can stand in for one official, but never for more. The
-  default (3 of 4, 4 of 5, 4 of 6, 5 of 7) is the least at which officials who each ask once can't get
-  two starts, unless requests are left over from an earlier race. With a lower one, those who ask after
-  the signal may be enough for another.
-- **Where does a recall rank?** Below a postponement and above a start. It needs no earlier start,
-  since that's for the officials to judge.
-- **What becomes of a start that loses?** It's canceled, and not put off: a postponement or a recall
-  wipes out every start request made before it. A recall that loses is given on the next beat, if it
-  still has its quorum. It may not, if it needed the liar's vote and the liar takes that back.
-- **May the liar's vote decide which signal wins?** It may. If a higher signal is one official short,
-  the liar can complete it, and so cancel a start that has a full quorum, or put a recall off by a beat.
 - **Should a run wait for the faulty station?** It doesn't. With no `until`, it ends three beats after
   the last event, which is enough for healthy stations' requests. A signal that needs a lagging or
   babbling station's vote may come later, and is then missed with no warning. The run could instead be
@@ -38,6 +26,16 @@ restarts counts as the faulty one.
 6. No station needs to know the beat's number.
 
 ## Other rules
+- "Enough" officials is a setting, the quorum, from 2 to one less than the number of stations. A liar
+  counts toward it, so it can stand in for one official, but never for more. The default (3 of 4, 4 of
+  5, 4 of 6, 5 of 7) is the least at which officials who each ask once can't get two starts. With a
+  lower one, those who ask after the signal may be enough for another.
+- A recall ranks below a postponement and above a start. It needs no earlier start, since that's for
+  the officials to judge.
+- A start that loses is canceled, and not put off: a postponement or a recall wipes out every start
+  request made before it. A recall that loses is given on the next beat only if it has its quorum then.
+- The liar may cast the last vote for a higher signal, and so cancel a start that has a full quorum, or
+  make a recall lose.
 - The simulator numbers beats from 0, at time 0s. An event takes effect on the first beat at or after
   its time, and events at the same time go in the order of their lines. Those after the last beat never
   happen.
