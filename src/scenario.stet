@@ -4,7 +4,7 @@ import time
 import ./agreement { min_stations }
 import ./faults { Conduct }
 import ./signals { Signal }
-import ./station { Quorum }
+import ./station { Beats, Quorum }
 
 // Only this module can make one, so these claims hold of every scenario that's played.
 pub type Scenario {
@@ -13,6 +13,8 @@ pub type Scenario {
   pub readonly beat: Duration,
   // The longest that a message between healthy stations takes.
   pub readonly max_delay: Duration,
+  // How many more beats a request counts for, after the first on which it does.
+  pub readonly lapse: Beats,
   // The simulator numbers the beats from 0. The stations never learn these numbers.
   pub readonly last_beat: Int,
   pub readonly faulty: Int?,
@@ -60,6 +62,7 @@ type Draft {
   quorum: Quorum? = none,
   beat: Duration? = none,
   max_delay: Duration? = none,
+  lapse: Duration? = none,
   until: Duration? = none,
   faulty: Int? = none,
   events: List<Event> = [],
@@ -107,6 +110,7 @@ fn Draft.add(edit self, words: [Str]) {
     ["quorum", word] => set_once(edit @quorum, "quorum", parse_quorum(word, @names.size))
     ["beat", word] => set_once(edit @beat, "beat", parse_time(word))
     ["delay", word] => set_once(edit @max_delay, "delay", parse_time(word))
+    ["lapse", word] => set_once(edit @lapse, "lapse", parse_time(word))
     ["until", word] => set_once(edit @until, "until", parse_time(word))
     ["at", when, name, ..] => @add_event(Event {
       time: parse_time(when),
@@ -114,7 +118,7 @@ fn Draft.add(edit self, words: [Str]) {
       action: @parse_action(words[3..]),
     })
     else => fail Mistake {
-      message: "expected `quorum N`, `beat TIME`, `delay TIME`, `until TIME` or `at TIME STATION ACTION`",
+      message: "expected `quorum N`, `beat TIME`, `delay TIME`, `lapse TIME`, `until TIME` or `at TIME STATION ACTION`",
     }
   }
 }
@@ -195,6 +199,9 @@ fn default_quorum(station_count: Size) -> Quorum {
   (station_count + 1) / 2 + 1
 }
 
+// Rounds up, so this is also the number of the first beat at or after a time.
+fn beats_in(length: Duration, beat: Duration) -> Beats { length.micros().ceil_div(beat.micros()) }
+
 fn Draft.finish(self) -> Scenario {
   beat = @beat else 1s
   max_delay = @max_delay else beat / 2
@@ -204,15 +211,16 @@ fn Draft.finish(self) -> Scenario {
     fail Mistake { message: "the beat must be longer than the delay" }
   }
 
+  lapse = beats_in(@lapse else 30s, beat)
   events = @events.sorted_by(event => event.time)
   last_beat = match @until {
     some(until) => until / beat
-    none => (events.last()?.time else 0s).micros().ceil_div(beat.micros()) + beats_to_settle
+    none => beats_in(events.last()?.time else 0s, beat) + beats_to_settle
   }
 
   // A Duration stops growing at about 36,000 years, and the beats would then run together.
   if beat * (last_beat + 1) / beat <= last_beat { fail Mistake { message: "the run is too long" } }
 
   quorum = @quorum else default_quorum(@names.size)
-  Scenario { names: @names, quorum, beat, max_delay, last_beat, faulty: @faulty, events }
+  Scenario { names: @names, quorum, beat, max_delay, lapse, last_beat, faulty: @faulty, events }
 }

@@ -8,6 +8,7 @@ test "a scenario has defaults for everything but its stations" {
     quorum: 3,
     beat: 1s,
     max_delay: 500ms,
+    lapse: 30,
     last_beat: 3,
     faulty: none,
     events: [],
@@ -24,6 +25,12 @@ test "the defaults follow the size of the fleet and the length of a beat" {
 test "settings, comments and blank lines" {
   scenario = parse("# A race.\n\n{four}quorum 2  # the least\r\nbeat 2s\ndelay 0s\nuntil 1m1s")
   expect (scenario.quorum, scenario.beat, scenario.max_delay, scenario.last_beat) == (2, 2s, 0s, 30)
+}
+
+test "the lapse is rounded up to whole beats, wherever the beat is set" {
+  lapses = ["0s", "1us", "2s", "2000001us", "5s", "1m"]
+  expect lapses.map(lapse => parse("{four}lapse {lapse}\nbeat 2s").lapse) == [0, 1, 1, 2, 3, 30]
+  expect ["100ms", "7s", "1h"].map(beat => parse("{four}beat {beat}").lapse) == [300, 5, 1]
 }
 
 test "events are put in order of time, and the run goes on until the last has settled" {
@@ -98,6 +105,9 @@ test "a line that can't be understood is refused" {
   expect is_refused("stations A B C D\u{1b}", 1, "control characters")
   expect is_refused("{four}{each(four, "quorum", "at 1s")}", 2, "expected `quorum N`")
   expect is_refused("{four}beat 1s\nbeat 2s", 3, "beat is set twice")
+  expect is_refused("{four}lapse 10s\nlapse 10s", 3, "lapse is set twice")
+  expect is_refused("{four}lapse {each("-1s", "never")}", 2, "expected a time")
+  expect is_refused("{four}{each("lapse", "lapse 1s 2s")}", 2, "`lapse TIME`")
   expect is_refused("{four}at 1s A lags -1s", 2, "expected a time")
   expect is_refused("{four}at {each("-1s", "soon", "99999y")} A babbles", 2, "expected a time")
   expect is_refused(

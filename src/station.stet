@@ -9,6 +9,9 @@ import ./signals { Signal, Signals, answers }
 // How many stations have to ask for a signal. With fewer than two, a liar could do it alone.
 pub type Quorum = Int where it >= 2
 
+// A length of time, in beats.
+pub type Beats = Int where it >= 0
+
 pub type Station {
   pub readonly quorum: Quorum,
   // What this station's official has asked for, and no signal has answered yet.
