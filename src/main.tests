@@ -51,6 +51,46 @@ test "the examples print what they should" with scenarios {
   })
 }
 
+// Plays these lines with four stations, and expects just this to be printed.
+fn expect_printed(lines: [Str], stdout: Str, options: Str = "") {
+  input = "stations A B C D\n{lines.join("\n")}\n"
+  with_tool(() => {
+    expect run_command(options, input) == CommandResult { stdout }
+  })
+}
+
+test "three races get three starts, though one official asks too late for each" with scenarios {
+  var asks = List<Text>()
+  for seconds in [0, 300, 600] {
+    for turn, name in ["A", "B", "C", "D"] {
+      asks.push("at {seconds + turn * 5}s {name} requests start")
+    }
+  }
+
+  expect_printed(asks, """
+    beat    time  A      B      C      D
+      12     12s  start  start  start  start
+     312   5m12s  start  start  start  start
+     612  10m12s  start  start  start  start
+
+    """)
+}
+
+test "the liar can't make a start out of requests that are hours old" with scenarios {
+  lines = [
+    "at 0s A requests start",
+    "at 1h B requests start",
+    "at 2h D invents start",
+    "at 2h10m A requests start",
+    "at 2h10m20s C requests start",
+  ]
+  expect_printed(lines, """
+    beat      time  A      B      C      D (faulty)
+    7822  2h10m22s  start  start  start  start
+
+    """)
+}
+
 // The claims stop at the simulation's beats, and this follows them to what's printed.
 test "the table has each station's signals under its name, and nothing else" (
   regatta: Regatta,
