@@ -19,25 +19,49 @@ pub spec fn asks(scenario: Scenario, beat: Int, origin: Int, request: Signal) ->
   }
 }
 
-// Says whether the official at a healthy station has asked, and no signal has answered since.
+// Says whether the official at a healthy station asked on this beat, and no signal has answered
+// since.
+pub spec fn is_unanswered(
+  scenario: Scenario,
+  history: [Signal?],
+  asked: Int,
+  origin: Int,
+  request: Signal,
+) -> Bool {
+  origin != scenario.faulty
+    and 0 <= asked < history.size
+    and asks(scenario, asked, origin, request)
+    and every beat in asked..history.size { not answers(history[beat], request) }
+}
+
+// Says whether that official has a request that counts on a beat to come, unless a signal answers
+// it first.
+pub spec fn counts_on(
+  scenario: Scenario,
+  history: [Signal?],
+  beat: Int,
+  origin: Int,
+  request: Signal,
+) -> Bool {
+  any asked in 0..history.size {
+    is_unanswered(scenario, history, asked, origin, request)
+      and asked + 2 <= beat <= asked + scenario.lapse + 2
+  }
+}
+
+// Says whether an official's request counts on the next beat.
+pub spec fn is_due(scenario: Scenario, history: [Signal?], origin: Int, request: Signal) -> Bool {
+  counts_on(scenario, history, history.size, origin, request)
+}
+
+// Says whether it's to count on the beat after that, for which its station has to announce it now.
 pub spec fn is_waiting(
   scenario: Scenario,
   history: [Signal?],
   origin: Int,
   request: Signal,
 ) -> Bool {
-  if history.size == 0 or origin == scenario.faulty { return false }
-  last = history.size - 1
-  (is_waiting(scenario, history[..last], origin, request) or asks(scenario, last, origin, request))
-    and not answers(history[last], request)
-}
-
-// Says whether, on the next beat, that official will have waited for two beats or more.
-pub spec fn is_due(scenario: Scenario, history: [Signal?], origin: Int, request: Signal) -> Bool {
-  last = history.size - 1
-  last >= 0
-    and is_waiting(scenario, history[..last], origin, request)
-    and not answers(history[last], request)
+  counts_on(scenario, history, history.size + 1, origin, request)
 }
 
 pub spec fn due_count(scenario: Scenario, history: [Signal?], request: Signal) -> Int {
@@ -54,44 +78,11 @@ pub spec fn is_asked_between(scenario: Scenario, after: Int, until: Int, request
   }
 }
 
-// Says whether a beat answered these requests, or is the one before the run.
-spec fn is_clean_slate(history: [Signal?], beat: Int, request: Signal) -> Bool {
-  beat == -1 or (0 <= beat < history.size and answers(history[beat], request))
-}
-
-proof fn waiting_has_asked(
-  scenario: Scenario,
-  history: [Signal?],
-  origin: Int,
-  request: Signal,
-  since: Int,
-) {
-  require is_waiting(scenario, history, origin, request), is_clean_slate(history, since, request)
-  claim is_asked_between(scenario, since, history.size - 1, request)
-  decreases history.size
-
-  earlier = history[..history.size - 1]
-  if is_waiting(scenario, earlier, origin, request) {
-    waiting_has_asked(scenario, earlier, origin, request, since)
-  }
-}
-
-// A request that's due was made after every signal that would have answered it.
+// A request that's due is recent, and was made after every signal that would have answered it.
 pub proof fn due_was_asked(scenario: Scenario, history: [Signal?], request: Signal) {
   require due_count(scenario, history, request) > 0
-  claim is_asked_between(scenario, -1, history.size - 2, request)
+  claim is_asked_between(scenario, history.size - scenario.lapse - 3, history.size - 2, request)
   claim every beat, given in history {
     if answers(given, request) { is_asked_between(scenario, beat, history.size - 2, request) }
-  }
-
-  stations = range_list(0, scenario.names.size)
-  if stations.first_where(at => is_due(scenario, history, at, request)) is some(origin) {
-    earlier = history[..history.size - 1]
-    waiting_has_asked(scenario, earlier, origin, request, -1)
-    prove every beat, given in history {
-      if answers(given, request) { is_asked_between(scenario, beat, history.size - 2, request) }
-    } by {
-      waiting_has_asked(scenario, earlier, origin, request, beat)
-    }
   }
 }

@@ -111,8 +111,8 @@ pub Simulation is Iterator {
       @history == old @history + [beat.signals[first_healthy(@scenario.faulty)]]
     }
 
-    // A signal takes a quorum of officials who have waited two beats for it, of whom the liar can
-    // stand in for one.
+    // A signal takes a quorum of officials whose requests are within their time, of whom the liar
+    // can stand in for one.
     claim if result is some(beat) {
       every at, given in beat.signals {
         if at != @scenario.faulty and given is some(signal) {
@@ -122,12 +122,13 @@ pub Simulation is Iterator {
       }
     }
 
-    // A faulty station alone never causes a signal: some line of the scenario has an official at a
-    // healthy station ask for it, two beats earlier or more.
+    // Neither a faulty station nor old requests can cause a signal that nobody wants: some line of
+    // the scenario has an official at a healthy station ask for it, two beats earlier or up to a
+    // lapse before that.
     claim if result is some(beat) {
       every at, given in beat.signals {
         if at != @scenario.faulty and given is some(signal) {
-          is_asked_between(@scenario, -1, beat.number - 2, signal)
+          is_asked_between(@scenario, beat.number - @scenario.lapse - 3, beat.number - 2, signal)
         }
       }
     }
@@ -143,8 +144,8 @@ pub Simulation is Iterator {
       }
     }
 
-    // Once a quorum of officials at healthy stations have waited two beats, they get their signal
-    // or one that outranks it, whatever the liar does.
+    // A quorum of requests at healthy stations that are within their time get their signal, or
+    // one that outranks it, whatever the liar does.
     claim if result is some(beat) {
       every at, given in beat.signals {
         every request: Signal {

@@ -1,3 +1,4 @@
+import ./agreement { is_confirmed }
 import ./regattas { Regatta, Seat, Size4To7, Tenths }
 import ./scenario { parse }
 
@@ -213,6 +214,37 @@ fn asked_after(seconds: Int, asks: [(Tenths, Size4To7, Signal)]) -> Scenario {
     )) => "at {seconds * 1000 + tenths * 100}ms S{boat} requests {signal.name}"
   )
   parse("stations S4 S5 S6 S7\nquorum 2\n{lines.join("\n")}")
+}
+
+test "a request is confirmed from two beats after it's made until it lapses or is answered" (
+  regatta: Regatta,
+  asks: List<(Tenths, Seat, Signal)>,
+  lapse: Tenths,
+  seed: Int,
+) {
+  scenario = troubled(regatta, ["quorum 3", "lapse {lapse * 100}ms"] + regatta.requests(asks))
+  witness = regatta.healthy()[0]
+
+  // A faulty station that has no troubles tells the truth, so its requests are held to this too.
+  truthful = if regatta.troubles.is_empty() { regatta.stations() } else { regatta.healthy() }
+  var unanswered =
+    asks.map(((when, seat, signal)) => (when.ceil_div(10), seat % regatta.size, signal))
+  for beat in Simulation.new(scenario, seed) {
+    counting = unanswered
+      .filter(((made, _, _)) => made + 2 <= beat.number <= made + lapse.ceil_div(10) + 2)
+      .map(((_, origin, signal)) => (origin, signal))
+    for origin in truthful {
+      for signal in Signal.all {
+        expect is_confirmed(beat.inboxes[witness], origin, signal) == counting.has((origin, signal))
+      }
+    }
+
+    if beat.signals[witness] is some(given) {
+      unanswered.retain(
+        ((made, _, signal)) => made > beat.number or (signal != given and signal != :start)
+      )
+    }
+  }
 }
 
 // This model of the faults and the network works from the regatta, and not from the scenario.
