@@ -1,12 +1,6 @@
 # Notes
 
 ## Open questions about the spec
-- **Does a request lapse?** No, and that can cause a false start. A request stands until a signal
-  answers it, and can't be withdrawn, so one that comes after its signal counts toward the next. These
-  add up. If four officials ask five seconds apart for each race, the third race starts on the first
-  official's request, and starts again 15 seconds later. And once the leftovers are one short of a
-  quorum, a liar can set off a start whenever it likes. A request could instead lapse after some time,
-  or be ignored for a while after its signal. Either needs a length of time from the committee.
 - **Should a run wait for the faulty station?** It doesn't. With no `until`, it ends three beats after
   the last event, which is enough for healthy stations' requests. A signal that needs a lagging or
   babbling station's vote may come later, and is then missed with no warning. The run could instead be
@@ -20,10 +14,11 @@ restarts counts as the faulty one.
 1. All healthy stations give the same signal on exactly the same beat.
 2. A faulty station alone can never cause a start, or any other signal.
 3. When a start and a postponement are agreed on the same beat, the postponement wins everywhere.
-4. Once enough officials at healthy stations have asked, their signal or one that outranks it is given
-   within two beats, whatever a faulty station does.
-5. No request is used twice, and none is forgotten until a signal answers it.
-6. No station needs to know the beat's number.
+4. On any beat when a quorum of requests at healthy stations count, their signal or one that outranks
+   it is given, whatever a faulty station does.
+5. A request that takes effect at a healthy station on beat R counts on beats R+2 to R+L+2, and on no
+   others, where L is the lapse in beats. It stops once a signal answers it, so none is used twice.
+6. No station needs a clock, or to know the beat's number.
 
 ## Other rules
 - "Enough" officials is a setting, the quorum, from 2 to one less than the number of stations. A liar
@@ -33,9 +28,12 @@ restarts counts as the faulty one.
 - A recall ranks below a postponement and above a start. It needs no earlier start, since that's for
   the officials to judge.
 - A start that loses is canceled, and not put off: a postponement or a recall wipes out every start
-  request made before it. A recall that loses is given on the next beat only if it has its quorum then.
+  request made before it. A recall that loses is given on the next beat only if it has its quorum then,
+  and its requests get no extra time.
 - The liar may cast the last vote for a higher signal, and so cancel a start that has a full quorum, or
   make a recall lose.
+- The faulty station's true requests lapse like any others. What it tells the rest is up to its fault,
+  so a lie doesn't lapse, and a lagging station's request begins and stops counting that much later.
 - The simulator numbers beats from 0, at time 0s. An event takes effect on the first beat at or after
   its time, and events at the same time go in the order of their lines. Those after the last beat never
   happen.

@@ -24,6 +24,7 @@ the trace couldn't be written.
     quorum 3                              # how many have to ask (NOTES.md has the default)
     beat 1s                               # the default
     delay 800ms                           # the longest, below a beat; half of one by default
+    lapse 30s                             # the default, for how long a request lasts
     until 30s                             # by default, three beats after the last event
     at 0s Safety invents start for Pin Mark
     at 2.4s Committee requests start      # or postponement, or recall
@@ -41,8 +42,10 @@ until another takes its place.
 | `vanishes` | neither sends nor receives |
 | `recovers` | is honest again, though it still counts as the faulty one |
 
-A request never lapses. One that comes after its signal counts toward the next, and over several races
-such leftovers can cause an extra start. NOTES.md has an example.
+A request counts two beats after it takes effect, and then for the `lapse`, rounded up to whole beats,
+unless a signal answers it first. So officials make a quorum only if they ask within a lapse of each
+other, and with `lapse 0s`, on the same beat. Asking again renews a request, but a station is still one
+vote. A request that comes after its signal counts toward another until it lapses.
 
 ## How it works
 
@@ -50,32 +53,34 @@ With no agreed beat number, the stations can't pick a beat on which to agree. So
 agreement on every beat. Each takes two rounds: every station announces its requests, and then relays
 what it heard from the others. A request counts once two other stations have relayed it. Every healthy
 station thus ends the same agreement on the same beat with the same count, and signals if that makes a
-quorum.
+quorum. A station counts down the beats that each of its own requests has left, and then stops
+announcing it, so it lapses everywhere on the same beat.
 
-src/station.stet, agreement.stet and signals.stet are all that a boat would run. src/fleet.stet states
-the rules for one beat of the whole regatta, and the rest is the simulator. A beat's work grows with
-the cube of the number of stations: a start among 300 takes a second to simulate, and among 1,000 half
-a minute.
+src/station.stet, standing.stet, agreement.stet and signals.stet are all that a boat would run.
+src/fleet.stet states the rules for one beat of the whole regatta, and the rest is the simulator. A
+beat's work grows with the cube of the number of stations: a start among 300 takes a second to
+simulate, and among 1,000 half a minute.
 
 ## What's proved
 
 These hold of the simulation that the command runs, for every scenario that it accepts and every seed.
-They're claimed in src/simulation.stet, in the terms of src/rules.stet. An official is *waiting* from
-the first beat at or after their request until a signal answers it. A signal answers the requests for
-itself and those for a start, and no others.
+They're claimed in src/simulation.stet, in the terms of src/rules.stet. A request takes effect on the
+first beat at or after it's made, R. It *counts* on beats R+2 to R+L+2, where L is the lapse in beats,
+until a signal answers it. A signal answers the requests for itself and those for a start, and no
+others.
 
 - Every beat up to the last is reported, in order, with a signal or none for every station.
 - All healthy stations give the same signal on each beat, or none of them gives any.
-- A signal is only given if officials at healthy stations have waited two beats for it: a full quorum
-  of them, or one fewer if there's a faulty station. So a faulty station alone can't cause a start,
-  though the requests that it completes may be of any age.
+- A signal is only given on a beat when requests for it count at healthy stations: at a full quorum of
+  them, or one fewer if there's a faulty station. So a faulty station alone can't cause a start, and a
+  request at a healthy station plays no part once it has lapsed.
 - No signal is given again, and no start follows another signal, unless an official at a healthy
   station has asked for it since.
-- Once a quorum of officials at healthy stations have waited two beats, their signal or one that
-  outranks it is given on that beat. A postponement outranks a recall, and a recall outranks a start.
+- When requests count at a quorum of healthy stations, their signal or one that outranks it is given on
+  that beat. A postponement outranks a recall, and a recall outranks a start.
 - If any healthy station finds a postponement agreed, every healthy station gives it on that beat,
   whatever else is agreed, and nobody is left waiting for a start.
-- A healthy station holds a request just while its official is waiting.
+- A healthy station holds a request just from beat R to beat R+L, or until it's answered.
 
 They rest on three more proofs:
 
@@ -96,11 +101,13 @@ indexes that the compiler can't prove safe are checked at run time.
 ## What's only tested
 
 - That a scenario's text is read as it was meant, with its defaults, and that a good one is accepted.
+- That the lapse is rounded up to whole beats, and that the faulty station's true requests lapse too.
 - That each fault does what the table says, that the delays cover their range, and that `--seed`
   chooses them.
 - What's printed, and the exit codes.
 - That no station needs the beat's number: shifting the requests by some beats just shifts the signals.
-- That at the default quorum, officials who each ask once in the whole run get one signal.
+- That at the default quorum, officials who each ask once in the whole run, within a lapse of each
+  other, get one signal.
 - Just when the liar's own vote counts. A fleet of four is compared with an all-seeing umpire, under
   generated lies.
 

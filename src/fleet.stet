@@ -6,11 +6,13 @@ import ./agreement {
   Inbox, Message, confirmed_count, is_witness, min_stations, relays, witness_count,
 }
 import ./signals { Signal, Signals, answers }
+import ./standing { Beats, Standing }
 import ./station { Quorum, Station }
 
 pub type Fleet {
   pub readonly stations: List<Station>,
   pub readonly quorum: Quorum,
+  pub readonly lapse: Beats,
   // The position of the faulty station, if there is one. It has a Station like the others, which
   // works out what it should have said, but nothing is assumed about what it does say.
   pub readonly faulty: Int?,
@@ -18,7 +20,7 @@ pub type Fleet {
   claim @stations.size >= min_stations
   claim every at, station in @stations {
     if at != @faulty {
-      station.quorum == @quorum and station.heard.size == @stations.size
+      station.quorum == @quorum and station.lapse == @lapse and station.heard.size == @stations.size
     }
   }
   // Healthy stations relay the same thing about each healthy station.
@@ -27,12 +29,6 @@ pub type Fleet {
       if at != @faulty and origin != @faulty {
         station.heard[origin] == @stations[first_healthy(@faulty)].heard[origin]
       }
-    }
-  }
-  // Only a request that stands is ever underway.
-  claim every origin, station in @stations {
-    every request: Signal {
-      if @is_underway(origin, request) { station.standing.has(request) }
     }
   }
 
@@ -61,12 +57,13 @@ pub spec fn Fleet.underway_count(self, request: Signal) -> Int {
   range_list(0, @stations.size).count(origin => @is_underway(origin, request))
 }
 
-pub fn Fleet.new(size: Size, quorum: Quorum, faulty: Int?) -> Fleet {
+pub fn Fleet.new(size: Size, quorum: Quorum, lapse: Beats, faulty: Int?) -> Fleet {
   require size >= min_stations
   claim result.stations.size == size and result.quorum == quorum and result.faulty == faulty
-  claim every station in result.stations { station.standing == Signals {} }
+  claim result.lapse == lapse
+  claim every station in result.stations { station.standing == Standing {} }
 
-  Fleet { stations: List.filled(size, Station.new(quorum, size)), quorum, faulty }
+  Fleet { stations: List.filled(size, Station.new(quorum, lapse, size)), quorum, lapse, faulty }
 }
 
 // Says whether an inbox holds the latest message of every healthy station. The faulty station's
@@ -86,7 +83,7 @@ pub fn Fleet.beat(edit self, inboxes: [Inbox], requests: [Signals]) -> List<Sign
   require every at, inbox in inboxes { at == @faulty or @has_heard_healthy(inbox) }
   proved require every at, inbox in inboxes { at == @faulty or @has_heard(inbox) }
 
-  claim @quorum == old @quorum and @faulty == old @faulty
+  claim @quorum == old @quorum and @lapse == old @lapse and @faulty == old @faulty
   claim result.size == @stations.size == (old @stations).size
 
   // All healthy stations give the same signal, or none of them gives any.
@@ -96,28 +93,21 @@ pub fn Fleet.beat(edit self, inboxes: [Inbox], requests: [Signals]) -> List<Sign
     }
   }
 
-  // The liar can stand in for one official at most.
-  claim every at, given in result {
-    if at != @faulty and given is some(signal) {
-      (old self).standing_count(signal) >= if @faulty is none { @quorum } else { @quorum - 1 }
-    }
-  }
-
-  // So there's never a signal that no official at a healthy station is waiting for.
-  claim every at, given in result {
-    if at != @faulty and given is some(signal) {
-      any origin, station in old @stations { origin != @faulty and station.standing.has(signal) }
-    }
-  }
-
-  // Those officials' requests have to be underway, and a request is underway just when it has stood
-  // for a beat without an answer.
+  // A signal takes a quorum of requests that are underway, of which the liar can stand in for one.
   claim every at, given in result {
     if at != @faulty and given is some(signal) {
       (old self).underway_count(signal) >= if @faulty is none { @quorum } else { @quorum - 1 }
     }
   }
 
+  // So there's never a signal that no official at a healthy station is waiting for.
+  claim every at, given in result {
+    if at != @faulty and given is some(signal) {
+      any origin in 0..@stations.size { (old self).is_underway(origin, signal) }
+    }
+  }
+
+  // A request is underway just when it stood before this beat, which didn't answer it.
   claim every origin, given in result {
     every request: Signal {
       @is_underway(origin, request)
@@ -125,13 +115,10 @@ pub fn Fleet.beat(edit self, inboxes: [Inbox], requests: [Signals]) -> List<Sign
     }
   }
 
-  // A request stands from when an official makes it until a signal answers it, and no longer.
+  // A request stands from when an official makes it until it's answered or lapses, and no longer.
   claim every at, station in @stations {
-    every request: Signal {
-      was_asked = (old @stations)[at].standing.has(request) or requests[at].has(request)
-      if at != @faulty {
-        station.standing.has(request) == (was_asked and not answers(result[at], request))
-      }
+    if at != @faulty {
+      station.standing == (old @stations)[at].standing.after_beat(requests[at], result[at], @lapse)
     }
   }
 
@@ -140,7 +127,9 @@ pub fn Fleet.beat(edit self, inboxes: [Inbox], requests: [Signals]) -> List<Sign
   claim every finder, inbox in inboxes {
     if finder != @faulty and confirmed_count(inbox, :postponement) >= @quorum {
       every at, given in result {
-        if at != @faulty { given == :postponement and not @stations[at].standing.start }
+        if at != @faulty {
+          given == :postponement and not @stations[at].standing.has(:start)
+        }
       }
     }
   }

@@ -27,7 +27,7 @@ fn Fleet.pass(edit self, interval: Interval) -> List<Signal?> {
 
 // Returns the signals of station 0 on each beat, while station 3 is silent.
 fn signals_for(requests: [List<(Boat, Signal)>], beats: Int) -> List<Signal?> {
-  var fleet = Fleet.new(4, 2, 3)
+  var fleet = Fleet.new(4, 2, 30, 3)
   List.filled_by(beats, beat => fleet.pass(Interval { requests: requests.get(beat) else [] })[0])
 }
 
@@ -57,9 +57,9 @@ test "a recall that ties with a postponement is given on the next beat" {
 }
 
 // The model is an umpire who sees everything, and who knows the beat's number. A request counts
-// from two beats after it's made until it's answered. One from the liar counts for a single beat,
-// two after it was made, if it was announced to two healthy stations or more.
-data Asked { boat: Int, signal: Signal, from: Int, until: Int? }
+// from two beats after it's made until it's answered or lapses. One from the liar counts for a
+// single beat, two after it was made, if it was announced to two healthy stations or more.
+data Asked { boat: Int, signal: Signal, from: Int, until: Int }
 
 test "healthy stations signal as an umpire would, whatever the liar says" (
   intervals: List<Interval>,
@@ -67,12 +67,13 @@ test "healthy stations signal as an umpire would, whatever the liar says" (
   needs_three: Bool,
 ) {
   quorum = if needs_three { 3 } else { 2 }
-  var fleet = Fleet.new(4, quorum, liar), asked = List<Asked>()
+  lapse = each(0, 1, 4, 1_000_000)
+  var fleet = Fleet.new(4, quorum, lapse, liar), asked = List<Asked>()
   healthy = [0, 1, 2, 3].filter(boat => boat != liar)
   for beat, interval in intervals {
     for (boat, signal) in interval.requests {
       if boat != liar {
-        asked.push(Asked { boat, signal, from: beat + 2, until: none })
+        asked.push(Asked { boat, signal, from: beat + 2, until: beat + lapse + 2 })
       }
     }
 
@@ -84,7 +85,7 @@ test "healthy stations signal as an umpire would, whatever the liar says" (
       }
     }
 
-    counting = asked.filter(each => each.from <= beat <= (each.until else beat))
+    counting = asked.filter(each => each.from <= beat <= each.until)
     expected = [Signal.postponement, Signal.recall, Signal.start].first_where(signal => {
       Set.of(counting.filter(each => each.signal == signal).map(each => each.boat)).size >= quorum
     })

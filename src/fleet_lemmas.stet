@@ -138,10 +138,6 @@ proof fn count_is_close(fleet: Fleet, inbox: [Message?], signal: Signal) {
   )
 }
 
-proof fn underway_is_standing(fleet: Fleet, signal: Signal) {
-  claim fleet.underway_count(signal) <= fleet.standing_count(signal)
-}
-
 proof fn only_when_asked(
   fleet: Fleet,
   next: [Station],
@@ -151,21 +147,12 @@ proof fn only_when_asked(
 ) {
   require fleet.steps_to(next, inboxes, requests, given)
   claim if given[first_healthy(fleet.faulty)] is some(signal) {
-    fleet.standing_count(signal)
-        >= fleet.underway_count(signal)
-        >= fleet.quorum - Int(fleet.faulty is not none)
-      and any origin, station in fleet.stations {
-        origin != fleet.faulty and station.standing.has(signal)
-      }
+    fleet.underway_count(signal) >= fleet.quorum - Int(fleet.faulty is not none)
+      and any origin in 0..fleet.stations.size { fleet.is_underway(origin, signal) }
   }
 
   first = first_healthy(fleet.faulty)
-  if given[first] is some(signal) {
-    count_is_close(fleet, inboxes[first], signal)
-
-    // So enough requests are underway, and each of those stands.
-    underway_is_standing(fleet, signal)
-  }
+  if given[first] is some(signal) { count_is_close(fleet, inboxes[first], signal) }
 }
 
 proof fn quorum_is_confirmed(fleet: Fleet, inbox: [Message?]) {

@@ -91,6 +91,48 @@ test "the liar can't make a start out of requests that are hours old" with scena
     """)
 }
 
+test "by default, requests make a quorum if they're 30s apart, and no more" with scenarios {
+  lines = [
+    "at 0s A requests start",
+    "at 10s B requests start",
+    "at 30s C requests start",
+    "at 100s A requests postponement",
+    "at 110s B requests postponement",
+    "at 130.001s C requests postponement",
+  ]
+  expect_printed(lines, """
+    beat  time  A      B      C      D
+      32   32s  start  start  start  start
+
+    """)
+}
+
+test "asking again renews a request, for the lapse rounded up to whole beats" with scenarios {
+  lines = [
+    "beat 2s",
+    "lapse 5s",
+    "at 0s A requests start",
+    "at 6s A requests start",
+    "at 7s B requests start",
+    "at 12s C requests start",
+  ]
+  expect_printed(lines, """
+    beat  time  A      B      C      D
+       8   16s  start  start  start  start
+
+    """)
+}
+
+test "a recall that loses to a postponement gets no extra time" with scenarios {
+  asks =
+    ["A", "B", "C"].map(name => "at 0s {name} requests recall\nat 0s {name} requests postponement")
+  expect_printed(["lapse 0s"] + asks, """
+    beat  time  A             B             C             D
+       2    2s  postponement  postponement  postponement  postponement
+
+    """)
+}
+
 // The claims stop at the simulation's beats, and this follows them to what's printed.
 test "the table has each station's signals under its name, and nothing else" (
   regatta: Regatta,

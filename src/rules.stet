@@ -78,6 +78,34 @@ pub spec fn is_asked_between(scenario: Scenario, after: Int, until: Int, request
   }
 }
 
+// A beat adds the requests that are made on it, and takes away those that its signal answers.
+pub proof fn counts_after_beat(
+  scenario: Scenario,
+  history: [Signal?],
+  given: Signal?,
+  origin: Int,
+  request: Signal,
+) {
+  claim every beat: Int {
+    is_new = origin != scenario.faulty
+      and asks(scenario, history.size, origin, request)
+      and history.size + 2 <= beat <= history.size + scenario.lapse + 2
+    counts_on(scenario, history + [given], beat, origin, request)
+      == ((is_new or counts_on(scenario, history, beat, origin, request))
+        and not answers(given, request))
+  }
+
+  prove every asked in 0..history.size {
+    is_unanswered(scenario, history + [given], asked, origin, request)
+      == (is_unanswered(scenario, history, asked, origin, request) and not answers(given, request))
+  }
+
+  prove is_unanswered(scenario, history + [given], history.size, origin, request)
+    == (origin != scenario.faulty
+      and asks(scenario, history.size, origin, request)
+      and not answers(given, request))
+}
+
 // A request that's due is recent, and was made after every signal that would have answered it.
 pub proof fn due_was_asked(scenario: Scenario, history: [Signal?], request: Signal) {
   require due_count(scenario, history, request) > 0

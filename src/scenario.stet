@@ -4,7 +4,8 @@ import time
 import ./agreement { min_stations }
 import ./faults { Conduct }
 import ./signals { Signal }
-import ./station { Beats, Quorum }
+import ./standing { Beats }
+import ./station { Quorum }
 
 // Only this module can make one, so these claims hold of every scenario that's played.
 pub type Scenario {

@@ -6,10 +6,12 @@ import ./faults { Conduct }
 import ./fleet { Fleet, first_healthy }
 import ./network { Network, Packet }
 import ./rules {
-  due_count, due_was_asked, is_due, is_request, is_waiting, time_of, is_asked_between,
+  asks, counts_after_beat, counts_on, due_count, due_was_asked, is_due, is_request, is_waiting,
+  time_of, is_asked_between,
 }
 import ./scenario { Event, Scenario }
 import ./signals { Signal, Signals }
+import ./standing { Standing }
 
 // What happened on one beat. The last two lists have an item for each station.
 pub data Beat {
@@ -34,6 +36,7 @@ pub type Simulation {
   history: ProofOnly<List<Signal?>> = proof_only([]),
 }
   claim @fleet.faulty == @scenario.faulty and @fleet.quorum == @scenario.quorum
+  claim @fleet.lapse == @scenario.lapse
   claim @fleet.stations.size == @scenario.names.size == @conduct.size == @network.station_count
   claim @history.size == @next_beat <= @scenario.last_beat + 1
   // The events that have been taken are those up to the latest beat.
@@ -53,6 +56,52 @@ pub type Simulation {
         and @fleet.is_underway(origin, request) == is_due(@scenario, @history, origin, request)
     }
   }
+  claim every origin, station in @fleet.stations {
+    origin == @fleet.faulty or is_timed_right(station.standing, @scenario, @history, origin)
+  }
+
+// Says whether each of a station's countdowns will have its request count on just the beats that it
+// should. The next beat is left out, since its agreement has already begun.
+spec fn is_timed_right(
+  standing: Standing,
+  scenario: Scenario,
+  history: [Signal?],
+  origin: Int,
+) -> Bool {
+  every request: Signal {
+    every beat: Int {
+      if beat > history.size {
+        counts_on(scenario, history, beat, origin, request)
+          == (standing.beats_left(request) is some(left) and beat <= history.size + 1 + left)
+      }
+    }
+  }
+}
+
+proof fn stays_timed_right(
+  standing: Standing,
+  scenario: Scenario,
+  history: [Signal?],
+  origin: Int,
+  requests: Signals,
+  given: Signal?,
+) {
+  require origin != scenario.faulty, is_timed_right(standing, scenario, history, origin)
+  require every request: Signal {
+    requests.has(request) == asks(scenario, history.size, origin, request)
+  }
+
+  claim is_timed_right(
+    standing.after_beat(requests, given, scenario.lapse),
+    scenario,
+    history + [given],
+    origin,
+  )
+
+  counts_after_beat(scenario, history, given, origin, :postponement)
+  counts_after_beat(scenario, history, given, origin, :recall)
+  counts_after_beat(scenario, history, given, origin, :start)
+}
 
 spec fn is_true_and_timely(packet: Packet, fleet: Fleet, deadline: Int) -> Bool {
   fleet.stations.get(packet.sender) is some(station)
@@ -75,7 +124,7 @@ pub fn Simulation.new(take scenario: Scenario, seed: Int) -> Simulation {
 
   size = scenario.names.size
   Simulation {
-    fleet: Fleet.new(size, scenario.quorum, scenario.faulty),
+    fleet: Fleet.new(size, scenario.quorum, scenario.lapse, scenario.faulty),
     network: Network.new(size),
     conduct: List.filled(size, Conduct.honest),
     rng: random.new(seed),
@@ -181,9 +230,41 @@ pub Simulation is Iterator {
 
     events = @events_by(now)
     requests = @apply(events)
+    prove every origin, asked in requests {
+      every request: Signal {
+        asked.has(request) == asks(@scenario, number, origin, request)
+      }
+    }
+
+    spec before = @fleet
     signals = @fleet.beat(inboxes, requests)
     proof if signals[first_healthy(@scenario.faulty)] is some(signal) {
       due_was_asked(@scenario, @history, signal)
+    }
+
+    spec given = signals[first_healthy(@scenario.faulty)]
+    prove every origin, station in @fleet.stations {
+      if origin != @fleet.faulty {
+        is_timed_right(station.standing, @scenario, @history + [given], origin)
+      }
+    } by {
+      stays_timed_right(
+        before.stations[origin].standing,
+        @scenario,
+        @history,
+        origin,
+        requests[origin],
+        given,
+      )
+    }
+
+    prove every origin in 0..@conduct.size {
+      every request: Signal {
+        @fleet.is_underway(origin, request)
+          == is_due(@scenario, @history + [given], origin, request)
+      }
+    } by {
+      counts_after_beat(@scenario, @history, given, origin, request)
     }
 
     @next_beat += 1

@@ -72,20 +72,22 @@ test "a lagging station's request counts from when it arrives" {
   ])
 }
 
-// Whether requests should lapse is an open question in NOTES.md. These two show what's at stake.
-test "requests that come after their start add up, until a race gets two starts" {
-  var asks = List<Text>()
-  for race in 0..3 {
-    for turn, name in ["A", "B", "C", "D"] {
-      asks.push("at {race * 600 + turn * 5}s {name} requests start")
-    }
-  }
-
-  logs = play(parse("stations A B C D\n{asks.join("\n")}"), 1)
-  expect logs.all(log => log == [(12, :start), (607, :start), (1202, :start), (1217, :start)])
+test "officials make a quorum only if their requests are at most a lapse apart" {
+  signal = each(Signal.all)
+  lapse = each(0, 1, 7)
+  first = ["lapse {lapse}s"] + ["A", "B"].map(name => "at 1s {name} requests {signal.name}")
+  expect healthy_give(first + ["at {lapse + 1}s C requests {signal.name}"], [(lapse + 3, signal)])
+  expect healthy_give(first + ["at {lapse + 1}.001s C requests {signal.name}"], [])
 }
 
-test "requests that are left over let the liar choose the moment of a start" {
+test "the faulty station's true request lapses, but its lie doesn't" {
+  asks: List<Text> = ["lapse 3s", "at 9s A requests start", "at 9s B requests start"]
+  expect healthy_give(asks + ["at 0s D hides recall", "at 6s D requests start"], [(11, :start)])
+  expect healthy_give(asks + ["at 0s D hides recall", "at 5s D requests start"], [])
+  expect healthy_give(asks + ["at 0s D invents start"], [(11, :start)])
+}
+
+test "the liar can complete a quorum of leftover requests, but only until they lapse" {
   asks: List<Text> = [
     "at 0s D invents start",
     "at 0s A requests start",
@@ -99,6 +101,7 @@ test "requests that are left over let the liar choose the moment of a start" {
   races = [(2, Signal.start), (12, Signal.start)]
   expect healthy_give(asks, races)
   expect healthy_give(asks + ["at 25s D invents start"], races + [(27, Signal.start)])
+  expect healthy_give(asks + ["lapse 11s", "at 25s D invents start"], races)
 }
 
 test "a vanished station misses the signals until it recovers" {

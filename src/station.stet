@@ -1,31 +1,36 @@
 // The rules that each station follows.
 //
 // A station can't know which beat the others think is the one to agree on, so it begins a new
-// agreement on every beat, and each ends two beats later for everyone at once. It keeps no count of
+// agreement on every beat, and each ends two beats later for everyone at once. It never numbers the
 // beats, and reads no clock.
 import ./agreement { Message, agreed_signals, confirmed_count }
 import ./signals { Signal, Signals, answers }
+import ./standing { Beats, Standing }
 
 // How many stations have to ask for a signal. With fewer than two, a liar could do it alone.
 pub type Quorum = Int where it >= 2
 
-// A length of time, in beats.
-pub type Beats = Int where it >= 0
-
 pub type Station {
   pub readonly quorum: Quorum,
-  // What this station's official has asked for, and no signal has answered yet.
-  pub readonly standing: Signals,
+  pub readonly lapse: Beats,
+  pub readonly standing: Standing,
   // What each station announced on the last beat, less what has been answered since.
   pub readonly heard: Frozen<List<Signals>>,
 }
 
-pub fn Station.new(quorum: Quorum, station_count: Size) -> Station {
-  Station { quorum, standing: Signals {}, heard: Frozen.of(List.filled(station_count, Signals {})) }
+pub fn Station.new(quorum: Quorum, lapse: Beats, station_count: Size) -> Station {
+  Station {
+    quorum,
+    lapse,
+    standing: Standing {},
+    heard: Frozen.of(List.filled(station_count, Signals {})),
+  }
 }
 
 // Returns what to send to every station after a beat.
-pub fn Station.message(self) -> Message { Message { announced: @standing, relayed: @heard } }
+pub fn Station.message(self) -> Message {
+  Message { announced: Signals.where_true(request => @standing.has(request)), relayed: @heard }
+}
 
 fn announcement(message: Message?) -> Signals {
   if message is some(sent) { sent.announced } else { Signals {} }
@@ -47,7 +52,8 @@ pub spec fn Station.steps_to(
 
   given == agreed.winner()
     and next.quorum == @quorum
-    and next.standing == @standing.union(requests).left_after(given)
+    and next.lapse == @lapse
+    and next.standing == @standing.after_beat(requests, given, @lapse)
     and next.heard.size == inbox.size
     and every at, message in inbox { next.heard[at] == announcement(message).left_after(given) }
 }
@@ -58,16 +64,16 @@ pub fn Station.beat(edit self, inbox: [Message?], requests: Signals) -> Signal? 
   // A postponement that's agreed is given, whatever else is agreed.
   claim (result == :postponement) == (confirmed_count(inbox, :postponement) >= @quorum)
 
-  // A request stands until a signal answers it, and no longer.
+  // A request stands until a signal answers it or its time runs out, and no longer.
   claim every request: Signal {
-    @standing.has(request)
-      == (((old @standing).has(request) or requests.has(request)) and not answers(result, request))
+    has_time = (old @standing).beats_left(request) is some(left) and left > 0
+    @standing.has(request) == ((has_time or requests.has(request)) and not answers(result, request))
   }
 
   claim (old self).steps_to(self, inbox, requests, result)
 
   given = agreed_signals(inbox, @quorum).winner()
-  @standing = @standing.union(requests).left_after(given)
+  @standing = @standing.after_beat(requests, given, @lapse)
 
   // The next agreement is half done, and carries the requests that have just been answered. Every
   // healthy station drops the same ones from it, or the signal would sound twice.
