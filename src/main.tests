@@ -133,6 +133,38 @@ test "a recall that loses to a postponement gets no extra time" with scenarios {
     """)
 }
 
+test "with no until, a run waits for a lagging station's vote" with scenarios {
+  lines = [
+    "at 0s D lags 10s",
+    "at 0s A requests start",
+    "at 0s B requests start",
+    "at 1s D requests start",
+  ]
+  expect_printed(lines, """
+    beat  time  A      B      C      D (faulty)
+      13   13s  start  start  start  start
+
+    """)
+}
+
+test "with no until, the trace follows a request until it lapses" with scenarios {
+  story = """
+    beat 0 (0s)
+      A requests start
+    beat 2 (2s)
+      confirmed: start from A
+    beat 3 (3s)
+      confirmed: start from A
+    beat 4 (4s)
+      confirmed: start from A
+    beat 5 (5s)
+      confirmed: start from A
+    No station gave a signal.
+
+    """
+  expect_printed(["lapse 3s", "at 0s A requests start"], story, options: "--trace")
+}
+
 // The claims stop at the simulation's beats, and this follows them to what's printed.
 test "the table has each station's signals under its name, and nothing else" (
   regatta: Regatta,
