@@ -18,6 +18,7 @@ pub type Scenario {
   pub readonly lapse: Beats,
   // The simulator numbers the beats from 0. The stations never learn these numbers.
   pub readonly last_beat: Int,
+  pub readonly has_until: Bool,
   pub readonly faulty: Int?,
   pub readonly events: List<Event>,
 }
@@ -223,5 +224,15 @@ fn Draft.finish(self) -> Scenario {
   if beat * (last_beat + 1) / beat <= last_beat { fail Mistake { message: "the run is too long" } }
 
   quorum = @quorum else default_quorum(@names.size)
-  Scenario { names: @names, quorum, beat, max_delay, lapse, last_beat, faulty: @faulty, events }
+  Scenario {
+    names: @names,
+    quorum,
+    beat,
+    max_delay,
+    lapse,
+    last_beat,
+    has_until: @until is not none,
+    faulty: @faulty,
+    events,
+  }
 }

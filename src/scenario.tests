@@ -10,6 +10,7 @@ test "a scenario has defaults for everything but its stations" {
     max_delay: 500ms,
     lapse: 30,
     last_beat: 3,
+    has_until: false,
     faulty: none,
     events: [],
   }

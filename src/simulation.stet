@@ -145,6 +145,14 @@ pub Simulation is Iterator {
         and beat.signals.size == beat.inboxes.size == @scenario.names.size
     }
 
+    // With no `until`, no signal is missed. However the run went on, no request at a healthy
+    // station would be due again, and every signal takes one.
+    claim if result is none and not @scenario.has_until {
+      every later: List<Signal?> {
+        every request: Signal { due_count(@scenario, @history + later, request) == 0 }
+      }
+    }
+
     // The beat that's reported has the same signal for every station that the scenario calls
     // healthy.
     claim if result is some(beat) {

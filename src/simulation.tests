@@ -250,6 +250,17 @@ test "a request is confirmed from two beats after it's made until it lapses or i
   }
 }
 
+test "with no until, a longer run would show no more signals at healthy stations" (
+  regatta: Regatta,
+  asks: List<(Tenths, Seat, Signal)>,
+  lapse: Tenths,
+  seed: Int,
+) {
+  lines = ["quorum 2", "lapse {lapse * 200}ms"] + regatta.requests(asks)
+  expect healthy_logs(regatta, parse(regatta.script(lines)), seed)
+    == healthy_logs(regatta, parse(regatta.script(lines + ["until 40s"])), seed)
+}
+
 // This model of the faults and the network works from the regatta, and not from the scenario.
 fn Regatta.conduct_after(self, beat: Int, target: Int) -> Conduct {
   begun = @troubles.filter(trouble => trouble.when <= beat * 10 and trouble.targets[target])
