@@ -1,10 +1,7 @@
 # Notes
 
 ## Open questions about the spec
-- **Should a run wait for the faulty station?** It doesn't. With no `until`, it ends three beats after
-  the last event, which is enough for healthy stations' requests. A signal that needs a lagging or
-  babbling station's vote may come later, and is then missed with no warning. The run could instead be
-  extended by the longest lag.
+None.
 
 ## Rules that must always hold
 These hold with four or more stations, of which at most one is faulty, as long as a message between
@@ -19,6 +16,7 @@ restarts counts as the faulty one.
 5. A request that takes effect at a healthy station on beat R counts on beats R+2 to R+L+2, and on no
    others, where L is the lapse in beats. It stops once a signal answers it, so none is used twice.
 6. No station needs a clock, or to know the beat's number.
+7. With no `until`, no healthy station's signal is missed: a longer run would show no more of them.
 
 ## Other rules
 - "Enough" officials is a setting, the quorum, from 2 to one less than the number of stations. A liar
@@ -37,11 +35,13 @@ restarts counts as the faulty one.
 - The simulator numbers beats from 0, at time 0s. An event takes effect on the first beat at or after
   its time, and events at the same time go in the order of their lines. Those after the last beat never
   happen.
+- A scenario is refused as too long if its run could pass about 36,000 years. With no `until`, that
+  allows for a whole lapse after the last event, whether or not it's needed.
 - A request that reaches a station by the beat of a signal that would answer it is answered by it.
 - A message that arrives on the stroke of a beat waits for the next. Of two from one sender between
   beats, the one that arrives later counts, and if they arrive at the same instant, the one that was
   sent later.
 - The faulty station's column shows what the ordinary rules made of the messages that reached it.
-  Nothing is promised about it.
+  Nothing is promised about it, and a run doesn't go on for that station's requests or signals.
 - The faulty station always hears its own true message, so naming it after `for` changes nothing.
 - Names are single words, and their case matters. A `#` begins a comment.

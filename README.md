@@ -25,7 +25,7 @@ the trace couldn't be written.
     beat 1s                               # the default
     delay 800ms                           # the longest, below a beat; half of one by default
     lapse 30s                             # the default, for how long a request lasts
-    until 30s                             # by default, three beats after the last event
+    until 30s                             # by default, until no more signals can come
     at 0s Safety invents start for Pin Mark
     at 2.4s Committee requests start      # or postponement, or recall
     at 4.1s Pin requests start
@@ -46,6 +46,10 @@ A request counts two beats after it takes effect, and then for the `lapse`, roun
 unless a signal answers it first. So officials make a quorum only if they ask within a lapse of each
 other, and with `lapse 0s`, on the same beat. Asking again renews a request, but a station is still one
 vote. A request that comes after its signal counts toward another until it lapses.
+
+With no `until`, a run lasts for three beats after the last event, and then for as long as an unanswered
+request at a healthy station can still count. Every one of those beats is played, so a very long lapse
+can make a very long run.
 
 ## How it works
 
@@ -70,6 +74,8 @@ until a signal answers it. A signal answers the requests for itself and those fo
 others.
 
 - Every beat up to the last is reported, in order, with a signal or none for every station.
+- With no `until`, a run doesn't end while a request at a healthy station could count on any later
+  beat, so it misses no healthy station's signal. It's only extended while one could.
 - All healthy stations give the same signal on each beat, or none of them gives any.
 - A signal is only given on a beat when requests for it count at healthy stations: at a full quorum of
   them, or one fewer if there's a faulty station. So a faulty station alone can't cause a start, and a
@@ -102,6 +108,7 @@ indexes that the compiler can't prove safe are checked at run time.
 
 - That a scenario's text is read as it was meant, with its defaults, and that a good one is accepted.
 - That the lapse is rounded up to whole beats, and that the faulty station's true requests lapse too.
+- That a run ends at its `until`, and that setting one changes no healthy station's earlier signals.
 - That each fault does what the table says, that the delays cover their range, and that `--seed`
   chooses them.
 - What's printed, and the exit codes.

@@ -66,6 +66,26 @@ pub fn Fleet.new(size: Size, quorum: Quorum, lapse: Beats, faulty: Int?) -> Flee
   Fleet { stations: List.filled(size, Station.new(quorum, lapse, size)), quorum, lapse, faulty }
 }
 
+// Says whether a request at some healthy station can still count toward a signal.
+pub fn Fleet.has_live_request(self) -> Bool {
+  claim result == any origin in 0..@stations.size {
+    any request: Signal {
+      @is_standing(origin, request) or @is_underway(origin, request)
+    }
+  }
+
+  // Healthy stations have heard the same from each other, so one can speak for them all.
+  witness = @stations[if @faulty == 0 { 1 } else { 0 }]
+  for origin, station in @stations {
+    if origin != @faulty
+        and (station.standing != Standing {} or witness.heard[origin] != Signals {}) {
+      return true
+    }
+  }
+
+  false
+}
+
 // Says whether an inbox holds the latest message of every healthy station. The faulty station's
 // slot may hold anything.
 fn Fleet.has_heard_healthy(self, inbox: [Message?]) -> Bool {

@@ -68,6 +68,15 @@ pub spec fn due_count(scenario: Scenario, history: [Signal?], request: Signal) -
   range_list(0, scenario.names.size).count(origin => is_due(scenario, history, origin, request))
 }
 
+// Says whether any request that has been made at a healthy station can still count.
+pub spec fn can_still_count(scenario: Scenario, history: [Signal?]) -> Bool {
+  any origin in 0..scenario.names.size {
+    any request: Signal {
+      is_waiting(scenario, history, origin, request) or is_due(scenario, history, origin, request)
+    }
+  }
+}
+
 // Says whether the official at some healthy station asks for a signal after one beat and by
 // another.
 pub spec fn is_asked_between(scenario: Scenario, after: Int, until: Int, request: Signal) -> Bool {
@@ -113,4 +122,33 @@ pub proof fn due_was_asked(scenario: Scenario, history: [Signal?], request: Sign
   claim every beat, given in history {
     if answers(given, request) { is_asked_between(scenario, beat, history.size - 2, request) }
   }
+}
+
+// After the last event, once no request can count, none ever will.
+pub proof fn never_due_again(scenario: Scenario, history: [Signal?]) {
+  require not scenario.has_until, history.size > scenario.earliest_end
+  require not can_still_count(scenario, history)
+  claim every later: List<Signal?> {
+    every request: Signal { due_count(scenario, history + later, request) == 0 }
+  } by {
+    prove every origin in 0..scenario.names.size {
+      not is_due(scenario, history + later, origin, request)
+    } by {
+      prove not is_waiting(scenario, history, origin, request)
+        and not is_due(scenario, history, origin, request)
+      prove every asked: Int {
+        if is_unanswered(scenario, history + later, asked, origin, request) {
+          is_unanswered(scenario, history, asked, origin, request)
+        }
+      }
+    }
+  }
+}
+
+// A run that goes on for a request doesn't outgrow a Duration.
+pub proof fn extra_beat_fits(scenario: Scenario, history: [Signal?]) {
+  require not scenario.has_until, can_still_count(scenario, history)
+  claim time_of(scenario, history.size + 1) <= 1 << 60
+
+  prove history.size < scenario.earliest_end + scenario.lapse
 }

@@ -16,8 +16,9 @@ pub type Scenario {
   pub readonly max_delay: Duration,
   // How many more beats a request counts for, after the first on which it does.
   pub readonly lapse: Beats,
-  // The simulator numbers the beats from 0. The stations never learn these numbers.
-  pub readonly last_beat: Int,
+  // The simulator numbers the beats from 0. The stations never learn these numbers. With `until`,
+  // a run ends on this one. Without, it goes on while a healthy station's request can still count.
+  pub readonly earliest_end: Int,
   pub readonly has_until: Bool,
   pub readonly faulty: Int?,
   pub readonly events: List<Event>,
@@ -27,7 +28,12 @@ pub type Scenario {
   claim @quorum < @names.size
   claim 0s <= @max_delay < @beat
   // Every beat's time fits in a Duration.
-  claim @last_beat >= 0 and @beat.micros() * (@last_beat + 1) <= 1 << 60
+  claim @earliest_end >= 0 and @beat.micros() * (@earliest_end + 1) <= 1 << 60
+  claim @has_until or @beat.micros() * (@earliest_end + @lapse) <= 1 << 60
+  // Only `until` can cut an event off.
+  claim @has_until or every event in @events {
+    event.time.micros() <= @beat.micros() * (@earliest_end - beats_to_settle)
+  }
   claim are_possible(@events, @names.size, @faulty)
   // The events are in order of time.
   claim every j in 0..@events.size {
@@ -215,13 +221,14 @@ fn Draft.finish(self) -> Scenario {
 
   lapse = beats_in(@lapse else 30s, beat)
   events = @events.sorted_by(event => event.time)
-  last_beat = match @until {
+  earliest_end = match @until {
     some(until) => until / beat
     none => beats_in(events.last()?.time else 0s, beat) + beats_to_settle
   }
 
   // A Duration stops growing at about 36,000 years, and the beats would then run together.
-  if beat * (last_beat + 1) / beat <= last_beat { fail Mistake { message: "the run is too long" } }
+  most_beats = earliest_end + if @until is none { max(lapse, 1) } else { 1 }
+  if beat * most_beats / beat < most_beats { fail Mistake { message: "the run is too long" } }
 
   quorum = @quorum else default_quorum(@names.size)
   Scenario {
@@ -230,7 +237,7 @@ fn Draft.finish(self) -> Scenario {
     beat,
     max_delay,
     lapse,
-    last_beat,
+    earliest_end,
     has_until: @until is not none,
     faulty: @faulty,
     events,

@@ -9,7 +9,7 @@ test "a scenario has defaults for everything but its stations" {
     beat: 1s,
     max_delay: 500ms,
     lapse: 30,
-    last_beat: 3,
+    earliest_end: 3,
     has_until: false,
     faulty: none,
     events: [],
@@ -20,12 +20,13 @@ test "a scenario has defaults for everything but its stations" {
 
 test "the defaults follow the size of the fleet and the length of a beat" {
   scenario = parse("stations A B C D E F G\nbeat 10s\nat 21s A requests start")
-  expect (scenario.quorum, scenario.max_delay, scenario.last_beat) == (5, 5s, 6)
+  expect (scenario.quorum, scenario.max_delay, scenario.earliest_end) == (5, 5s, 6)
 }
 
 test "settings, comments and blank lines" {
   scenario = parse("# A race.\n\n{four}quorum 2  # the least\r\nbeat 2s\ndelay 0s\nuntil 1m1s")
-  expect (scenario.quorum, scenario.beat, scenario.max_delay, scenario.last_beat) == (2, 2s, 0s, 30)
+  expect (scenario.quorum, scenario.beat, scenario.max_delay, scenario.earliest_end)
+    == (2, 2s, 0s, 30)
 }
 
 test "the lapse is rounded up to whole beats, wherever the beat is set" {
@@ -42,7 +43,7 @@ test "events are put in order of time, and the run goes on until the last has se
     Event { time: 2.5s, station: 1, action: :request(:recall) },
   ]
 
-  expect scenario.faulty == 3 and scenario.last_beat == 6
+  expect scenario.faulty == 3 and scenario.earliest_end == 6
 }
 
 test "every line is read as its event, and those at the same time keep their order" (
@@ -78,9 +79,11 @@ test "every line is read as its event, and those at the same time keep their ord
 
 test "the limits themselves are allowed" {
   scenario = parse("{four}quorum 3\nbeat 1us\nuntil 0s")
-  expect (scenario.quorum, scenario.max_delay, scenario.last_beat) == (3, 0s, 0)
+  expect (scenario.quorum, scenario.max_delay, scenario.earliest_end) == (3, 0s, 0)
+  expect parse("{four}beat 1000y\nlapse 33000y\nat 0s A requests start").lapse == 33
+  expect parse("{four}beat 1000y\nlapse 36000y\nuntil 9000y").lapse == 36
   expect parse("{four}delay 999999us").max_delay == 999999us
-  expect parse("{four}until {each("2s", "2999999us")}").last_beat == 2
+  expect parse("{four}until {each("2s", "2999999us")}").earliest_end == 2
 }
 
 fn is_refused(text: Str, line_number: Int?, reason: Str) -> Bool {
@@ -97,6 +100,7 @@ test "a scenario in which the rules couldn't hold is refused" {
   expect is_refused("{four}{each("delay 1s", "beat 0s")}", none, "longer than the delay")
   expect is_refused("{four}at 0s A babbles\nat 9s B vanishes", 3, "A already is")
   expect is_refused("{four}beat 10000y", none, "too long")
+  expect is_refused("{four}beat 1000y\nlapse 34000y\nat 0s A requests start", none, "too long")
 }
 
 test "a line that can't be understood is refused" {

@@ -6,8 +6,8 @@ import ./faults { Conduct }
 import ./fleet { Fleet, first_healthy }
 import ./network { Network, Packet }
 import ./rules {
-  asks, counts_after_beat, counts_on, due_count, due_was_asked, is_due, is_request, is_waiting,
-  time_of, is_asked_between,
+  asks, can_still_count, extra_beat_fits, never_due_again, counts_after_beat, counts_on, due_count,
+  due_was_asked, is_due, is_request, is_waiting, time_of, is_asked_between,
 }
 import ./scenario { Event, Scenario }
 import ./signals { Signal, Signals }
@@ -38,7 +38,7 @@ pub type Simulation {
   claim @fleet.faulty == @scenario.faulty and @fleet.quorum == @scenario.quorum
   claim @fleet.lapse == @scenario.lapse
   claim @fleet.stations.size == @scenario.names.size == @conduct.size == @network.station_count
-  claim @history.size == @next_beat <= @scenario.last_beat + 1
+  claim @history.size == @next_beat
   // The events that have been taken are those up to the latest beat.
   claim @next_event <= @scenario.events.size
   claim every at, event in @scenario.events {
@@ -136,8 +136,13 @@ pub Simulation is Iterator {
   fn next(edit self) -> Beat? {
     claim @scenario == old @scenario
 
+    // A run lasts to its earliest end. With no `until`, it then goes on just while an unanswered
+    // request at a healthy station can still count.
+    claim (result is none)
+      == ((old @history).size > @scenario.earliest_end
+        and (@scenario.has_until or not can_still_count(@scenario, old @history)))
+
     // Every beat is reported, in order, with a signal or none for every station.
-    claim (result is none) == ((old @history).size > @scenario.last_beat)
     claim if result is none { @history == old @history }
     claim if result is some(beat) {
       beat.number == (old @history).size
@@ -229,7 +234,16 @@ pub Simulation is Iterator {
     }
 
     number = @next_beat
-    if number > @scenario.last_beat { return none }
+    if number > @scenario.earliest_end {
+      if @scenario.has_until { return none }
+      if not @fleet.has_live_request() {
+        proof never_due_again(@scenario, @history)
+        return none
+      }
+
+      proof extra_beat_fits(@scenario, @history)
+    }
+
     now = @scenario.beat * number
 
     // The stations were already running before the first beat.
@@ -283,7 +297,7 @@ pub Simulation is Iterator {
 }
 
 fn Simulation.send_messages(edit self, now: Duration) {
-  proved require @next_beat <= @scenario.last_beat
+  proved require time_of(@scenario, @next_beat + 1) <= 1 << 60
   proved require now.micros() == time_of(@scenario, @next_beat - 1)
   claim identical(self, Simulation { ..old self, network: @network, rng: @rng })
   claim every from in 0..@conduct.size { has_sent(@network, @fleet.faulty, from, @conduct.size) }

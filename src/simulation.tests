@@ -250,6 +250,26 @@ test "a request is confirmed from two beats after it's made until it lapses or i
   }
 }
 
+fn last_beat_of(lines: [Str]) -> Int? {
+  Simulation.new(parse("stations A B C D\n{lines.join("\n")}"), 1).last()?.number
+}
+
+test "a run goes on just while a healthy station's request can count, unless it has an until" {
+  ask = "at 4.5s B requests {each(Signal.all).name}"
+  expect last_beat_of([ask]) == 37
+  expect last_beat_of([ask, "at 0s {each("A", "D")} {each("vanishes", "babbles")}"]) == 37
+  expect last_beat_of([ask, "until 9s"]) == 9
+  expect last_beat_of([ask, "lapse 0s"]) == 8
+  expect last_beat_of([ask, "lapse 2s"]) == 9
+  expect last_beat_of([ask, "at 1m D vanishes"]) == 63
+}
+
+test "neither an answered request nor the faulty station keeps a run going" {
+  expect last_beat_of(two_ask + ["lapse 1000y", "at 5s C requests start"]) == 8
+  faulty = each("A", "D")
+  expect last_beat_of(["at 0s {faulty} invents start", "at 0s {faulty} requests recall"]) == 3
+}
+
 test "with no until, a longer run would show no more signals at healthy stations" (
   regatta: Regatta,
   asks: List<(Tenths, Seat, Signal)>,
