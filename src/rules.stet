@@ -103,16 +103,6 @@ pub proof fn counts_after_beat(
       == ((is_new or counts_on(scenario, history, beat, origin, request))
         and not answers(given, request))
   }
-
-  prove every asked in 0..history.size {
-    is_unanswered(scenario, history + [given], asked, origin, request)
-      == (is_unanswered(scenario, history, asked, origin, request) and not answers(given, request))
-  }
-
-  prove is_unanswered(scenario, history + [given], history.size, origin, request)
-    == (origin != scenario.faulty
-      and asks(scenario, history.size, origin, request)
-      and not answers(given, request))
 }
 
 // A request that's due is recent, and was made after every signal that would have answered it.
@@ -133,14 +123,6 @@ pub proof fn never_due_again(scenario: Scenario, history: [Signal?]) {
   } by {
     prove every origin in 0..scenario.names.size {
       not is_due(scenario, history + later, origin, request)
-    } by {
-      prove not is_waiting(scenario, history, origin, request)
-        and not is_due(scenario, history, origin, request)
-      prove every asked: Int {
-        if is_unanswered(scenario, history + later, asked, origin, request) {
-          is_unanswered(scenario, history, asked, origin, request)
-        }
-      }
     }
   }
 }
@@ -150,5 +132,6 @@ pub proof fn extra_beat_fits(scenario: Scenario, history: [Signal?]) {
   require not scenario.has_until, can_still_count(scenario, history)
   claim time_of(scenario, history.size + 1) <= 1 << 60
 
+  // The last request came at least three beats before the earliest end, which bounds its time.
   prove history.size < scenario.earliest_end + scenario.lapse
 }

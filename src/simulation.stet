@@ -97,10 +97,6 @@ proof fn stays_timed_right(
     history + [given],
     origin,
   )
-
-  counts_after_beat(scenario, history, given, origin, :postponement)
-  counts_after_beat(scenario, history, given, origin, :recall)
-  counts_after_beat(scenario, history, given, origin, :start)
 }
 
 spec fn is_true_and_timely(packet: Packet, fleet: Fleet, deadline: Int) -> Bool {
@@ -252,6 +248,8 @@ pub Simulation is Iterator {
 
     events = @events_by(now)
     requests = @apply(events)
+
+    // These are just the requests that the scenario has for this beat.
     prove every origin, asked in requests {
       every request: Signal {
         asked.has(request) == asks(@scenario, number, origin, request)
@@ -264,6 +262,7 @@ pub Simulation is Iterator {
       due_was_asked(@scenario, @history, signal)
     }
 
+    // The fleet still holds what the officials are waiting on, with this beat in the history.
     spec given = signals[first_healthy(@scenario.faulty)]
     prove every origin, station in @fleet.stations {
       if origin != @fleet.faulty {
