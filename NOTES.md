@@ -21,8 +21,9 @@ restarts counts as the faulty one.
 ## Other rules
 - "Enough" officials is a setting, the quorum, from 2 to one less than the number of stations. A liar
   counts toward it, so it can stand in for one official, but never for more. The default (3 of 4, 4 of
-  5, 4 of 6, 5 of 7) is the least at which officials who each ask once can't get two starts. With a
-  lower one, those who ask after the signal may be enough for another.
+  5, 4 of 6, 5 of 7) is the least at which officials who each ask once can't get two starts, unless an
+  earlier race's requests have yet to lapse. With a lower one, those who ask after the signal may be
+  enough for another.
 - A recall ranks below a postponement and above a start. It needs no earlier start, since that's for
   the officials to judge.
 - A start that loses is canceled, and not put off: a postponement or a recall wipes out every start

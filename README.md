@@ -25,7 +25,7 @@ the trace couldn't be written.
     beat 1s                               # the default
     delay 800ms                           # the longest, below a beat; half of one by default
     lapse 30s                             # the default, for how long a request lasts
-    until 30s                             # by default, until no more signals can come
+    until 30s                             # by default, until no healthy station can signal
     at 0s Safety invents start for Pin Mark
     at 2.4s Committee requests start      # or postponement, or recall
     at 4.1s Pin requests start
@@ -63,7 +63,8 @@ announcing it, so it lapses everywhere on the same beat.
 src/station.stet, standing.stet, agreement.stet and signals.stet are all that a boat would run.
 src/fleet.stet states the rules for one beat of the whole regatta, and the rest is the simulator. A
 beat's work grows with the cube of the number of stations: a start among 300 takes a second to
-simulate, and among 1,000 half a minute.
+simulate, and among 1,000 half a minute. With no `until`, a request that goes unanswered for the default
+lapse makes that about eight times as long.
 
 ## What's proved
 
@@ -93,8 +94,8 @@ They rest on three more proofs:
 - The stations keep the rules on each beat against anything at all that one faulty station sends, and
   not just the faults above (src/fleet.stet). That assumes three things, which real boats would have to
   provide: healthy stations' messages arrive before the next beat, nobody can send under another's
-  name, and the healthy stations begin together, with one quorum and one list of stations, and never
-  restart.
+  name, and the healthy stations begin together, with one quorum, one lapse and one list of stations,
+  and never restart.
 - In the simulator all three hold. Of one sender's messages between two beats, a station gets the last
   to arrive, and of those that tie, the last that was sent (src/network.stet).
 - A scenario is only accepted if it has four or more stations, faults at one of them at most, a quorum
