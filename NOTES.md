@@ -12,11 +12,16 @@ restarts counts as the faulty one.
 2. A faulty station alone can never cause a start, or any other signal.
 3. When a start and a postponement are agreed on the same beat, the postponement wins everywhere.
 4. On any beat when a quorum of requests at healthy stations count, their signal or one that outranks
-   it is given, whatever a faulty station does.
+   it is given, whatever a faulty station does. With a `countdown`, a quorum for a start gets the signal
+   that begins one, and gets nothing while one is running.
 5. A request that takes effect at a healthy station on beat R counts on beats R+2 to R+L+2, and on no
    others, where L is the lapse in beats. It stops once a signal answers it, so none is used twice.
 6. No station needs a clock, or to know the beat's number.
 7. With no `until`, no healthy station's signal is missed: a longer run would show no more of them.
+8. With a `countdown`, a healthy station gives a start only after the warning, preparatory and
+   one-minute signals, each exactly its time before, with no postponement or recall since that warning.
+9. A countdown that has begun gives every signal on its beat, unless a postponement or recall is given.
+   A faulty station alone can't begin, stop, hurry or delay one.
 
 ## Other rules
 - "Enough" officials is a setting, the quorum, from 2 to one less than the number of stations. A liar
@@ -29,20 +34,26 @@ restarts counts as the faulty one.
 - A start that loses is canceled, and not put off: a postponement or a recall wipes out every start
   request made before it. A recall that loses is given on the next beat only if it has its quorum then,
   and its requests get no extra time.
-- The liar may cast the last vote for a higher signal, and so cancel a start that has a full quorum, or
-  make a recall lose.
+- The liar may cast the last vote for a higher signal, and so cancel a start that has a full quorum or
+  a countdown that's running, or make a recall lose.
+- A countdown's signals answer no request for a postponement or a recall. So one that came too late for
+  its own signal counts toward canceling the next countdown, until it lapses.
+- A flag flies until a countdown begins, however long that takes, and doesn't keep a run going. One
+  `resume` lowers both a postponement's flag and a recall's.
 - The faulty station's true requests lapse like any others. What it tells the rest is up to its fault,
   so a lie doesn't lapse, and a lagging station's request begins and stops counting that much later.
 - The simulator numbers beats from 0, at time 0s. An event takes effect on the first beat at or after
   its time, and events at the same time go in the order of their lines. Those after the last beat never
   happen.
 - A scenario is refused as too long if its run could pass about 36,000 years. With no `until`, that
-  allows for a whole lapse after the last event, whether or not it's needed.
+  allows for a whole lapse, notice and countdown after the last event, whether or not they're needed.
 - A request that reaches a station by the beat of a signal that would answer it is answered by it.
 - A message that arrives on the stroke of a beat waits for the next. Of two from one sender between
   beats, the one that arrives later counts, and if they arrive at the same instant, the one that was
   sent later.
 - The faulty station's column shows what the ordinary rules made of the messages that reached it.
-  Nothing is promised about it, and a run doesn't go on for that station's requests or signals.
+  Nothing is promised about it, and a run doesn't go on for that station's requests, signals or countdown.
+  When it differs from the rest, the trace has a `SIGNAL:` line for each signal, in this order:
+  postponement, recall, start, resume, warning, preparatory, one-minute.
 - The faulty station always hears its own true message, so naming it after `for` changes nothing.
 - Names are single words, and their case matters. A `#` begins a comment.
