@@ -2,6 +2,7 @@
 // describes.
 import time
 import ./agreement { min_stations }
+import ./countdown { Countdown }
 import ./faults { Conduct }
 import ./signals { Signal }
 import ./standing { Beats }
@@ -16,6 +17,8 @@ pub type Scenario {
   pub readonly max_delay: Duration,
   // How many more beats a request counts for, after the first on which it does.
   pub readonly lapse: Beats,
+  // With none, a start is given as soon as it's agreed.
+  pub readonly countdown: Countdown?,
   // The simulator numbers the beats from 0. The stations never learn these numbers. With `until`,
   // a run ends on this one. Without, it goes on while a healthy station's request can still count.
   pub readonly earliest_end: Int,
@@ -71,6 +74,8 @@ type Draft {
   beat: Duration? = none,
   max_delay: Duration? = none,
   lapse: Duration? = none,
+  countdown: [Duration; 3]? = none,
+  notice: Duration? = none,
   until: Duration? = none,
   faulty: Int? = none,
   events: List<Event> = [],
@@ -119,6 +124,8 @@ fn Draft.add(edit self, words: [Str]) {
     ["beat", word] => set_once(edit @beat, "beat", parse_time(word))
     ["delay", word] => set_once(edit @max_delay, "delay", parse_time(word))
     ["lapse", word] => set_once(edit @lapse, "lapse", parse_time(word))
+    ["countdown", ..] => set_once(edit @countdown, "countdown", parse_countdown(words[1..]))
+    ["notice", word] => set_once(edit @notice, "notice", parse_time(word))
     ["until", word] => set_once(edit @until, "until", parse_time(word))
     ["at", when, name, ..] => @add_event(Event {
       time: parse_time(when),
@@ -126,7 +133,7 @@ fn Draft.add(edit self, words: [Str]) {
       action: @parse_action(words[3..]),
     })
     else => fail Mistake {
-      message: "expected `quorum N`, `beat TIME`, `delay TIME`, `lapse TIME`, `until TIME` or `at TIME STATION ACTION`",
+      message: "expected `quorum N`, `beat TIME`, `delay TIME`, `lapse TIME`, `countdown TIME TIME TIME`, `notice TIME`, `until TIME` or `at TIME STATION ACTION`",
     }
   }
 }
@@ -147,6 +154,17 @@ fn parse_quorum(word: Str, station_count: Int) -> Quorum {
 fn parse_time(word: Str) -> Duration {
   if time.parse_duration(word) is some(length) and length >= 0s { return length }
   fail Mistake { message: "expected a time such as 0s, 250ms or 1m30s, but found {word}" }
+}
+
+fn parse_countdown(words: [Str]) -> [Duration; 3] {
+  if words.map(word => time.parse_duration(word)) is [some(first), some(second), some(third)]
+      and first > second > third > 0s {
+    return [first, second, third]
+  }
+
+  fail Mistake {
+    message: "a countdown takes three times such as 5m 4m 1m, each shorter than the one before and above 0s",
+  }
 }
 
 fn parse_signal(word: Str) -> Signal {
@@ -210,6 +228,25 @@ fn default_quorum(station_count: Size) -> Quorum {
 // Rounds up, so this is also the number of the first beat at or after a time.
 fn beats_in(length: Duration, beat: Duration) -> Beats { length.micros().ceil_div(beat.micros()) }
 
+fn Draft.countdown_in_beats(self, beat: Duration) -> Countdown? {
+  times = @countdown else {
+    if @notice is not none { fail Mistake { message: "a notice needs a countdown" } }
+    return none
+  }
+
+  // To round one would give its signal at the wrong time.
+  if times.any(length => length.micros() % beat.micros() != 0) {
+    fail Mistake { message: "each time in the countdown must be a whole number of beats" }
+  }
+
+  Countdown {
+    warning: times[0] / beat,
+    preparatory: times[1] / beat,
+    one_minute: times[2] / beat,
+    notice: beats_in(@notice else 1m, beat),
+  }
+}
+
 fn Draft.finish(self) -> Scenario {
   beat = @beat else 1s
   max_delay = @max_delay else beat / 2
@@ -220,6 +257,7 @@ fn Draft.finish(self) -> Scenario {
   }
 
   lapse = beats_in(@lapse else 30s, beat)
+  countdown = @countdown_in_beats(beat)
   events = @events.sorted_by(event => event.time)
   earliest_end = match @until {
     some(until) => until / beat
@@ -237,6 +275,7 @@ fn Draft.finish(self) -> Scenario {
     beat,
     max_delay,
     lapse,
+    countdown,
     earliest_end,
     has_until: @until is not none,
     faulty: @faulty,

@@ -9,6 +9,7 @@ test "a scenario has defaults for everything but its stations" {
     beat: 1s,
     max_delay: 500ms,
     lapse: 30,
+    countdown: none,
     earliest_end: 3,
     has_until: false,
     faulty: none,
@@ -33,6 +34,20 @@ test "the lapse is rounded up to whole beats, wherever the beat is set" {
   lapses = ["0s", "1us", "2s", "2000001us", "5s", "1m"]
   expect lapses.map(lapse => parse("{four}lapse {lapse}\nbeat 2s").lapse) == [0, 1, 1, 2, 3, 30]
   expect ["100ms", "7s", "1h"].map(beat => parse("{four}beat {beat}").lapse) == [300, 5, 1]
+}
+
+test "a countdown is read in beats, wherever the beat is set" {
+  lines = each("countdown 5m 4m 1m\nbeat 2s", "beat 2s\ncountdown 5m 4m 1m")
+  expect parse("{four}{lines}").countdown
+    == Countdown { warning: 150, preparatory: 120, one_minute: 30, notice: 30 }
+  expect parse("{four}beat 1us\ncountdown 3us 2us 1us\nnotice 0s").countdown
+    == Countdown { warning: 3, preparatory: 2, one_minute: 1, notice: 0 }
+}
+
+test "the notice is rounded up to whole beats, and is 1m by default" {
+  notices = ["notice 0s", "notice 1us", "notice 7s", "notice 7000001us", ""]
+  expect notices.map(line => parse("{four}{line}\ncountdown 21s 14s 7s\nbeat 7s").countdown?.notice)
+    == [0, 1, 1, 2, 9]
 }
 
 test "events are put in order of time, and the run goes on until the last has settled" {
@@ -127,4 +142,34 @@ test "a line that can't be understood is refused" {
     "expected `requests SIGNAL`",
   )
   expect is_refused("{four}at 1s A babbles {each("for", "B")}", 2, "followed by `for`")
+}
+
+test "a countdown takes three times, each shorter than the last and above 0s" {
+  miscounted = ["", "5m", "5m 4m", "5m 4m 1m 30s", "5m 4m soon 1m"]
+  unordered = ["5m 5m 1m", "5m 4m 4m", "1m 4m 5m", "5m 1m 4m", "5m 4m 0s", "5m 4m -1m"]
+  unreadable = ["soon 4m 1m", "5m 4 1m", "5m 4m soon", "99999y 4m 1m"]
+  for times in miscounted[..] + unordered + unreadable {
+    expect is_refused("{four}countdown {times}", 2, "a countdown takes three times")
+  }
+}
+
+test "each of a countdown's times has to be a whole number of beats" {
+  times = each("7s 4s 2s", "6s 3s 2s", "6s 4s 1s", "6s 4s 2000001us")
+  lines = each("countdown {times}\nbeat 2s", "beat 2s\ncountdown {times}")
+  expect is_refused("{four}{lines}", none, "countdown must be a whole number of beats")
+  expect is_refused("{four}countdown 3s 2s 500ms", none, "whole number of beats")
+  expect is_refused("{four}countdown {times}\nbeat 0s", none, "longer than the delay")
+}
+
+test "a notice needs a countdown, and neither can be set twice" {
+  counted = "{four}countdown 5m 4m 1m\n"
+  expect is_refused("{four}notice {each("0s", "1m")}", none, "a notice needs a countdown")
+  expect is_refused("{counted}countdown 5m 4m 1m", 3, "countdown is set twice")
+  expect is_refused("{counted}notice 0s\nnotice 0s", 4, "notice is set twice")
+  expect is_refused("{counted}notice {each("-1s", "soon")}", 3, "expected a time")
+  expect is_refused(
+    "{counted}{each("notice", "notice 1s 2s", "lunch")}",
+    3,
+    "`countdown TIME TIME TIME`, `notice TIME`",
+  )
 }
