@@ -5,7 +5,7 @@ part fleet_lemmas
 import ./agreement {
   Inbox, Message, confirmed_count, is_witness, min_stations, relays, witness_count,
 }
-import ./signals { Signal, Signals, answers }
+import ./signals { Signal, Signals, Sound, answers, grants }
 import ./standing { Beats, Standing }
 import ./station { Quorum, Station }
 
@@ -95,7 +95,7 @@ fn Fleet.has_heard_healthy(self, inbox: [Message?]) -> Bool {
 }
 
 // Gives each station its inbox and its official's new requests, and returns each one's signal.
-pub fn Fleet.beat(edit self, inboxes: [Inbox], requests: [Signals]) -> List<Signal?> {
+pub fn Fleet.beat(edit self, inboxes: [Inbox], requests: [Signals]) -> List<Sound?> {
   require inboxes.size == @stations.size and requests.size == @stations.size
 
   // This is all that's asked of the network. It's checked on every beat, and the program has to
@@ -115,14 +115,14 @@ pub fn Fleet.beat(edit self, inboxes: [Inbox], requests: [Signals]) -> List<Sign
 
   // A signal takes a quorum of requests that are underway, of which the liar can stand in for one.
   claim every at, given in result {
-    if at != @faulty and given is some(signal) {
+    if at != @faulty and grants(given) is some(signal) {
       (old self).underway_count(signal) >= if @faulty is none { @quorum } else { @quorum - 1 }
     }
   }
 
   // So there's never a signal that no official at a healthy station is waiting for.
   claim every at, given in result {
-    if at != @faulty and given is some(signal) {
+    if at != @faulty and grants(given) is some(signal) {
       any origin in 0..@stations.size { (old self).is_underway(origin, signal) }
     }
   }
@@ -168,12 +168,12 @@ pub fn Fleet.beat(edit self, inboxes: [Inbox], requests: [Signals]) -> List<Sign
   claim every at, given in result {
     every request: Signal {
       if at != @faulty and (old self).underway_count(request) >= @quorum {
-        given is some(signal) and Int(signal) <= Int(request)
+        grants(given) is some(signal) and Int(signal) <= Int(request)
       }
     }
   }
 
-  var stations = List<Station>(), signals = List<Signal?>()
+  var stations = List<Station>(), signals = List<Sound?>()
   for at, station in @stations {
     invariant stations.size == at and signals.size == at
     invariant every i in 0..at {

@@ -15,7 +15,7 @@ fn requests_in(interval: Interval) -> List<Signals> {
   List.filled_by(4, boat => Signals.where_true(signal => interval.requests.has((boat, signal))))
 }
 
-fn Fleet.pass(edit self, interval: Interval) -> List<Signal?> {
+fn Fleet.pass(edit self, interval: Interval) -> List<Sound?> {
   inboxes = List.filled_by(4, receiver => List.filled_by(4, sender => {
     if sender != @faulty { return some(@stations[sender].message()) }
     lie = try interval.lies[receiver]
@@ -26,7 +26,7 @@ fn Fleet.pass(edit self, interval: Interval) -> List<Signal?> {
 }
 
 // Returns the signals of station 0 on each beat, while station 3 is silent.
-fn signals_for(requests: [List<(Boat, Signal)>], beats: Int) -> List<Signal?> {
+fn signals_for(requests: [List<(Boat, Signal)>], beats: Int) -> List<Sound?> {
   var fleet = Fleet.new(4, 2, 30, 3)
   List.filled_by(beats, beat => fleet.pass(Interval { requests: requests.get(beat) else [] })[0])
 }
@@ -95,6 +95,6 @@ test "healthy stations signal as an umpire would, whatever the liar says" (
     }
 
     given = fleet.pass(interval)
-    for boat in healthy { expect given[boat] == expected }
+    for boat in healthy { expect given[boat] == expected?.sound() }
   }
 }

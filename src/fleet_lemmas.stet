@@ -78,7 +78,7 @@ spec fn Fleet.steps_to(
   next: [Station],
   inboxes: [Inbox],
   requests: [Signals],
-  given: [Signal?],
+  given: [Sound?],
 ) -> Bool {
   next.size == @stations.size
     and inboxes.size == next.size
@@ -95,7 +95,7 @@ proof fn healthy_agree(
   next: [Station],
   inboxes: [Inbox],
   requests: [Signals],
-  given: [Signal?],
+  given: [Sound?],
 ) {
   require fleet.steps_to(next, inboxes, requests, given)
   claim every at in 0..given.size {
@@ -143,16 +143,16 @@ proof fn only_when_asked(
   next: [Station],
   inboxes: [Inbox],
   requests: [Signals],
-  given: [Signal?],
+  given: [Sound?],
 ) {
   require fleet.steps_to(next, inboxes, requests, given)
-  claim if given[first_healthy(fleet.faulty)] is some(signal) {
+  claim if grants(given[first_healthy(fleet.faulty)]) is some(signal) {
     fleet.underway_count(signal) >= fleet.quorum - Int(fleet.faulty is not none)
       and any origin in 0..fleet.stations.size { fleet.is_underway(origin, signal) }
   }
 
   first = first_healthy(fleet.faulty)
-  if given[first] is some(signal) { count_is_close(fleet, inboxes[first], signal) }
+  if grants(given[first]) is some(signal) { count_is_close(fleet, inboxes[first], signal) }
 }
 
 proof fn quorum_is_confirmed(fleet: Fleet, inbox: [Message?]) {
@@ -169,7 +169,7 @@ proof fn standing_gets_underway(
   next: Fleet,
   inboxes: [Inbox],
   requests: [Signals],
-  given: [Signal?],
+  given: [Sound?],
 ) {
   require fleet.steps_to(next.stations, inboxes, requests, given), next.faulty == fleet.faulty
   claim every request: Signal {

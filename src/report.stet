@@ -19,7 +19,7 @@ pub fn SignalTable.new(scenario: Scenario) -> SignalTable {
 pub fn SignalTable.add(edit self, beat: Beat) {
   if beat.signals.all(given => given is none) { return }
   var row: List<Text> = ["{beat.number}", time.format_duration(beat.time)]
-  for given in beat.signals { row.push(given?.name else "-") }
+  for given in beat.signals { row.push(given?.label else "-") }
   @rows.push(row)
 }
 

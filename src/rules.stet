@@ -2,7 +2,7 @@
 // messages. They use just the scenario, and a history: the signal that the healthy stations gave on
 // each beat so far.
 import ./scenario { Event, Scenario }
-import ./signals { Signal, answers }
+import ./signals { Signal, Sound, answers }
 
 // A beat's time, in microseconds.
 pub spec fn time_of(scenario: Scenario, beat: Int) -> Int { scenario.beat.micros() * beat }
@@ -23,7 +23,7 @@ pub spec fn asks(scenario: Scenario, beat: Int, origin: Int, request: Signal) ->
 // since.
 pub spec fn is_unanswered(
   scenario: Scenario,
-  history: [Signal?],
+  history: [Sound?],
   asked: Int,
   origin: Int,
   request: Signal,
@@ -38,7 +38,7 @@ pub spec fn is_unanswered(
 // it first.
 pub spec fn counts_on(
   scenario: Scenario,
-  history: [Signal?],
+  history: [Sound?],
   beat: Int,
   origin: Int,
   request: Signal,
@@ -50,26 +50,26 @@ pub spec fn counts_on(
 }
 
 // Says whether an official's request counts on the next beat.
-pub spec fn is_due(scenario: Scenario, history: [Signal?], origin: Int, request: Signal) -> Bool {
+pub spec fn is_due(scenario: Scenario, history: [Sound?], origin: Int, request: Signal) -> Bool {
   counts_on(scenario, history, history.size, origin, request)
 }
 
 // Says whether it's to count on the beat after that, for which its station has to announce it now.
 pub spec fn is_waiting(
   scenario: Scenario,
-  history: [Signal?],
+  history: [Sound?],
   origin: Int,
   request: Signal,
 ) -> Bool {
   counts_on(scenario, history, history.size + 1, origin, request)
 }
 
-pub spec fn due_count(scenario: Scenario, history: [Signal?], request: Signal) -> Int {
+pub spec fn due_count(scenario: Scenario, history: [Sound?], request: Signal) -> Int {
   range_list(0, scenario.names.size).count(origin => is_due(scenario, history, origin, request))
 }
 
 // Says whether any request that has been made at a healthy station can still count.
-pub spec fn can_still_count(scenario: Scenario, history: [Signal?]) -> Bool {
+pub spec fn can_still_count(scenario: Scenario, history: [Sound?]) -> Bool {
   any origin in 0..scenario.names.size {
     any request: Signal {
       is_waiting(scenario, history, origin, request) or is_due(scenario, history, origin, request)
@@ -90,8 +90,8 @@ pub spec fn is_asked_between(scenario: Scenario, after: Int, until: Int, request
 // A beat adds the requests that are made on it, and takes away those that its signal answers.
 pub proof fn counts_after_beat(
   scenario: Scenario,
-  history: [Signal?],
-  given: Signal?,
+  history: [Sound?],
+  given: Sound?,
   origin: Int,
   request: Signal,
 ) {
@@ -106,7 +106,7 @@ pub proof fn counts_after_beat(
 }
 
 // A request that's due is recent, and was made after every signal that would have answered it.
-pub proof fn due_was_asked(scenario: Scenario, history: [Signal?], request: Signal) {
+pub proof fn due_was_asked(scenario: Scenario, history: [Sound?], request: Signal) {
   require due_count(scenario, history, request) > 0
   claim is_asked_between(scenario, history.size - scenario.lapse - 3, history.size - 2, request)
   claim every beat, given in history {
@@ -115,10 +115,10 @@ pub proof fn due_was_asked(scenario: Scenario, history: [Signal?], request: Sign
 }
 
 // After the last event, once no request can count, none ever will.
-pub proof fn never_due_again(scenario: Scenario, history: [Signal?]) {
+pub proof fn never_due_again(scenario: Scenario, history: [Sound?]) {
   require not scenario.has_until, history.size > scenario.earliest_end
   require not can_still_count(scenario, history)
-  claim every later: List<Signal?> {
+  claim every later: List<Sound?> {
     every request: Signal { due_count(scenario, history + later, request) == 0 }
   } by {
     prove every origin in 0..scenario.names.size {
@@ -128,7 +128,7 @@ pub proof fn never_due_again(scenario: Scenario, history: [Signal?]) {
 }
 
 // A run that goes on for a request doesn't outgrow a Duration.
-pub proof fn extra_beat_fits(scenario: Scenario, history: [Signal?]) {
+pub proof fn extra_beat_fits(scenario: Scenario, history: [Sound?]) {
   require not scenario.has_until, can_still_count(scenario, history)
   claim time_of(scenario, history.size + 1) <= 1 << 60
 

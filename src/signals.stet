@@ -1,7 +1,37 @@
-// The three signals, which of them wins, and which requests each one answers.
+// The signals, which of them wins, and which requests each one answers.
 
-// These are in order of rank, highest first.
+// The signals that an official can ask for, in order of rank, highest first.
 pub type Signal = postponement | recall | start
+
+// The signals that a station can give. The last four are a countdown's, and no message can carry
+// them.
+pub table Sound | label: Str {
+  postponement  | "postponement"
+  recall        | "recall"
+  start         | "start"
+  resume        | "resume"
+  warning       | "warning"
+  preparatory   | "preparatory"
+  one_minute    | "one-minute"
+}
+
+pub fn Signal.sound(self) -> Sound {
+  match self {
+    :postponement => :postponement
+    :recall => :recall
+    :start => :start
+  }
+}
+
+// Returns the request that has to be agreed for this signal to be given.
+pub spec fn grants(given: Sound?) -> Signal? {
+  match given {
+    none => none
+    :postponement => :postponement
+    :recall => :recall
+    else => :start
+  }
+}
 
 // A set of signals, such as those that one official has asked for.
 pub data Signals { postponement: Bool = false, recall: Bool = false, start: Bool = false }
@@ -41,7 +71,7 @@ pub fn Signals.winner(self) -> Signal? {
 
 // Says whether giving a signal settles a request. Every signal settles a request for a start, so a
 // start that lost can't sound just after the signal that beat it.
-pub table answers(given: Signal?, request: Signal) -> Bool {
+pub table answers(given: Sound?, request: Signal) -> Bool {
   none          | _             => false
   _             | :start        => true
   :postponement | :postponement => true
@@ -51,21 +81,25 @@ pub table answers(given: Signal?, request: Signal) -> Bool {
 
 // The claims about the fleet lean on `answers`, so it's held to its own: a request is settled by
 // its own signal, and otherwise only by one that outranks it.
-claim every request: Signal { answers(request, request) and not answers(none, request) }
+claim every request: Signal {
+  answers(request.sound(), request) and not answers(none, request)
+}
 
 claim every given: Signal {
   every request: Signal {
-    if answers(given, request) { Int(given) <= Int(request) }
+    if answers(given.sound(), request) { Int(given) <= Int(request) }
   }
 }
 
-// Any signal cancels a start, but a recall outlasts a postponement.
-claim every given: Signal {
-  answers(given, :start) and answers(given, :recall) == (given == :recall)
+// Any signal cancels a start, but the other two requests outlast every signal but their own.
+claim every given: Sound {
+  answers(given, :start)
+    and answers(given, :recall) == (given == :recall)
+    and answers(given, :postponement) == (given == :postponement)
 }
 
 // Returns the requests that still stand once this signal has been given.
-pub fn Signals.left_after(self, given: Signal?) -> Signals {
+pub fn Signals.left_after(self, given: Sound?) -> Signals {
   claim every request: Signal {
     result.has(request) == (@has(request) and not answers(given, request))
   }

@@ -14,3 +14,8 @@ test "a signal answers its own requests, and those for a start" {
   expect everything.left_after(:recall) == Signals.only(:postponement)
   expect everything.left_after(:postponement) == Signals.only(:recall)
 }
+
+test "a countdown's signals answer the requests for a start, and no others" {
+  given = each(Sound.resume, Sound.warning, Sound.preparatory, Sound.one_minute)
+  expect everything.left_after(given) == Signals { postponement: true, recall: true }
+}

@@ -10,7 +10,7 @@ import ./rules {
   due_was_asked, is_due, is_request, is_waiting, time_of, is_asked_between,
 }
 import ./scenario { Event, Scenario }
-import ./signals { Signal, Signals }
+import ./signals { Signal, Signals, Sound, grants }
 import ./standing { Standing }
 
 // What happened on one beat. The last two lists have an item for each station.
@@ -20,7 +20,7 @@ pub data Beat {
   // These happened since the beat before.
   events: List<Event>,
   inboxes: List<Inbox>,
-  signals: List<Signal?>,
+  signals: List<Sound?>,
 }
 
 pub type Simulation {
@@ -33,7 +33,7 @@ pub type Simulation {
   next_beat: Int = 0,
   next_event: Size = 0,
   // The signal that the healthy stations gave on each beat so far.
-  history: ProofOnly<List<Signal?>> = proof_only([]),
+  history: ProofOnly<List<Sound?>> = proof_only([]),
 }
   claim @fleet.faulty == @scenario.faulty and @fleet.quorum == @scenario.quorum
   claim @fleet.lapse == @scenario.lapse
@@ -65,7 +65,7 @@ pub type Simulation {
 spec fn is_timed_right(
   standing: Standing,
   scenario: Scenario,
-  history: [Signal?],
+  history: [Sound?],
   origin: Int,
 ) -> Bool {
   every request: Signal {
@@ -81,10 +81,10 @@ spec fn is_timed_right(
 proof fn stays_timed_right(
   standing: Standing,
   scenario: Scenario,
-  history: [Signal?],
+  history: [Sound?],
   origin: Int,
   requests: Signals,
-  given: Signal?,
+  given: Sound?,
 ) {
   require origin != scenario.faulty, is_timed_right(standing, scenario, history, origin)
   require every request: Signal {
@@ -149,7 +149,7 @@ pub Simulation is Iterator {
     // With no `until`, no signal is missed. However the run went on, no request at a healthy
     // station would be due again, and every signal takes one.
     claim if result is none and not @scenario.has_until {
-      every later: List<Signal?> {
+      every later: List<Sound?> {
         every request: Signal { due_count(@scenario, @history + later, request) == 0 }
       }
     }
@@ -173,7 +173,7 @@ pub Simulation is Iterator {
     // can stand in for one.
     claim if result is some(beat) {
       every at, given in beat.signals {
-        if at != @scenario.faulty and given is some(signal) {
+        if at != @scenario.faulty and grants(given) is some(signal) {
           due_count(@scenario, old @history, signal)
             >= @scenario.quorum - Int(@scenario.faulty is not none)
         }
@@ -185,7 +185,7 @@ pub Simulation is Iterator {
     // lapse before that.
     claim if result is some(beat) {
       every at, given in beat.signals {
-        if at != @scenario.faulty and given is some(signal) {
+        if at != @scenario.faulty and grants(given) is some(signal) {
           is_asked_between(@scenario, beat.number - @scenario.lapse - 3, beat.number - 2, signal)
         }
       }
@@ -194,9 +194,9 @@ pub Simulation is Iterator {
     // Nor can it have a signal given again, or revive a start that another signal canceled. That
     // takes a new request.
     claim if result is some(beat)
-        and beat.signals[first_healthy(@scenario.faulty)] is some(signal) {
+        and grants(beat.signals[first_healthy(@scenario.faulty)]) is some(signal) {
       every earlier, given in old @history {
-        if given == signal or (signal == :start and given is not none) {
+        if given == signal.sound() or (signal == :start and given is not none) {
           is_asked_between(@scenario, earlier, beat.number - 2, signal)
         }
       }
@@ -209,7 +209,7 @@ pub Simulation is Iterator {
         every request: Signal {
           if at != @scenario.faulty
               and due_count(@scenario, old @history, request) >= @scenario.quorum {
-            given is some(signal) and Int(signal) <= Int(request)
+            grants(given) is some(signal) and Int(signal) <= Int(request)
           }
         }
       }
@@ -258,7 +258,7 @@ pub Simulation is Iterator {
 
     spec before = @fleet
     signals = @fleet.beat(inboxes, requests)
-    proof if signals[first_healthy(@scenario.faulty)] is some(signal) {
+    proof if grants(signals[first_healthy(@scenario.faulty)]) is some(signal) {
       due_was_asked(@scenario, @history, signal)
     }
 

@@ -3,8 +3,8 @@ import ./regattas { Regatta, Seat, Size4To7, Tenths }
 import ./scenario { parse }
 
 // Returns each station's signals, with the numbers of their beats.
-fn play(scenario: Scenario, seed: Int) -> List<List<(Int, Signal)>> {
-  var logs = List.filled(scenario.names.size, List<(Int, Signal)>())
+fn play(scenario: Scenario, seed: Int) -> List<List<(Int, Sound)>> {
+  var logs = List.filled(scenario.names.size, List<(Int, Sound)>())
   for beat in Simulation.new(scenario, seed) {
     for at, given in beat.signals {
       if given is some(signal) { logs[at].push((beat.number, signal)) }
@@ -15,7 +15,7 @@ fn play(scenario: Scenario, seed: Int) -> List<List<(Int, Signal)>> {
 }
 
 // Plays these lines with four stations, and checks the signals of A, B and C.
-fn healthy_give(lines: [Str], expected: [(Int, Signal)]) -> Bool {
+fn healthy_give(lines: [Str], expected: [(Int, Sound)]) -> Bool {
   logs = play(parse("stations A B C D\nuntil 30s\n{lines.join("\n")}"), 1)
   logs[..3].all(log => log == expected)
 }
@@ -56,7 +56,7 @@ test "the liar's vote for a postponement can cancel a start, or put a recall off
   signal = each(Signal.start, Signal.recall)
   asks = ["A", "B", "C"].map(name => "at 10s {name} requests {signal.name}")
     + ["A", "B"].map(name => "at 0s {name} requests postponement")
-  expect healthy_give(asks, [(12, signal)])
+  expect healthy_give(asks, [(12, signal.sound())])
 
   lied_to = asks + ["at 10s D invents postponement"]
   if signal == :start {
@@ -76,7 +76,9 @@ test "officials make a quorum only if their requests are at most a lapse apart" 
   signal = each(Signal.all)
   lapse = each(0, 1, 7)
   first = ["lapse {lapse}s"] + ["A", "B"].map(name => "at 1s {name} requests {signal.name}")
-  expect healthy_give(first + ["at {lapse + 1}s C requests {signal.name}"], [(lapse + 3, signal)])
+  expect healthy_give(first + ["at {lapse + 1}s C requests {signal.name}"], [
+    (lapse + 3, signal.sound()),
+  ])
   expect healthy_give(first + ["at {lapse + 1}.001s C requests {signal.name}"], [])
 }
 
@@ -98,9 +100,9 @@ test "the liar can complete a quorum of leftover requests, but only until they l
     "at 13s B requests start",
     "at 13s C requests start",
   ]
-  races = [(2, Signal.start), (12, Signal.start)]
+  races = [(2, Sound.start), (12, Sound.start)]
   expect healthy_give(asks, races)
-  expect healthy_give(asks + ["at 25s D invents start"], races + [(27, Signal.start)])
+  expect healthy_give(asks + ["at 25s D invents start"], races + [(27, Sound.start)])
   expect healthy_give(asks + ["lapse 11s", "at 25s D invents start"], races)
 }
 
@@ -160,7 +162,7 @@ fn troubled(regatta: Regatta, lines: [Text]) -> Scenario {
   parse(regatta.script(["delay 999999us", "until 20s"] + lines))
 }
 
-fn healthy_logs(regatta: Regatta, scenario: Scenario, seed: Int) -> List<List<(Int, Signal)>> {
+fn healthy_logs(regatta: Regatta, scenario: Scenario, seed: Int) -> List<List<(Int, Sound)>> {
   logs = play(scenario, seed)
   regatta.healthy().map(at => logs[at])
 }
@@ -181,7 +183,7 @@ test "officials who each ask once get one signal, together and in time" (
   scenario = troubled(regatta, asks)
   logs = healthy_logs(regatta, scenario, seed)
   [(beat, given)] = logs[0] else panic("expected one signal, but got {logs[0]}")
-  expect given == signal and logs.all(log => log == logs[0])
+  expect given == signal.sound() and logs.all(log => log == logs[0])
 
   // A liar can hurry the signal by one official, and can't slow it.
   beats = regatta.healthy().map(at => times[at].ceil_div(10)).sorted()
@@ -244,7 +246,7 @@ test "a request is confirmed from two beats after it's made until it lapses or i
 
     if beat.signals[witness] is some(given) {
       unanswered.retain(
-        ((made, _, signal)) => made > beat.number or (signal != given and signal != :start)
+        ((made, _, signal)) => made > beat.number or (signal.sound() != given and signal != :start)
       )
     }
   }

@@ -1,6 +1,6 @@
 // The requests that a station holds for its official, until they're answered or lapse. Each has a
 // countdown, so it takes neither a clock nor the beat's number to tell when its time is up.
-import ./signals { Signal, Signals, answers }
+import ./signals { Signal, Signals, Sound, answers }
 
 // A length of time, in beats.
 pub type Beats = Int where it >= 0
@@ -19,7 +19,7 @@ pub fn Standing.beats_left(self, request: Signal) -> Beats? {
 pub fn Standing.has(self, request: Signal) -> Bool { @beats_left(request) is not none }
 
 // Returns what stands after a beat that brought these requests, and gave this signal.
-pub fn Standing.after_beat(self, requests: Signals, given: Signal?, lapse: Beats) -> Standing {
+pub fn Standing.after_beat(self, requests: Signals, given: Sound?, lapse: Beats) -> Standing {
   Standing.filled_by(request => {
     if answers(given, request) { return none }
     if requests.has(request) { return lapse }

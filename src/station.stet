@@ -4,7 +4,7 @@
 // agreement on every beat, and each ends two beats later for everyone at once. It never numbers the
 // beats, and reads no clock.
 import ./agreement { Message, agreed_signals, confirmed_count }
-import ./signals { Signal, Signals, answers }
+import ./signals { Signal, Signals, Sound, answers }
 import ./standing { Beats, Standing }
 
 // How many stations have to ask for a signal. With fewer than two, a liar could do it alone.
@@ -42,7 +42,7 @@ pub spec fn Station.steps_to(
   next: Station,
   inbox: [Message?],
   requests: Signals,
-  given: Signal?,
+  given: Sound?,
 ) -> Bool {
   agreed = Signals {
     postponement: confirmed_count(inbox, :postponement) >= @quorum,
@@ -50,7 +50,7 @@ pub spec fn Station.steps_to(
     start: confirmed_count(inbox, :start) >= @quorum,
   }
 
-  given == agreed.winner()
+  given == agreed.winner()?.sound()
     and next.quorum == @quorum
     and next.lapse == @lapse
     and next.standing == @standing.after_beat(requests, given, @lapse)
@@ -60,7 +60,7 @@ pub spec fn Station.steps_to(
 
 // Takes the messages and the official's requests that have come since the last beat, and returns
 // the signal to give on this one.
-pub fn Station.beat(edit self, inbox: [Message?], requests: Signals) -> Signal? {
+pub fn Station.beat(edit self, inbox: [Message?], requests: Signals) -> Sound? {
   // A postponement that's agreed is given, whatever else is agreed.
   claim (result == :postponement) == (confirmed_count(inbox, :postponement) >= @quorum)
 
@@ -72,7 +72,7 @@ pub fn Station.beat(edit self, inbox: [Message?], requests: Signals) -> Signal? 
 
   claim (old self).steps_to(self, inbox, requests, result)
 
-  given = agreed_signals(inbox, @quorum).winner()
+  given = agreed_signals(inbox, @quorum).winner()?.sound()
   @standing = @standing.after_beat(requests, given, @lapse)
 
   // The next agreement is half done, and carries the requests that have just been answered. Every

@@ -2,7 +2,7 @@
 import time
 import ./agreement { Message, is_confirmed, relays }
 import ./scenario { Event, Scenario }
-import ./signals { Signal }
+import ./signals { Signal, Sound }
 import ./simulation { Beat }
 
 // Returns nothing for a beat with nothing to tell.
@@ -17,9 +17,9 @@ pub fn describe(scenario: Scenario, beat: Beat) -> Text {
     lines.push("confirmed: {signal.name} from {origins}")
   }
 
-  for signal in Signal.all {
-    givers = names_where(scenario.names, at => beat.signals[at] == signal) else continue
-    lines.push("SIGNAL: {signal.name} at {givers}")
+  for sound in Sound.all {
+    givers = names_where(scenario.names, at => beat.signals[at] == sound) else continue
+    lines.push("SIGNAL: {sound.label} at {givers}")
   }
 
   if lines.is_empty() { return "" }
