@@ -1,7 +1,40 @@
-// The countdown to a start.
+// The countdown to a start. Each station runs it alone, by counting off the beats that are left.
+// The healthy ones begin and cancel it on the same beat, so they stay in step with no further
+// messages.
+import ./signals { Signal, Sound }
 import ./standing { Beats }
 
 // How many beats before the start each of the three signals comes, and how many before the warning
 // a `resume` does.
 pub data Countdown { warning: Beats, preparatory: Beats, one_minute: Beats, notice: Beats }
   where warning > preparatory > one_minute > 0
+
+// Where a station has got to. While a countdown runs, it holds the beats from the latest to the
+// start.
+pub type Phase = idle | running(Int)
+
+// Returns the signal to give on a beat, from the request that has won the agreement on it.
+pub fn Phase.signal(self, agreed: Signal?, countdown: Countdown?) -> Sound? {
+  if agreed is some(signal) and signal != :start { return signal.sound() }
+  times = countdown else return agreed?.sound()
+  match self {
+    :running(left) => times.signal_due(left - 1)
+    :idle => if agreed is none { none } else { :warning }
+  }
+}
+
+fn Countdown.signal_due(self, beats_to_start: Int) -> Sound? {
+  if beats_to_start == @preparatory { return :preparatory }
+  if beats_to_start == @one_minute { return :one_minute }
+  if beats_to_start == 0 { :start } else { none }
+}
+
+// Returns the phase after a beat that gave this signal.
+pub fn Phase.after_beat(self, given: Sound?, countdown: Countdown?) -> Phase {
+  times = countdown else return :idle
+  match given {
+    :postponement | :recall | :start => :idle
+    :warning => :running(times.warning)
+    else => if self is :running(left) { :running(left - 1) } else { self }
+  }
+}

@@ -5,6 +5,7 @@ part fleet_lemmas
 import ./agreement {
   Inbox, Message, confirmed_count, is_witness, min_stations, relays, witness_count,
 }
+import ./countdown { Countdown }
 import ./signals { Signal, Signals, Sound, answers, grants }
 import ./standing { Beats, Standing }
 import ./station { Quorum, Station }
@@ -57,13 +58,20 @@ pub spec fn Fleet.underway_count(self, request: Signal) -> Int {
   range_list(0, @stations.size).count(origin => @is_underway(origin, request))
 }
 
-pub fn Fleet.new(size: Size, quorum: Quorum, lapse: Beats, faulty: Int?) -> Fleet {
+pub fn Fleet.new(
+  size: Size,
+  quorum: Quorum,
+  lapse: Beats,
+  countdown: Countdown?,
+  faulty: Int?,
+) -> Fleet {
   require size >= min_stations
   claim result.stations.size == size and result.quorum == quorum and result.faulty == faulty
   claim result.lapse == lapse
   claim every station in result.stations { station.standing == Standing {} }
 
-  Fleet { stations: List.filled(size, Station.new(quorum, lapse, size)), quorum, lapse, faulty }
+  stations = List.filled(size, Station.new(quorum, lapse, countdown, size))
+  Fleet { stations, quorum, lapse, faulty }
 }
 
 // Says whether a request at some healthy station can still count toward a signal.

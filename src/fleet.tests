@@ -27,7 +27,7 @@ fn Fleet.pass(edit self, interval: Interval) -> List<Sound?> {
 
 // Returns the signals of station 0 on each beat, while station 3 is silent.
 fn signals_for(requests: [List<(Boat, Signal)>], beats: Int) -> List<Sound?> {
-  var fleet = Fleet.new(4, 2, 30, 3)
+  var fleet = Fleet.new(4, 2, 30, none, 3)
   List.filled_by(beats, beat => fleet.pass(Interval { requests: requests.get(beat) else [] })[0])
 }
 
@@ -68,7 +68,7 @@ test "healthy stations signal as an umpire would, whatever the liar says" (
 ) {
   quorum = if needs_three { 3 } else { 2 }
   lapse = each(0, 1, 4, 1_000_000)
-  var fleet = Fleet.new(4, quorum, lapse, liar), asked = List<Asked>()
+  var fleet = Fleet.new(4, quorum, lapse, none, liar), asked = List<Asked>()
   healthy = [0, 1, 2, 3].filter(boat => boat != liar)
   for beat, interval in intervals {
     for (boat, signal) in interval.requests {

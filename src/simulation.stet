@@ -60,7 +60,7 @@ pub type Simulation {
     origin == @fleet.faulty or is_timed_right(station.standing, @scenario, @history, origin)
   }
 
-// Says whether each of a station's countdowns will have its request count on just the beats that it
+// Says whether each of a station's timers will have its request count on just the beats that it
 // should. The next beat is left out, since its agreement has already begun.
 spec fn is_timed_right(
   standing: Standing,
@@ -120,7 +120,7 @@ pub fn Simulation.new(take scenario: Scenario, seed: Int) -> Simulation {
 
   size = scenario.names.size
   Simulation {
-    fleet: Fleet.new(size, scenario.quorum, scenario.lapse, scenario.faulty),
+    fleet: Fleet.new(size, scenario.quorum, scenario.lapse, scenario.countdown, scenario.faulty),
     network: Network.new(size),
     conduct: List.filled(size, Conduct.honest),
     rng: random.new(seed),

@@ -106,6 +106,57 @@ test "the liar can complete a quorum of leftover requests, but only until they l
   expect healthy_give(asks + ["lapse 11s", "at 25s D invents start"], races)
 }
 
+fn three_ask(seconds: Int, signal: Signal) -> List<Text> {
+  ["A", "B", "C"].map(name => "at {seconds}s {name} requests {signal.name}")
+}
+
+// The signals of `countdown 6s 4s 1s`, with its warning on this beat.
+fn countdown_from(beat: Int) -> List<(Int, Sound)> {
+  [(beat, :warning), (beat + 2, :preparatory), (beat + 5, :one_minute), (beat + 6, :start)]
+}
+
+const race_begun: List<Text> = ["countdown 6s 4s 1s"] + three_ask(0, :start)
+
+test "a quorum for a start begins a countdown, which needs no further request" {
+  expect healthy_give(race_begun + ["lapse {each("0s", "30s")}"], countdown_from(2))
+}
+
+test "a quorum during a countdown, up to its start's beat, neither restarts it nor queues another" {
+  expect healthy_give(race_begun + three_ask(each(0..=8), :start), countdown_from(2))
+  expect healthy_give(race_begun + three_ask(9, :start), countdown_from(2) + countdown_from(11))
+}
+
+test "a postponement or a recall cancels a countdown for good, and replaces the signal that's due" {
+  signal = each(Signal.postponement, Signal.recall)
+  beat = each(2..=9)
+  expect healthy_give(
+    race_begun + three_ask(beat - 2, signal),
+    countdown_from(2).filter(((due, _)) => due < beat) + [(beat, signal.sound())],
+  )
+}
+
+test "a countdown's signals leave the requests for a postponement or a recall standing" {
+  signal = each(Signal.postponement, Signal.recall)
+  asks = [(0, "A"), (3, "B"), (9, "C")].map(
+    ((seconds, name)) => "at {seconds}s {name} requests {signal.name}"
+  )
+  expect healthy_give(race_begun + asks, countdown_from(2) + [(11, signal.sound())])
+}
+
+test "a faulty station alone can't begin, stop, hurry or delay a countdown" {
+  fault = each("invents start", "invents recall", "hides start", "babbles", "vanishes", "lags 3s")
+  lines = ["quorum 2", "at {each(0, 3)}s D {fault}"]
+  expect healthy_give(["countdown 6s 4s 1s"] + lines, [])
+  expect healthy_give(race_begun + lines, countdown_from(2))
+}
+
+test "a faulty station that misses a postponement counts down alone" {
+  lines = race_begun + three_ask(3, :postponement) + ["at 3s D vanishes", "until 30s"]
+  logs = play(parse("stations A B C D\n{lines.join("\n")}"), 1)
+  expect logs[0] == [(2, :warning), (4, :preparatory), (5, :postponement)]
+  expect logs[3] == countdown_from(2)
+}
+
 test "a vanished station misses the signals until it recovers" {
   asks = ["A", "B", "C"].map(name => "at 1s {name} requests start\nat 9s {name} requests recall")
   logs = play(parse("stations A B C D\nat 0s D vanishes\nat 6s D recovers\n{asks.join("\n")}"), 1)

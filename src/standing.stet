@@ -1,5 +1,5 @@
 // The requests that a station holds for its official, until they're answered or lapse. Each has a
-// countdown, so it takes neither a clock nor the beat's number to tell when its time is up.
+// timer, so it takes neither a clock nor the beat's number to tell when its time is up.
 import ./signals { Signal, Signals, Sound, answers }
 
 // A length of time, in beats.

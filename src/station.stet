@@ -4,6 +4,7 @@
 // agreement on every beat, and each ends two beats later for everyone at once. It never numbers the
 // beats, and reads no clock.
 import ./agreement { Message, agreed_signals, confirmed_count }
+import ./countdown { Countdown, Phase }
 import ./signals { Signal, Signals, Sound, answers }
 import ./standing { Beats, Standing }
 
@@ -13,15 +14,24 @@ pub type Quorum = Int where it >= 2
 pub type Station {
   pub readonly quorum: Quorum,
   pub readonly lapse: Beats,
+  pub readonly countdown: Countdown?,
+  pub readonly phase: Phase,
   pub readonly standing: Standing,
   // What each station announced on the last beat, less what has been answered since.
   pub readonly heard: Frozen<List<Signals>>,
 }
 
-pub fn Station.new(quorum: Quorum, lapse: Beats, station_count: Size) -> Station {
+pub fn Station.new(
+  quorum: Quorum,
+  lapse: Beats,
+  countdown: Countdown?,
+  station_count: Size,
+) -> Station {
   Station {
     quorum,
     lapse,
+    countdown,
+    phase: :idle,
     standing: Standing {},
     heard: Frozen.of(List.filled(station_count, Signals {})),
   }
@@ -50,9 +60,11 @@ pub spec fn Station.steps_to(
     start: confirmed_count(inbox, :start) >= @quorum,
   }
 
-  given == agreed.winner()?.sound()
+  given == @phase.signal(agreed.winner(), @countdown)
     and next.quorum == @quorum
     and next.lapse == @lapse
+    and next.countdown == @countdown
+    and next.phase == @phase.after_beat(given, @countdown)
     and next.standing == @standing.after_beat(requests, given, @lapse)
     and next.heard.size == inbox.size
     and every at, message in inbox { next.heard[at] == announcement(message).left_after(given) }
@@ -72,7 +84,8 @@ pub fn Station.beat(edit self, inbox: [Message?], requests: Signals) -> Sound? {
 
   claim (old self).steps_to(self, inbox, requests, result)
 
-  given = agreed_signals(inbox, @quorum).winner()?.sound()
+  given = @phase.signal(agreed_signals(inbox, @quorum).winner(), @countdown)
+  @phase = @phase.after_beat(given, @countdown)
   @standing = @standing.after_beat(requests, given, @lapse)
 
   // The next agreement is half done, and carries the requests that have just been answered. Every
