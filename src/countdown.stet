@@ -9,21 +9,23 @@ import ./standing { Beats }
 pub data Countdown { warning: Beats, preparatory: Beats, one_minute: Beats, notice: Beats }
   where warning > preparatory > one_minute > 0
 
-// Where a station has got to. While a countdown runs, it holds the beats from the latest to the
-// start.
-pub type Phase = idle | running(Int)
+// Where a station has got to, after the latest beat.
+pub type Phase =
+  | idle
+  | flag_flying                   // The last signal was a postponement or a recall.
+  | running(beats_to_start: Int)  // This includes any notice.
 
 // Returns the signal to give on a beat, from the request that has won the agreement on it.
 pub fn Phase.signal(self, agreed: Signal?, countdown: Countdown?) -> Sound? {
   if agreed is some(signal) and signal != :start { return signal.sound() }
   times = countdown else return agreed?.sound()
-  match self {
-    :running(left) => times.signal_due(left - 1)
-    :idle => if agreed is none { none } else { :warning }
-  }
+  if self is :running(left) { return times.signal_due(left - 1) }
+  if agreed is none { return none }
+  if self == :flag_flying and times.notice > 0 { :resume } else { :warning }
 }
 
 fn Countdown.signal_due(self, beats_to_start: Int) -> Sound? {
+  if beats_to_start == @warning { return :warning }
   if beats_to_start == @preparatory { return :preparatory }
   if beats_to_start == @one_minute { return :one_minute }
   if beats_to_start == 0 { :start } else { none }
@@ -33,8 +35,10 @@ fn Countdown.signal_due(self, beats_to_start: Int) -> Sound? {
 pub fn Phase.after_beat(self, given: Sound?, countdown: Countdown?) -> Phase {
   times = countdown else return :idle
   match given {
-    :postponement | :recall | :start => :idle
+    :postponement | :recall => :flag_flying
+    :resume => :running(times.notice + times.warning)
     :warning => :running(times.warning)
+    :start => :idle
     else => if self is :running(left) { :running(left - 1) } else { self }
   }
 }

@@ -143,6 +143,37 @@ test "a countdown's signals leave the requests for a postponement or a recall st
   expect healthy_give(race_begun + asks, countdown_from(2) + [(11, signal.sound())])
 }
 
+test "while a flag flies, the next countdown begins with resume, and the one after doesn't" {
+  signal = each(Signal.postponement, Signal.recall)
+  lines = ["countdown 6s 4s 1s"] + three_ask(0, signal) + three_ask(5, :start)
+  flag = [(2, signal.sound())]
+  notice = each(1, 4)
+  expect healthy_give(
+    lines + ["notice {notice}s"] + three_ask(20, :start),
+    flag + [(7, Sound.resume)] + countdown_from(7 + notice) + countdown_from(22),
+  )
+  expect healthy_give(lines + ["notice 0s"], flag + countdown_from(7))
+}
+
+test "a countdown can be canceled during its notice, and a flag then flies again" {
+  signal = each(Signal.postponement, Signal.recall)
+  beat = each(8..=11)
+  lines = race_begun + ["notice 4s"] + three_ask(0, :postponement) + three_ask(5, :start)
+  expect healthy_give(
+    lines + three_ask(beat - 2, signal) + three_ask(12, :start),
+    [(2, Sound.postponement), (7, :resume), (beat, signal.sound()), (14, :resume)]
+      + countdown_from(18),
+  )
+}
+
+test "a quorum during the notice doesn't hurry or delay the warning" {
+  lines = race_begun + ["notice 4s"] + three_ask(0, :recall) + three_ask(5, :start)
+  expect healthy_give(
+    lines + three_ask(each(6..=11), :start),
+    [(2, Sound.recall), (7, :resume)] + countdown_from(11),
+  )
+}
+
 test "a faulty station alone can't begin, stop, hurry or delay a countdown" {
   fault = each("invents start", "invents recall", "hides start", "babbles", "vanishes", "lags 3s")
   lines = ["quorum 2", "at {each(0, 3)}s D {fault}"]
