@@ -5,7 +5,7 @@ part fleet_lemmas
 import ./agreement {
   Inbox, Message, confirmed_count, is_witness, min_stations, relays, witness_count,
 }
-import ./countdown { Countdown }
+import ./countdown { Countdown, Phase }
 import ./signals { Signal, Signals, Sound, answers, grants }
 import ./standing { Beats, Standing }
 import ./station { Quorum, Station }
@@ -72,6 +72,11 @@ pub fn Fleet.new(
 
   stations = List.filled(size, Station.new(quorum, lapse, countdown, size))
   Fleet { stations, quorum, lapse, faulty }
+}
+
+// Returns where the healthy stations have got to in the countdown.
+pub fn Fleet.phase(self) -> Phase {
+  @stations[if @faulty == 0 { 1 } else { 0 }].phase
 }
 
 // Says whether a request at some healthy station can still count toward a signal.

@@ -20,7 +20,8 @@ pub type Scenario {
   // With none, a start is given as soon as it's agreed.
   pub readonly countdown: Countdown?,
   // The simulator numbers the beats from 0. The stations never learn these numbers. With `until`,
-  // a run ends on this one. Without, it goes on while a healthy station's request can still count.
+  // a run ends on this one. Without, it goes on while a healthy station's request can still count,
+  // or their countdown runs.
   pub readonly earliest_end: Int,
   pub readonly has_until: Bool,
   pub readonly faulty: Int?,
@@ -265,7 +266,8 @@ fn Draft.finish(self) -> Scenario {
   }
 
   // A Duration stops growing at about 36,000 years, and the beats would then run together.
-  most_beats = earliest_end + if @until is none { max(lapse, 1) } else { 1 }
+  longest_countdown = if countdown is some(times) { times.notice + times.warning } else { 0 }
+  most_beats = earliest_end + if @until is none { max(lapse + longest_countdown, 1) } else { 1 }
   if beat * most_beats / beat < most_beats { fail Mistake { message: "the run is too long" } }
 
   quorum = @quorum else default_quorum(@names.size)

@@ -173,3 +173,14 @@ test "a notice needs a countdown, and neither can be set twice" {
     "`countdown TIME TIME TIME`, `notice TIME`",
   )
 }
+
+test "a run that's too long allows for a notice and a countdown, unless it has an until" {
+  slow = "{four}beat 1000y\nlapse 3000y\ncountdown 20000y 2000y 1000y\n"
+  expect parse("{slow}notice 10000y").countdown?.notice == 10
+  expect is_refused("{slow}notice 10001y", none, "too long")
+  expect parse("{slow}notice 36000y\nuntil 9000y").countdown?.notice == 36
+
+  // These are the most beats that a scenario can ask for.
+  most = "{four}beat 1us\nlapse 36000y\ncountdown 36000y 2us 1us\nnotice 36000y\n"
+  expect is_refused("{most}at 36000y A requests start", none, "too long")
+}

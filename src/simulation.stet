@@ -232,7 +232,7 @@ pub Simulation is Iterator {
     number = @next_beat
     if number > @scenario.earliest_end {
       if @scenario.has_until { return none }
-      if not @fleet.has_live_request() {
+      if not @fleet.has_live_request() and @fleet.phase() is not :running(_) {
         proof never_due_again(@scenario, @history)
         return none
       }

@@ -354,6 +354,16 @@ test "neither an answered request nor the faulty station keeps a run going" {
   expect last_beat_of(["at 0s {faulty} invents start", "at 0s {faulty} requests recall"]) == 3
 }
 
+test "a run goes on to the end of the healthy stations' countdown, unless it has an until" {
+  expect last_beat_of(race_begun + ["at 0s D {each("recovers", "vanishes")}"]) == 8
+  expect last_beat_of(race_begun + ["until 5s"]) == 5
+  expect last_beat_of(race_begun + three_ask(0, :recall) + three_ask(3, :start)) == 71
+
+  // A flag doesn't keep it going, and nor does the countdown of a station that missed the recall.
+  lines = ["countdown 5m 4m 1m", "quorum 2"] + three_ask(0, :start) + three_ask(3, :recall)
+  expect last_beat_of(lines + ["at 3s {each("A", "D")} vanishes"]) == 6
+}
+
 test "with no until, a longer run would show no more signals at healthy stations" (
   regatta: Regatta,
   asks: List<(Tenths, Seat, Signal)>,
@@ -361,6 +371,18 @@ test "with no until, a longer run would show no more signals at healthy stations
   seed: Int,
 ) {
   lines = ["quorum 2", "lapse {lapse * 200}ms"] + regatta.requests(asks)
+  expect healthy_logs(regatta, parse(regatta.script(lines)), seed)
+    == healthy_logs(regatta, parse(regatta.script(lines + ["until 40s"])), seed)
+}
+
+test "with no until, a longer run would show no more of a countdown" (
+  regatta: Regatta,
+  asks: List<(Tenths, Seat, Signal)>,
+  lapse: Tenths,
+  seed: Int,
+) {
+  lines = ["quorum 2", "lapse {lapse * 100}ms", "countdown 9s 5s 2s", "notice 4s"]
+    + regatta.requests(asks)
   expect healthy_logs(regatta, parse(regatta.script(lines)), seed)
     == healthy_logs(regatta, parse(regatta.script(lines + ["until 40s"])), seed)
 }
