@@ -161,6 +161,12 @@ test "each of a countdown's times has to be a whole number of beats" {
   expect is_refused("{four}countdown {times}\nbeat 0s", none, "longer than the delay")
 }
 
+test "a countdown's signals can't be requested, invented or hidden" {
+  verb = each("requests", "invents", "hides")
+  name = each("resume", "warning", "preparatory", "one-minute", "one_minute")
+  expect is_refused("{four}countdown 5m 4m 1m\nat 0s A {verb} {name}", 3, "but found {name}")
+}
+
 test "a notice needs a countdown, and neither can be set twice" {
   counted = "{four}countdown 5m 4m 1m\n"
   expect is_refused("{four}notice {each("0s", "1m")}", none, "a notice needs a countdown")

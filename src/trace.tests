@@ -108,6 +108,12 @@ test "what a faulty first station misses is still confirmed, and signaled by the
     """
 }
 
+test "a faulty station's countdown has its own line, when it differs from the rest" {
+  asks = ["A", "B"].map(name => "at 0s {name} requests start\nat 1s {name} requests recall")
+  told = story(["quorum 2", "countdown 3s 2s 1s", "at 2s D vanishes"] + asks)
+  expect told.contains("  SIGNAL: recall at A B C\n  SIGNAL: preparatory at D\n")
+}
+
 test "it says so when a fault names only the faulty station" {
   expect story(["until 0s", "at 0s D vanishes for D"])
     == "beat 0 (0s)\n  D vanishes for no other station\n"
