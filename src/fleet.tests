@@ -61,6 +61,31 @@ test "a recall that ties with a postponement is given on the next beat" {
 // single beat, two after it was made, if it was announced to two healthy stations or more.
 data Asked { boat: Int, signal: Signal, from: Int, until: Int }
 
+// The umpire writes a countdown out as a timetable, and crosses off each signal on its beat.
+data Timetable { countdown: Countdown?, due: Map<Int, Sound> = Map(), has_flag: Bool = false }
+
+fn Timetable.give(edit self, beat: Int, agreed: Signal?) -> Sound? {
+  if agreed == :postponement or agreed == :recall {
+    @due.clear()
+    @has_flag = true
+    return agreed?.sound()
+  }
+
+  if agreed == :start and @due.is_empty() {
+    times = @countdown else return :start
+    warned = if @has_flag { beat + times.notice } else { beat }
+    start = warned + times.warning
+    if warned > beat { @due[beat] = :resume }
+    @due[warned] = :warning
+    @due[start - times.preparatory] = :preparatory
+    @due[start - times.one_minute] = :one_minute
+    @due[start] = :start
+    @has_flag = false
+  }
+
+  @due.swap_remove(beat)
+}
+
 test "healthy stations signal as an umpire would, whatever the liar says" (
   intervals: List<Interval>,
   liar: Boat,
@@ -68,7 +93,13 @@ test "healthy stations signal as an umpire would, whatever the liar says" (
 ) {
   quorum = if needs_three { 3 } else { 2 }
   lapse = each(0, 1, 4, 1_000_000)
-  var fleet = Fleet.new(4, quorum, lapse, none, liar), asked = List<Asked>()
+  countdown: Countdown? = each(
+    none,
+    some(Countdown { warning: 3, preparatory: 2, one_minute: 1, notice: 0 }),
+    some(Countdown { warning: 6, preparatory: 4, one_minute: 2, notice: 2 }),
+  )
+  var fleet = Fleet.new(4, quorum, lapse, countdown, liar), asked = List<Asked>()
+  var timetable = Timetable { countdown }
   healthy = [0, 1, 2, 3].filter(boat => boat != liar)
   for beat, interval in intervals {
     for (boat, signal) in interval.requests {
@@ -86,15 +117,16 @@ test "healthy stations signal as an umpire would, whatever the liar says" (
     }
 
     counting = asked.filter(each => each.from <= beat <= each.until)
-    expected = [Signal.postponement, Signal.recall, Signal.start].first_where(signal => {
+    agreed = [Signal.postponement, Signal.recall, Signal.start].first_where(signal => {
       Set.of(counting.filter(each => each.signal == signal).map(each => each.boat)).size >= quorum
     })
 
-    if expected is some(signal) {
-      asked.retain(each => each.signal != signal and each.signal != :start)
+    expected = timetable.give(beat, agreed)
+    if expected is some(sound) {
+      asked.retain(each => each.signal.sound() != sound and each.signal != :start)
     }
 
     given = fleet.pass(interval)
-    for boat in healthy { expect given[boat] == expected?.sound() }
+    for boat in healthy { expect given[boat] == expected }
   }
 }

@@ -273,6 +273,20 @@ test "officials who each ask once get one signal, together and in time" (
   expect beats[fewest - 1] + 2 <= beat <= beats[scenario.quorum - 1] + 2
 }
 
+test "officials who each ask once get one whole countdown, whatever the liar does" (
+  regatta: Regatta,
+  times: [Tenths; 7],
+  seed: Int,
+) {
+  asks = regatta.stations().map(at => "at {times[at] * 100}ms S{at} requests start")
+  logs = healthy_logs(regatta, troubled(regatta, asks + ["countdown 6s 4s 1s"]), seed)
+
+  // It begins on the beat when the start would be given without one.
+  [(beat, :start)] =
+    healthy_logs(regatta, troubled(regatta, asks), seed)[0] else panic("expected one start")
+  expect logs.all(log => log == countdown_from(beat))
+}
+
 test "a postponement that's asked for together with a start wins everywhere" (
   regatta: Regatta,
   seed: Int,
@@ -287,12 +301,13 @@ test "no beat is special: requests that come later get the same signals, that mu
   asks: List<(Tenths, Size4To7, Signal)>,
   later: Tenths,
 ) {
-  early = play(asked_after(0, asks), 1)
-  late = play(asked_after(later, asks), 2)
+  settings = each("", "countdown 5s 3s 1s\nnotice 2s")
+  early = play(asked_after(0, settings, asks), 1)
+  late = play(asked_after(later, settings, asks), 2)
   expect late == early.map(log => log.map(((beat, signal)) => (beat + later, signal)))
 }
 
-fn asked_after(seconds: Int, asks: [(Tenths, Size4To7, Signal)]) -> Scenario {
+fn asked_after(seconds: Int, settings: Str, asks: [(Tenths, Size4To7, Signal)]) -> Scenario {
   lines = asks.map(
     ((
       tenths,
@@ -300,7 +315,7 @@ fn asked_after(seconds: Int, asks: [(Tenths, Size4To7, Signal)]) -> Scenario {
       signal,
     )) => "at {seconds * 1000 + tenths * 100}ms S{boat} requests {signal.name}"
   )
-  parse("stations S4 S5 S6 S7\nquorum 2\n{lines.join("\n")}")
+  parse("stations S4 S5 S6 S7\nquorum 2\n{settings}\n{lines.join("\n")}")
 }
 
 test "a request is confirmed from two beats after it's made until it lapses or is answered" (
@@ -309,7 +324,8 @@ test "a request is confirmed from two beats after it's made until it lapses or i
   lapse: Tenths,
   seed: Int,
 ) {
-  scenario = troubled(regatta, ["quorum 3", "lapse {lapse * 100}ms"] + regatta.requests(asks))
+  settings = "quorum 3\nlapse {lapse * 100}ms\n{each("", "countdown 7s 3s 1s\nnotice 3s")}"
+  scenario = troubled(regatta, [settings] + regatta.requests(asks))
   witness = regatta.healthy()[0]
 
   // A faulty station that has no troubles tells the truth, so its requests are held to this too.

@@ -32,6 +32,11 @@ awk 'BEGIN {
 "$PROGRAM" day > out
 expect_rows_in_step 288
 
+# The same day, where each countdown uses up the next race's requests, so every other one is run.
+echo "countdown 6m 4m 1m" >> day
+"$PROGRAM" day > out
+expect_rows_in_step $((144 * 4))
+
 code=0
 printf 'stations A B C \377\n' | "$PROGRAM" 2> err || code=$?
 test "$code" = 1
