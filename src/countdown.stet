@@ -7,13 +7,22 @@ import ./standing { Beats }
 // How many beats before the start each of the three signals comes, and how many before the warning
 // a `resume` does.
 pub data Countdown { warning: Beats, preparatory: Beats, one_minute: Beats, notice: Beats }
-  where warning > preparatory > one_minute > 0
+  where warning > preparatory > one_minute > 0,
+    // No Duration holds more beats than this, and it lets the two be added.
+    warning <= 1 << 60 and notice <= 1 << 60
+
+// Returns the most beats that a start can come after it's agreed.
+pub fn longest_countdown(countdown: Countdown?) -> Beats {
+  if countdown is some(times) { times.notice + times.warning } else { 0 }
+}
 
 // Where a station has got to, after the latest beat.
 pub type Phase =
   | idle
   | flag_flying                   // The last signal was a postponement or a recall.
   | running(beats_to_start: Int)  // This includes any notice.
+
+pub fn Phase.is_running(self) -> Bool { self is :running(_) }
 
 // Returns the signal to give on a beat, from the request that has won the agreement on it.
 pub fn Phase.signal(self, agreed: Signal?, countdown: Countdown?) -> Sound? {

@@ -14,6 +14,7 @@ pub type Fleet {
   pub readonly stations: List<Station>,
   pub readonly quorum: Quorum,
   pub readonly lapse: Beats,
+  pub readonly countdown: Countdown?,
   // The position of the faulty station, if there is one. It has a Station like the others, which
   // works out what it should have said, but nothing is assumed about what it does say.
   pub readonly faulty: Int?,
@@ -24,6 +25,13 @@ pub type Fleet {
       station.quorum == @quorum and station.lapse == @lapse and station.heard.size == @stations.size
     }
   }
+  // Healthy stations are at the same point of the same countdown.
+  claim every at, station in @stations {
+    if at != @faulty {
+      station.countdown == @countdown and station.phase == @stations[first_healthy(@faulty)].phase
+    }
+  }
+  claim @countdown is not none or @stations[first_healthy(@faulty)].phase == :idle
   // Healthy stations relay the same thing about each healthy station.
   claim every at, station in @stations {
     every origin in 0..@stations.size {
@@ -67,11 +75,11 @@ pub fn Fleet.new(
 ) -> Fleet {
   require size >= min_stations
   claim result.stations.size == size and result.quorum == quorum and result.faulty == faulty
-  claim result.lapse == lapse
+  claim result.lapse == lapse and result.countdown == countdown and result.phase() == :idle
   claim every station in result.stations { station.standing == Standing {} }
 
   stations = List.filled(size, Station.new(quorum, lapse, countdown, size))
-  Fleet { stations, quorum, lapse, faulty }
+  Fleet { stations, quorum, lapse, countdown, faulty }
 }
 
 // Returns where the healthy stations have got to in the countdown.
@@ -117,6 +125,7 @@ pub fn Fleet.beat(edit self, inboxes: [Inbox], requests: [Signals]) -> List<Soun
   proved require every at, inbox in inboxes { at == @faulty or @has_heard(inbox) }
 
   claim @quorum == old @quorum and @lapse == old @lapse and @faulty == old @faulty
+  claim @countdown == old @countdown
   claim result.size == @stations.size == (old @stations).size
 
   // All healthy stations give the same signal, or none of them gives any.
@@ -126,16 +135,26 @@ pub fn Fleet.beat(edit self, inboxes: [Inbox], requests: [Signals]) -> List<Soun
     }
   }
 
-  // A signal takes a quorum of requests that are underway, of which the liar can stand in for one.
+  // They follow the countdown's rules, on which nothing but an agreed request has any bearing.
+  spec was_running = (old self).phase().is_running()
   claim every at, given in result {
-    if at != @faulty and grants(given) is some(signal) {
+    if at != @faulty {
+      given == (old self).phase().signal(grants(given, was_running), @countdown)
+        and @phase() == (old self).phase().after_beat(given, @countdown)
+    }
+  }
+
+  // Any signal but a running countdown's takes a quorum of requests that are underway, of which the
+  // liar can stand in for one.
+  claim every at, given in result {
+    if at != @faulty and grants(given, was_running) is some(signal) {
       (old self).underway_count(signal) >= if @faulty is none { @quorum } else { @quorum - 1 }
     }
   }
 
-  // So there's never a signal that no official at a healthy station is waiting for.
+  // So there's never such a signal that no official at a healthy station is waiting for.
   claim every at, given in result {
-    if at != @faulty and grants(given) is some(signal) {
+    if at != @faulty and grants(given, was_running) is some(signal) {
       any origin in 0..@stations.size { (old self).is_underway(origin, signal) }
     }
   }
@@ -177,11 +196,14 @@ pub fn Fleet.beat(edit self, inboxes: [Inbox], requests: [Signals]) -> List<Soun
     }
   }
 
-  // …and on the beat after that, it's given, unless a signal that outranks it is.
+  // …and on the beat after that, it's granted, unless a request that outranks it is, or it's for a
+  // start and a countdown is running.
   claim every at, given in result {
     every request: Signal {
-      if at != @faulty and (old self).underway_count(request) >= @quorum {
-        grants(given) is some(signal) and Int(signal) <= Int(request)
+      if at != @faulty
+          and (old self).underway_count(request) >= @quorum
+          and not (request == :start and was_running) {
+        grants(given, was_running) is some(signal) and Int(signal) <= Int(request)
       }
     }
   }
@@ -199,6 +221,7 @@ pub fn Fleet.beat(edit self, inboxes: [Inbox], requests: [Signals]) -> List<Soun
   }
 
   proof healthy_agree(self, stations, inboxes, requests, signals)
+  proof follows_countdown(self, stations, inboxes, requests, signals)
   proof only_when_asked(self, stations, inboxes, requests, signals)
   proof quorum_is_confirmed(self, inboxes[first_healthy(@faulty)])
   spec before = self

@@ -146,13 +146,29 @@ proof fn only_when_asked(
   given: [Sound?],
 ) {
   require fleet.steps_to(next, inboxes, requests, given)
-  claim if grants(given[first_healthy(fleet.faulty)]) is some(signal) {
+  claim if grants(given[first_healthy(fleet.faulty)], fleet.phase().is_running()) is some(signal) {
     fleet.underway_count(signal) >= fleet.quorum - Int(fleet.faulty is not none)
       and any origin in 0..fleet.stations.size { fleet.is_underway(origin, signal) }
   }
 
   first = first_healthy(fleet.faulty)
-  if grants(given[first]) is some(signal) { count_is_close(fleet, inboxes[first], signal) }
+  if grants(given[first], fleet.phase().is_running()) is some(signal) {
+    count_is_close(fleet, inboxes[first], signal)
+  }
+}
+
+// The request that won can be told from the signal, wherever it made any difference.
+proof fn follows_countdown(
+  fleet: Fleet,
+  next: [Station],
+  inboxes: [Inbox],
+  requests: [Signals],
+  given: [Sound?],
+) {
+  require fleet.steps_to(next, inboxes, requests, given)
+
+  spec sound = given[first_healthy(fleet.faulty)]
+  claim sound == fleet.phase().signal(grants(sound, fleet.phase().is_running()), fleet.countdown)
 }
 
 proof fn quorum_is_confirmed(fleet: Fleet, inbox: [Message?]) {

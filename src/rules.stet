@@ -1,11 +1,17 @@
 // The terms in which the rules are claimed of a whole run. They know nothing of stations' states or
 // messages. They use just the scenario, and a history: the signal that the healthy stations gave on
 // each beat so far.
+import ./countdown { longest_countdown }
 import ./scenario { Event, Scenario }
 import ./signals { Signal, Sound, answers }
 
 // A beat's time, in microseconds.
 pub spec fn time_of(scenario: Scenario, beat: Int) -> Int { scenario.beat.micros() * beat }
+
+// With no `until`, a run ends before this beat.
+pub spec fn latest_end(scenario: Scenario) -> Int {
+  scenario.earliest_end + scenario.lapse + longest_countdown(scenario.countdown)
+}
 
 pub spec fn is_request(event: Event, origin: Int, request: Signal) -> Bool {
   event.station == origin and event.action is :request(signal) and signal == request
@@ -87,6 +93,43 @@ pub spec fn is_asked_between(scenario: Scenario, after: Int, until: Int, request
   }
 }
 
+pub spec fn cancels(given: Sound?) -> Bool { given == :postponement or given == :recall }
+
+// Says whether a signal was given on this beat, with no postponement or recall since.
+pub spec fn is_in_force(history: [Sound?], beat: Int, sound: Sound) -> Bool {
+  0 <= beat < history.size
+    and history[beat] == sound
+    and every later in beat..history.size { not cancels(history[later]) }
+}
+
+// Says whether a countdown has begun, and is to give its start on this beat, which is yet to come.
+pub spec fn counts_down_to(scenario: Scenario, history: [Sound?], start: Int) -> Bool {
+  scenario.countdown is some(times)
+    and start >= history.size
+    and (is_in_force(history, start - times.warning, :warning)
+      or is_in_force(history, start - times.warning - times.notice, :resume))
+}
+
+// Says whether a countdown is running on the next beat.
+pub spec fn is_counting_down(scenario: Scenario, history: [Sound?]) -> Bool {
+  any start in history.size..history.size + longest_countdown(scenario.countdown) {
+    counts_down_to(scenario, history, start)
+  }
+}
+
+// Says whether the latest signal was a postponement or a recall.
+pub spec fn is_flag_flying(history: [Sound?]) -> Bool {
+  any beat, given in history {
+    cancels(given) and every later in beat + 1..history.size { history[later] is none }
+  }
+}
+
+// Returns the signal that a quorum for a start gets, when no countdown is running.
+pub spec fn opening_signal(scenario: Scenario, history: [Sound?]) -> Sound {
+  times = scenario.countdown else return :start
+  if is_flag_flying(history) and times.notice > 0 { :resume } else { :warning }
+}
+
 // A beat adds the requests that are made on it, and takes away those that its signal answers.
 pub proof fn counts_after_beat(
   scenario: Scenario,
@@ -127,11 +170,14 @@ pub proof fn never_due_again(scenario: Scenario, history: [Sound?]) {
   }
 }
 
-// A run that goes on for a request doesn't outgrow a Duration.
-pub proof fn extra_beat_fits(scenario: Scenario, history: [Sound?]) {
+// The last request comes at least three beats before the earliest end, which bounds its time.
+pub proof fn counts_within_a_lapse(scenario: Scenario, history: [Sound?]) {
   require not scenario.has_until, can_still_count(scenario, history)
-  claim time_of(scenario, history.size + 1) <= 1 << 60
+  claim history.size < scenario.earliest_end + scenario.lapse
+}
 
-  // The last request came at least three beats before the earliest end, which bounds its time.
-  prove history.size < scenario.earliest_end + scenario.lapse
+// A run that goes on for a request or a countdown doesn't outgrow a Duration.
+pub proof fn extra_beat_fits(scenario: Scenario, beat: Int) {
+  require not scenario.has_until, beat < latest_end(scenario)
+  claim time_of(scenario, beat + 1) <= 1 << 60
 }

@@ -2,7 +2,7 @@
 // describes.
 import time
 import ./agreement { min_stations }
-import ./countdown { Countdown }
+import ./countdown { Countdown, longest_countdown }
 import ./faults { Conduct }
 import ./signals { Signal }
 import ./standing { Beats }
@@ -33,7 +33,8 @@ pub type Scenario {
   claim 0s <= @max_delay < @beat
   // Every beat's time fits in a Duration.
   claim @earliest_end >= 0 and @beat.micros() * (@earliest_end + 1) <= 1 << 60
-  claim @has_until or @beat.micros() * (@earliest_end + @lapse) <= 1 << 60
+  claim @has_until
+    or @beat.micros() * (@earliest_end + @lapse + longest_countdown(@countdown)) <= 1 << 60
   // Only `until` can cut an event off.
   claim @has_until or every event in @events {
     event.time.micros() <= @beat.micros() * (@earliest_end - beats_to_settle)
@@ -266,8 +267,8 @@ fn Draft.finish(self) -> Scenario {
   }
 
   // A Duration stops growing at about 36,000 years, and the beats would then run together.
-  longest_countdown = if countdown is some(times) { times.notice + times.warning } else { 0 }
-  most_beats = earliest_end + if @until is none { max(lapse + longest_countdown, 1) } else { 1 }
+  most_beats = earliest_end
+    + if @until is none { max(lapse + longest_countdown(countdown), 1) } else { 1 }
   if beat * most_beats / beat < most_beats { fail Mistake { message: "the run is too long" } }
 
   quorum = @quorum else default_quorum(@names.size)

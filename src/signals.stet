@@ -23,13 +23,14 @@ pub fn Signal.sound(self) -> Sound {
   }
 }
 
-// Returns the request that has to be agreed for this signal to be given.
-pub spec fn grants(given: Sound?) -> Signal? {
+// Returns the request that has to be agreed for this signal to be given. A countdown that's already
+// running needs none.
+pub spec fn grants(given: Sound?, is_running: Bool) -> Signal? {
   match given {
     none => none
     :postponement => :postponement
     :recall => :recall
-    else => :start
+    else => if is_running { none } else { :start }
   }
 }
 

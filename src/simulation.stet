@@ -2,12 +2,14 @@
 // distort its own.
 import random
 import ./agreement { Inbox, confirmed_count }
+import ./countdown { Phase }
 import ./faults { Conduct }
 import ./fleet { Fleet, first_healthy }
 import ./network { Network, Packet }
 import ./rules {
   asks, can_still_count, extra_beat_fits, never_due_again, counts_after_beat, counts_on, due_count,
-  due_was_asked, is_due, is_request, is_waiting, time_of, is_asked_between,
+  due_was_asked, is_due, is_request, is_waiting, time_of, is_asked_between, cancels, counts_down_to,
+  counts_within_a_lapse, is_counting_down, is_flag_flying, is_in_force, latest_end, opening_signal,
 }
 import ./scenario { Event, Scenario }
 import ./signals { Signal, Signals, Sound, grants }
@@ -36,7 +38,7 @@ pub type Simulation {
   history: ProofOnly<List<Sound?>> = proof_only([]),
 }
   claim @fleet.faulty == @scenario.faulty and @fleet.quorum == @scenario.quorum
-  claim @fleet.lapse == @scenario.lapse
+  claim @fleet.lapse == @scenario.lapse and @fleet.countdown == @scenario.countdown
   claim @fleet.stations.size == @scenario.names.size == @conduct.size == @network.station_count
   claim @history.size == @next_beat
   // The events that have been taken are those up to the latest beat.
@@ -59,6 +61,41 @@ pub type Simulation {
   claim every origin, station in @fleet.stations {
     origin == @fleet.faulty or is_timed_right(station.standing, @scenario, @history, origin)
   }
+  claim is_in_step(@fleet.phase(), @scenario, @history)
+  // A countdown's start comes within the time that the scenario allowed for.
+  claim @scenario.has_until
+    or if @fleet.phase() is :running(left) { @next_beat + left <= latest_end(@scenario) }
+
+// Says whether the stations' place in the countdown is the one that their signals so far imply.
+spec fn is_in_step(phase: Phase, scenario: Scenario, history: [Sound?]) -> Bool {
+  times = scenario.countdown else return phase == :idle
+  (phase == :flag_flying) == is_flag_flying(history)
+    and (every start in history.size..history.size + times.notice + times.warning {
+      counts_down_to(scenario, history, start)
+        == (phase is :running(left) and start == history.size - 1 + left)
+    })
+    and if phase is :running(left) {
+      start = history.size - 1 + left
+      counts_down_to(scenario, history, start)
+        and (left > times.warning or is_in_force(history, start - times.warning, :warning))
+        and (left > times.preparatory
+          or is_in_force(history, start - times.preparatory, :preparatory))
+        and (left > times.one_minute or is_in_force(history, start - times.one_minute, :one_minute))
+    }
+}
+
+proof fn running_matches(phase: Phase, scenario: Scenario, history: [Sound?]) {
+  require is_in_step(phase, scenario, history)
+  claim phase.is_running() == is_counting_down(scenario, history)
+
+  prove if phase is :running(left) { counts_down_to(scenario, history, history.size - 1 + left) }
+}
+
+proof fn stays_in_step(phase: Phase, scenario: Scenario, history: [Sound?], given: Sound?) {
+  require is_in_step(phase, scenario, history)
+  require given == phase.signal(grants(given, phase.is_running()), scenario.countdown)
+  claim is_in_step(phase.after_beat(given, scenario.countdown), scenario, history + [given])
+}
 
 // Says whether each of a station's timers will have its request count on just the beats that it
 // should. The next beat is left out, since its agreement has already begun.
@@ -131,12 +168,13 @@ pub fn Simulation.new(take scenario: Scenario, seed: Int) -> Simulation {
 pub Simulation is Iterator {
   fn next(edit self) -> Beat? {
     claim @scenario == old @scenario
+    spec was_running = is_counting_down(old @scenario, old @history)
 
     // A run lasts to its earliest end. With no `until`, it then goes on just while an unanswered
-    // request at a healthy station can still count.
+    // request at a healthy station can still count, or their countdown runs.
     claim (result is none)
       == ((old @history).size > @scenario.earliest_end
-        and (@scenario.has_until or not can_still_count(@scenario, old @history)))
+        and (@scenario.has_until or not (can_still_count(@scenario, old @history) or was_running)))
 
     // Every beat is reported, in order, with a signal or none for every station.
     claim if result is none { @history == old @history }
@@ -147,7 +185,7 @@ pub Simulation is Iterator {
     }
 
     // With no `until`, no signal is missed. However the run went on, no request at a healthy
-    // station would be due again, and every signal takes one.
+    // station would be due again, and with no countdown running, every signal takes one.
     claim if result is none and not @scenario.has_until {
       every later: List<Sound?> {
         every request: Signal { due_count(@scenario, @history + later, request) == 0 }
@@ -169,11 +207,11 @@ pub Simulation is Iterator {
       @history == old @history + [beat.signals[first_healthy(@scenario.faulty)]]
     }
 
-    // A signal takes a quorum of officials whose requests are within their time, of whom the liar
-    // can stand in for one.
+    // Any signal but a running countdown's takes a quorum of officials whose requests are within
+    // their time, of whom the liar can stand in for one.
     claim if result is some(beat) {
       every at, given in beat.signals {
-        if at != @scenario.faulty and grants(given) is some(signal) {
+        if at != @scenario.faulty and grants(given, was_running) is some(signal) {
           due_count(@scenario, old @history, signal)
             >= @scenario.quorum - Int(@scenario.faulty is not none)
         }
@@ -185,7 +223,7 @@ pub Simulation is Iterator {
     // lapse before that.
     claim if result is some(beat) {
       every at, given in beat.signals {
-        if at != @scenario.faulty and grants(given) is some(signal) {
+        if at != @scenario.faulty and grants(given, was_running) is some(signal) {
           is_asked_between(@scenario, beat.number - @scenario.lapse - 3, beat.number - 2, signal)
         }
       }
@@ -194,7 +232,7 @@ pub Simulation is Iterator {
     // Nor can it have a signal given again, or revive a start that another signal canceled. That
     // takes a new request.
     claim if result is some(beat)
-        and grants(beat.signals[first_healthy(@scenario.faulty)]) is some(signal) {
+        and grants(beat.signals[first_healthy(@scenario.faulty)], was_running) is some(signal) {
       every earlier, given in old @history {
         if given == signal.sound() or (signal == :start and given is not none) {
           is_asked_between(@scenario, earlier, beat.number - 2, signal)
@@ -203,15 +241,47 @@ pub Simulation is Iterator {
     }
 
     // A quorum of requests at healthy stations that are within their time get their signal, or
-    // one that outranks it, whatever the liar does.
+    // one that outranks it, whatever the liar does. Only a start's go unheeded, during a countdown.
     claim if result is some(beat) {
       every at, given in beat.signals {
         every request: Signal {
           if at != @scenario.faulty
-              and due_count(@scenario, old @history, request) >= @scenario.quorum {
-            grants(given) is some(signal) and Int(signal) <= Int(request)
+              and due_count(@scenario, old @history, request) >= @scenario.quorum
+              and not (request == :start and was_running) {
+            grants(given, was_running) is some(signal) and Int(signal) <= Int(request)
           }
         }
+      }
+    }
+
+    // With no countdown running, the only signal besides a postponement or a recall is the one that
+    // begins a countdown, or the start itself if the scenario has none.
+    claim if result is some(beat) and not was_running {
+      given = beat.signals[first_healthy(@scenario.faulty)]
+      given is none or cancels(given) or given == opening_signal(@scenario, old @history)
+    }
+
+    // A countdown that has begun gives each signal on its beat and no other, unless it's canceled.
+    claim if result is some(beat) and @scenario.countdown is some(times) {
+      given = beat.signals[first_healthy(@scenario.faulty)]
+      every start: Int {
+        if counts_down_to(@scenario, old @history, start) and not cancels(given) {
+          given != :resume
+            and (given == :warning) == (beat.number == start - times.warning)
+            and (given == :preparatory) == (beat.number == start - times.preparatory)
+            and (given == :one_minute) == (beat.number == start - times.one_minute)
+            and (given == :start) == (beat.number == start)
+        }
+      }
+    }
+
+    // No start takes the sailors by surprise: they've had all three signals, each exactly its time
+    // before, and no postponement or recall since.
+    claim if result is some(beat) and @scenario.countdown is some(times) {
+      if beat.signals[first_healthy(@scenario.faulty)] == :start {
+        is_in_force(old @history, beat.number - times.warning, :warning)
+          and is_in_force(old @history, beat.number - times.preparatory, :preparatory)
+          and is_in_force(old @history, beat.number - times.one_minute, :one_minute)
       }
     }
 
@@ -229,15 +299,18 @@ pub Simulation is Iterator {
       }
     }
 
+    proof running_matches(@fleet.phase(), @scenario, @history)
+
     number = @next_beat
     if number > @scenario.earliest_end {
       if @scenario.has_until { return none }
-      if not @fleet.has_live_request() and @fleet.phase() is not :running(_) {
+      if not @fleet.has_live_request() and not @fleet.phase().is_running() {
         proof never_due_again(@scenario, @history)
         return none
       }
 
-      proof extra_beat_fits(@scenario, @history)
+      proof if can_still_count(@scenario, @history) { counts_within_a_lapse(@scenario, @history) }
+      proof extra_beat_fits(@scenario, number)
     }
 
     now = @scenario.beat * number
@@ -258,8 +331,9 @@ pub Simulation is Iterator {
 
     spec before = @fleet
     signals = @fleet.beat(inboxes, requests)
-    proof if grants(signals[first_healthy(@scenario.faulty)]) is some(signal) {
+    proof if grants(signals[first_healthy(@scenario.faulty)], was_running) is some(signal) {
       due_was_asked(@scenario, @history, signal)
+      if not @scenario.has_until { counts_within_a_lapse(@scenario, @history) }
     }
 
     // The fleet still holds what the officials are waiting on, with this beat in the history.
@@ -287,6 +361,8 @@ pub Simulation is Iterator {
     } by {
       counts_after_beat(@scenario, @history, given, origin, request)
     }
+
+    proof stays_in_step(before.phase(), @scenario, @history, given)
 
     @next_beat += 1
     @next_event += events.size
