@@ -87,8 +87,6 @@ spec fn is_in_step(phase: Phase, scenario: Scenario, history: [Sound?]) -> Bool 
 proof fn running_matches(phase: Phase, scenario: Scenario, history: [Sound?]) {
   require is_in_step(phase, scenario, history)
   claim phase.is_running() == is_counting_down(scenario, history)
-
-  prove if phase is :running(left) { counts_down_to(scenario, history, history.size - 1 + left) }
 }
 
 proof fn stays_in_step(phase: Phase, scenario: Scenario, history: [Sound?], given: Sound?) {
