@@ -1,7 +1,8 @@
 # One Start for Every Boat
 
 Race signal stations that sound a start, a postponement or a recall on exactly the same beat, even
-when one of them lies. This is the stations' protocol, with a simulator and a command to drive it.
+when one of them lies, and that can count down to each start. This is the stations' protocol, with a
+simulator and a command to drive it.
 
     stet build
     tmp/main examples/race.txt
@@ -25,6 +26,8 @@ the trace couldn't be written.
     beat 1s                               # the default
     delay 800ms                           # the longest, below a beat; half of one by default
     lapse 30s                             # the default, for how long a request lasts
+    countdown 5m 4m 1m                    # by default there's none
+    notice 1m                             # the default, and only allowed with a countdown
     until 30s                             # by default, until no healthy station can signal
     at 0s Safety invents start for Pin Mark
     at 2.4s Committee requests start      # or postponement, or recall
@@ -48,8 +51,51 @@ other, and with `lapse 0s`, on the same beat. Asking again renews a request, but
 vote. A request that comes after its signal counts toward another until it lapses.
 
 With no `until`, a run lasts for three beats after the last event, and then for as long as an unanswered
-request at a healthy station can still count. Every one of those beats is played, so a very long lapse
-can make a very long run.
+request at a healthy station can still count, or the healthy stations' countdown runs. Every one of those
+beats is played, so a very long lapse or countdown can make a very long run. With `until`, a run ends
+there, even in mid-countdown.
+
+## Countdowns
+
+`countdown` gives how long before the start the `warning`, `preparatory` and `one-minute` signals come.
+Each time has to be shorter than the one before, above 0s, and a whole number of beats. In
+examples/countdown.txt, the first countdown is postponed:
+
+    stations Committee Pin Mark Safety
+    countdown 5m 4m 1m
+    notice 1m
+    at 0s Committee requests start
+    at 3s Pin requests start
+    at 8s Mark requests start
+    at 3m Committee requests postponement
+    at 3m5s Mark requests postponement
+    at 3m8s Pin requests postponement
+    at 10m Committee requests start
+    at 10m2s Pin requests start
+    at 10m8s Safety requests start
+
+which prints:
+
+    beat    time  Committee     Pin           Mark          Safety
+      10     10s  warning       warning       warning       warning
+      70   1m10s  preparatory   preparatory   preparatory   preparatory
+     190   3m10s  postponement  postponement  postponement  postponement
+     610  10m10s  resume        resume        resume        resume
+     670  11m10s  warning       warning       warning       warning
+     730  12m10s  preparatory   preparatory   preparatory   preparatory
+     910  15m10s  one-minute    one-minute    one-minute    one-minute
+     970  16m10s  start         start         start         start
+
+- Officials still request `start`. Their quorum begins the countdown, and the rest follows with no
+  further request. The countdown's own signals can't be requested, invented or hidden.
+- A countdown runs up to and including its start's beat, and meanwhile a quorum for a start does
+  nothing. Each of its signals answers the requests for a start, so the next race takes requests made
+  after the start's beat.
+- A postponement or a recall cancels a running countdown for good, and replaces any signal due on that
+  beat, even the start.
+- Either one leaves its flag flying, whether or not a countdown was running. The next countdown then
+  begins with `resume`, and its warning comes one `notice` later, rounded up to whole beats. It can be
+  canceled during the notice too. With `notice 0s` there's no `resume`, and the warning comes at once.
 
 ## How it works
 
@@ -58,13 +104,14 @@ agreement on every beat. Each takes two rounds: every station announces its requ
 what it heard from the others. A request counts once two other stations have relayed it. Every healthy
 station thus ends the same agreement on the same beat with the same count, and signals if that makes a
 quorum. A station counts down the beats that each of its own requests has left, and then stops
-announcing it, so it lapses everywhere on the same beat.
+announcing it, so it lapses everywhere on the same beat. A countdown needs no messages of its own: the
+healthy stations begin it on the same beat, and each counts off the beats to the start.
 
-src/station.stet, standing.stet, agreement.stet and signals.stet are all that a boat would run.
-src/fleet.stet states the rules for one beat of the whole regatta, and the rest is the simulator. A
-beat's work grows with the cube of the number of stations: a start among 300 takes a second to
-simulate, and among 1,000 half a minute. With no `until`, a request that goes unanswered for the default
-lapse makes that about eight times as long.
+src/station.stet, standing.stet, countdown.stet, agreement.stet and signals.stet are all that a boat
+would run. src/fleet.stet states the rules for one beat of the whole regatta, and the rest is the
+simulator. A beat's work grows with the cube of the number of stations: a start among 300 takes a second
+to simulate, and among 1,000 half a minute. With no `until`, a request that goes unanswered for the
+default lapse makes that about eight times as long, and a five-minute countdown about seventy-five.
 
 ## What's proved
 
@@ -76,15 +123,25 @@ others.
 
 - Every beat up to the last is reported, in order, with a signal or none for every station.
 - With no `until`, a run doesn't end while a request at a healthy station could count on any later
-  beat, so it misses no healthy station's signal. It's only extended while one could.
+  beat, or while their countdown runs, so it misses no healthy station's signal. It's only extended for
+  those two reasons.
 - All healthy stations give the same signal on each beat, or none of them gives any.
 - A signal is only given on a beat when requests for it count at healthy stations: at a full quorum of
   them, or one fewer if there's a faulty station. So a faulty station alone can't cause a start, and a
-  request at a healthy station plays no part once it has lapsed.
-- No signal is given again, and no start follows another signal, unless an official at a healthy
-  station has asked for it since.
+  request at a healthy station plays no part once it has lapsed. With a countdown, the requests for a
+  start are for the signal that begins it, and its later signals need none.
+- No postponement or recall is given again unless an official at a healthy station has asked for it
+  since. Nor does a start, or with a countdown the signal that begins one, follow any signal unless such
+  an official has asked for a start since.
 - When requests count at a quorum of healthy stations, their signal or one that outranks it is given on
-  that beat. A postponement outranks a recall, and a recall outranks a start.
+  that beat, unless they're for a start and a countdown is running. A postponement outranks a recall,
+  and a recall outranks a start and every signal of a countdown.
+- A countdown begins with `resume` if the last signal was a postponement or a recall and the notice
+  isn't 0s, and otherwise with `warning`. Its signals are never given outside one.
+- A countdown that has begun gives each of its signals on its beat and on no other, until a postponement
+  or a recall cancels it. So a faulty station alone can't begin, stop, hurry or delay one.
+- With a countdown, a start is only given after the warning, preparatory and one-minute signals, each
+  exactly its time before, with no postponement or recall since that warning.
 - If any healthy station finds a postponement agreed, every healthy station gives it on that beat,
   whatever else is agreed, and nobody is left waiting for a start.
 - A healthy station holds a request just from beat R to beat R+L, or until it's answered.
@@ -94,8 +151,8 @@ They rest on three more proofs:
 - The stations keep the rules on each beat against anything at all that one faulty station sends, and
   not just the faults above (src/fleet.stet). That assumes three things, which real boats would have to
   provide: healthy stations' messages arrive before the next beat, nobody can send under another's
-  name, and the healthy stations begin together, with one quorum, one lapse and one list of stations,
-  and never restart.
+  name, and the healthy stations begin together, with one quorum, lapse, countdown, notice and list of
+  stations, and never restart.
 - In the simulator all three hold. Of one sender's messages between two beats, a station gets the last
   to arrive, and of those that tie, the last that was sent (src/network.stet).
 - A scenario is only accepted if it has four or more stations, faults at one of them at most, a quorum
@@ -108,16 +165,18 @@ indexes that the compiler can't prove safe are checked at run time.
 ## What's only tested
 
 - That a scenario's text is read as it was meant, with its defaults, and that a good one is accepted.
-- That the lapse is rounded up to whole beats, and that the faulty station's true requests lapse too.
+- That the lapse and the notice are rounded up to whole beats, and that a countdown's times are turned
+  into beats exactly, or else refused.
+- That the faulty station's true requests lapse too, and that it runs its own countdown.
 - That a run ends at its `until`, and that setting one changes no healthy station's earlier signals.
 - That each fault does what the table says, that the delays cover their range, and that `--seed`
   chooses them.
 - What's printed, and the exit codes.
 - That no station needs the beat's number: shifting the requests by some beats just shifts the signals.
 - That at the default quorum, officials who each ask once in the whole run, within a lapse of each
-  other, get one signal.
+  other, get one signal, or one countdown.
 - Just when the liar's own vote counts. A fleet of four is compared with an all-seeing umpire, under
   generated lies.
 
 The generated scenarios with faults have four to seven stations, of which any one may be faulty, or
-none. test/run.sh plays a fleet of 200, and a day's racing.
+none. test/run.sh plays a fleet of 200, and a day's racing with and without a countdown.

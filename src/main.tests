@@ -36,6 +36,7 @@ test "it prints each station's signals, from a file or from standard input" with
 }
 
 const race_example: [u8] = embed "../examples/race.txt"
+const countdown_example: [u8] = embed "../examples/countdown.txt"
 const lone_liar_example: [u8] = embed "../examples/lone-liar.txt"
 
 test "the examples print what they should" with scenarios {
@@ -45,6 +46,18 @@ test "the examples print what they should" with scenarios {
          7    7s  start         start         start         start
         14   14s  recall        recall        recall        recall
         21   21s  postponement  postponement  postponement  -
+
+      """
+    expect run_command("", input: countdown_example).stdout == """
+      beat    time  Committee     Pin           Mark          Safety
+        10     10s  warning       warning       warning       warning
+        70   1m10s  preparatory   preparatory   preparatory   preparatory
+       190   3m10s  postponement  postponement  postponement  postponement
+       610  10m10s  resume        resume        resume        resume
+       670  11m10s  warning       warning       warning       warning
+       730  12m10s  preparatory   preparatory   preparatory   preparatory
+       910  15m10s  one-minute    one-minute    one-minute    one-minute
+       970  16m10s  start         start         start         start
 
       """
     expect run_command("", input: lone_liar_example).stdout == "No station gave a signal.\n"
