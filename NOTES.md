@@ -1,7 +1,13 @@
 # Notes
 
 ## Open questions about the spec
-None.
+- Is it right that one silent station never puts another out of touch? The ticket on standing down says
+  that a station is out of touch if it hears from fewer than a quorum of the others. But when the quorum
+  is one less than the number of stations, as it is by default with four or five, that means all of
+  them. The faulty station could then silence any healthy one by dropping a single message, against
+  rules 1, 4 and 9. So those rules win: at that quorum, a station is only out of touch if it misses two
+  or more. That goes for the faulty one too, since a station that misses just one other can't tell which
+  of the two is at fault. At every lower quorum, the ticket's rule applies as written.
 
 ## Rules that must always hold
 These hold with four or more stations, of which at most one is faulty, as long as a message between
@@ -21,7 +27,12 @@ restarts counts as the faulty one.
 8. With a `countdown`, a healthy station gives a start only after the warning, preparatory and
    one-minute signals, each exactly its time before, with no postponement or recall since that warning.
 9. A countdown that has begun gives every signal on its beat, unless a postponement or recall is given.
-   A faulty station alone can't begin, stop, hurry or delay one.
+   A faulty station alone can't begin, stop, hurry or delay one. So a healthy station never stands down.
+10. With a `countdown`, a station stands down on any beat when it's out of touch: since the beat before,
+    it has heard from fewer than a quorum of the others, and has missed at least two. From that beat it
+    gives no signal of a countdown, until it gives a postponement or a recall on a beat when it's in
+    touch. This holds of the faulty station too.
+11. Without a `countdown`, no station stands down.
 
 ## Other rules
 - "Enough" officials is a setting, the quorum, from 2 to one less than the number of stations. A liar
@@ -52,8 +63,11 @@ restarts counts as the faulty one.
   beats, the one that arrives later counts, and if they arrive at the same instant, the one that was
   sent later.
 - The faulty station's column shows what the ordinary rules made of the messages that reached it.
-  Nothing is promised about it, and a run doesn't go on for that station's requests, signals or countdown.
+  Only rules 10 and 11 are promised of it, and a run doesn't go on for that station's requests, signals
+  or countdown.
   When it differs from the rest, the trace has a `SIGNAL:` line for each signal, in this order:
   postponement, recall, start, resume, warning, preparatory, one-minute.
+- A signal that a station leaves out answers none of its requests. So a stood-down station's request for
+  a start outlasts the others' signals, and can count toward the next race until it lapses.
 - The faulty station always hears its own true message, so naming it after `for` changes nothing.
 - Names are single words, and their case matters. A `#` begins a comment.
