@@ -21,6 +21,7 @@ pub type Phase =
   | idle
   | flag_flying                   // The last signal was a postponement or a recall.
   | running(beats_to_start: Int)  // This includes any notice.
+  | stood_down                    // It has been out of touch, and can't know what it missed.
 
 pub fn Phase.is_running(self) -> Bool { self is :running(_) }
 
@@ -28,6 +29,7 @@ pub fn Phase.is_running(self) -> Bool { self is :running(_) }
 pub fn Phase.signal(self, agreed: Signal?, countdown: Countdown?) -> Sound? {
   if agreed is some(signal) and signal != :start { return signal.sound() }
   times = countdown else return agreed?.sound()
+  if self == :stood_down { return none }
   if self is :running(left) { return times.signal_due(left - 1) }
   if agreed is none { return none }
   if self == :flag_flying and times.notice > 0 { :resume } else { :warning }

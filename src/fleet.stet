@@ -78,7 +78,7 @@ pub fn Fleet.new(
   claim result.lapse == lapse and result.countdown == countdown and result.phase() == :idle
   claim every station in result.stations { station.standing == Standing {} }
 
-  stations = List.filled(size, Station.new(quorum, lapse, countdown, size))
+  stations = List.filled_by(size, at => Station.new(at, quorum, lapse, countdown, size))
   Fleet { stations, quorum, lapse, countdown, faulty }
 }
 

@@ -181,11 +181,20 @@ test "a faulty station alone can't begin, stop, hurry or delay a countdown" {
   expect healthy_give(race_begun + lines, countdown_from(2))
 }
 
-test "a faulty station that misses a postponement counts down alone" {
+test "a faulty station that misses a postponement doesn't count down alone" {
   lines = race_begun + three_ask(3, :postponement) + ["at 3s D vanishes", "until 30s"]
   logs = play(parse("stations A B C D\n{lines.join("\n")}"), 1)
   expect logs[0] == [(2, :warning), (4, :preparatory), (5, :postponement)]
-  expect logs[3] == countdown_from(2)
+  expect logs[3] == [(2, :warning)]
+}
+
+test "nobody stands down over one broken link, even if the quorum is all the other stations" {
+  size = each(4, 5, 7)
+  names = List.filled_by(size, at => "S{at}")
+  lines = ["stations {names.join(" ")}", "quorum {size - 1}", "countdown 6s 4s 1s"]
+    + names.map(name => "at 0s {name} requests start")
+    + ["at {each(0, 3, 7)}s S3 {each("vanishes", "lags 2s")} for S0"]
+  expect play(parse(lines.join("\n")), 1).all(log => log == countdown_from(2))
 }
 
 test "a vanished station misses the signals until it recovers" {

@@ -12,6 +12,8 @@ import ./standing { Beats, Standing }
 pub type Quorum = Int where it >= 2
 
 pub type Station {
+  // Its place in the list of stations, and so its own slot in an inbox.
+  pub readonly position: Int,
   pub readonly quorum: Quorum,
   pub readonly lapse: Beats,
   pub readonly countdown: Countdown?,
@@ -22,12 +24,14 @@ pub type Station {
 }
 
 pub fn Station.new(
+  position: Int,
   quorum: Quorum,
   lapse: Beats,
   countdown: Countdown?,
   station_count: Size,
 ) -> Station {
   Station {
+    position,
     quorum,
     lapse,
     countdown,
@@ -44,6 +48,18 @@ pub fn Station.message(self) -> Message {
 
 fn announcement(message: Message?) -> Signals {
   if message is some(sent) { sent.announced } else { Signals {} }
+}
+
+// Says whether messages have come from too few of the other stations, whatever they say.
+fn Station.is_out_of_touch(self, inbox: [Message?]) -> Bool {
+  var others = 0
+  for sender, message in inbox {
+    if sender != @position and message is not none { others += 1 }
+  }
+
+  // All the others but one are enough at any quorum. Otherwise the faulty station could make a
+  // healthy one stand down, just by not sending to it.
+  others < min(@quorum, inbox.size - 2)
 }
 
 // All that one beat does to a station, for the proofs about the fleet.
@@ -84,8 +100,11 @@ pub fn Station.beat(edit self, inbox: [Message?], requests: Signals) -> Sound? {
 
   claim (old self).steps_to(self, inbox, requests, result)
 
+  // While it's out of touch, not even a postponement or a recall brings it back.
+  stands_down = @countdown is not none and @is_out_of_touch(inbox)
+  if stands_down { @phase = :stood_down }
   given = @phase.signal(agreed_signals(inbox, @quorum).winner(), @countdown)
-  @phase = @phase.after_beat(given, @countdown)
+  if not stands_down { @phase = @phase.after_beat(given, @countdown) }
   @standing = @standing.after_beat(requests, given, @lapse)
 
   // The next agreement is half done, and carries the requests that have just been answered. Every

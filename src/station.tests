@@ -7,7 +7,7 @@ fn inbox_relaying(heard: Signals) -> List<Message?> {
 }
 
 test "a request is announced on every beat until it's answered" {
-  var station = Station.new(3, 30, none, 4)
+  var station = Station.new(0, 3, 30, none, 4)
   expect station.beat([none, none, none, none], start) is none
   expect station.beat([none, none, none, none], quiet) is none
   expect station.message().announced == start
@@ -17,7 +17,7 @@ test "a request is announced on every beat until it's answered" {
 }
 
 test "a request is announced until it lapses, and asking again renews just that one" {
-  var station = Station.new(3, 2, none, 4)
+  var station = Station.new(0, 3, 2, none, 4)
   both = Signals { start: true, recall: true }
   var announced = List<Signals>()
   for requests in [both, quiet, start, quiet, quiet, quiet] {
@@ -29,20 +29,75 @@ test "a request is announced until it lapses, and asking again renews just that 
 }
 
 test "announcements are relayed on the next beat, and silence is relayed as no request" {
-  var station = Station.new(3, 30, none, 4), inbox = inbox_relaying(quiet)
+  var station = Station.new(0, 3, 30, none, 4), inbox = inbox_relaying(quiet)
   inbox[2] = none
   expect station.beat(inbox, quiet) is none
   expect station.message().relayed.value == [start, start, quiet, start]
 }
 
 test "a signal wipes what it answered from the agreement that's half done" {
-  var station = Station.new(3, 30, none, 4)
+  var station = Station.new(0, 3, 30, none, 4)
   expect station.beat(inbox_relaying(start), quiet) == :start
   expect station.message().relayed.value == [quiet, quiet, quiet, quiet]
 }
 
 test "a request that came just before a signal is answered by it" {
-  var station = Station.new(3, 30, none, 4)
+  var station = Station.new(0, 3, 30, none, 4)
   expect station.beat(inbox_relaying(Signals.only(:postponement)), start) == :postponement
   expect station.standing == Standing {}
+}
+
+const short_countdown = Countdown { warning: 3, preparatory: 2, one_minute: 1, notice: 1 }
+
+// Returns an inbox with a message from each station that's marked with a y. They all relay these
+// requests from everyone.
+fn inbox_from(marks: Str, heard: Signals = quiet) -> List<Message?> {
+  message = Message { announced: quiet, relayed: Frozen.of(List.filled(marks.size, heard)) }
+  marks.bytes.map(mark => if mark == 'y' { some(message) } else { none })
+}
+
+// Says whether the first station gives the warning that these stations relay a quorum for.
+fn warns(quorum: Quorum, marks: Str) -> Bool {
+  var station = Station.new(0, quorum, 30, short_countdown, marks.size)
+  station.beat(inbox_from(marks, start), quiet) == :warning
+}
+
+test "a station has to hear from a quorum of the others, and its own message doesn't count" {
+  expect warns(4, "yyyyy..") and warns(4, ".yyyy..")
+  expect not warns(4, "yyyy...")
+  expect warns(4, "yyyyy.") and not warns(4, "yyyy..")
+}
+
+test "if the quorum is all the others, a station can miss one of them, but not two" {
+  expect warns(3, "yyy.") and warns(5, "yyyyy.")
+  expect not warns(5, "yyyy..")
+}
+
+test "a message that says nothing keeps a station in touch" {
+  var station = Station.new(0, 2, 30, short_countdown, 4)
+  empty = Message { announced: quiet, relayed: Frozen.of([]) }
+  expect station.beat(inbox_relaying(start), quiet) == :warning
+  expect station.beat(List.filled(4, some(empty)), quiet) == :preparatory
+}
+
+test "a stood-down station gives a postponement or a recall, which brings it back if it's in touch" {
+  signal = each(Signal.postponement, Signal.recall)
+  var station = Station.new(0, 4, 30, short_countdown, 6)
+  expect station.beat(inbox_from("yyyy..", Signals.only(signal)), quiet) == signal.sound()
+  expect station.beat(inbox_from("yyyyyy", start), quiet) is none
+
+  expect station.beat(inbox_from("yyyyy.", Signals.only(signal)), quiet) == signal.sound()
+  expect station.beat(inbox_from("yyyyyy", start), quiet) == :resume
+}
+
+test "a signal that's left out answers no request, and wipes nothing that's to be relayed" {
+  var station = Station.new(0, 2, 30, short_countdown, 4)
+  expect station.beat(inbox_from("y..."), start) is none
+  expect station.beat(inbox_relaying(start), quiet) is none
+  expect station.message() == inbox_relaying(start)[0]
+}
+
+test "without a countdown, a station that's out of touch still gives a start" {
+  var station = Station.new(0, 4, 30, none, 6)
+  expect station.beat(inbox_from("yyyy..", start), quiet) == :start
 }

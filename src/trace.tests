@@ -110,7 +110,10 @@ test "what a faulty first station misses is still confirmed, and signaled by the
 
 test "a faulty station's countdown has its own line, when it differs from the rest" {
   asks = ["A", "B"].map(name => "at 0s {name} requests start\nat 1s {name} requests recall")
-  told = story(["quorum 2", "countdown 3s 2s 1s", "at 2s D vanishes"] + asks)
+
+  // D stays in touch, but it misses A's request for a recall, and then B's relay of it.
+  gaps: List<Text> = ["at 1s D vanishes for A", "at 2s D recovers", "at 2s D vanishes for B"]
+  told = story(["quorum 2", "countdown 3s 2s 1s"] + gaps + asks)
   expect told.contains("  SIGNAL: recall at A B C\n  SIGNAL: preparatory at D\n")
 }
 
