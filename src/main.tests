@@ -64,9 +64,9 @@ test "the examples print what they should" with scenarios {
   })
 }
 
-// Plays these lines with four stations, and expects just this to be printed.
-fn expect_printed(lines: [Str], stdout: Str, options: Str = "") {
-  input = "stations A B C D\n{lines.join("\n")}\n"
+// Plays these lines, and expects just this to be printed.
+fn expect_printed(lines: [Str], stdout: Str, options: Str = "", stations: Str = "A B C D") {
+  input = "stations {stations}\n{lines.join("\n")}\n"
   with_tool(() => {
     expect run_command(options, input) == CommandResult { stdout }
   })
@@ -178,10 +178,12 @@ test "with no until, the trace follows a request until it lapses" with scenarios
   expect_printed(["lapse 3s", "at 0s A requests start"], story, options: "--trace")
 }
 
-// Returns the lines in which A, B and C all ask for a signal at this time.
-fn three_ask(time: Str, signal: Signal) -> Text {
-  ["A", "B", "C"].map(name => "at {time} {name} requests {signal.name}").join("\n")
+// Returns the lines in which these stations all ask for a signal at this time.
+fn ask(names: Str, time: Str, signal: Signal) -> Text {
+  names.words().map(name => "at {time} {name} requests {signal.name}").join("\n")
 }
+
+fn three_ask(time: Str, signal: Signal) -> Text { ask("A B C", time, signal) }
 
 test "a countdown gives its three signals and the start" with scenarios {
   lines: List<Text> = [
@@ -373,6 +375,191 @@ test "a countdown that doesn't fit the beat is a mistake" with scenarios {
         stderr: "one-start: each time in the countdown must be a whole number of beats\n",
       }
   })
+}
+
+test "a station that vanishes gives no start for a race that's off" with scenarios {
+  lines: List<Text> = [
+    "countdown 5m 4m 1m",
+    "until 6m",
+    ask("A B C D", "0s", :start),
+    "at 2m F vanishes",
+    ask("A B C D", "3m", :postponement),
+  ]
+  printed = """
+    beat  time  A             B             C             D             E             F (faulty)
+       2    2s  warning       warning       warning       warning       warning       warning
+      62  1m2s  preparatory   preparatory   preparatory   preparatory   preparatory   preparatory
+     182  3m2s  postponement  postponement  postponement  postponement  postponement  -
+
+    """
+  expect_printed(lines, printed, stations: "A B C D E F")
+}
+
+test "a station that still hears from a quorum of the others counts on" with scenarios {
+  lines: List<Text> = [
+    "countdown 30s 20s 10s",
+    ask("A B C D", "0s", :start),
+    "at 5s F vanishes for A",
+  ]
+  printed = """
+    beat  time  A            B            C            D            E            F (faulty)
+       2    2s  warning      warning      warning      warning      warning      warning
+      12   12s  preparatory  preparatory  preparatory  preparatory  preparatory  preparatory
+      22   22s  one-minute   one-minute   one-minute   one-minute   one-minute   one-minute
+      32   32s  start        start        start        start        start        start
+
+    """
+  expect_printed(lines, printed, stations: "A B C D E F")
+}
+
+test "a postponement that's given while out of touch brings no station back" with scenarios {
+  lines: List<Text> = [
+    "countdown 30s 20s 10s",
+    "notice 10s",
+    ask("A B C D", "0s", :start),
+    "at 5s F vanishes for A B",
+    ask("A B C D", "15s", :postponement),
+    "at 25s F recovers",
+    ask("A B C F", "30s", :start),
+  ]
+  printed = """
+    beat   time  A             B             C             D             E             F (faulty)
+       2     2s  warning       warning       warning       warning       warning       warning
+      12    12s  preparatory   preparatory   preparatory   preparatory   preparatory   -
+      17    17s  postponement  postponement  postponement  postponement  postponement  postponement
+      32    32s  resume        resume        resume        resume        resume        -
+      42    42s  warning       warning       warning       warning       warning       -
+      52    52s  preparatory   preparatory   preparatory   preparatory   preparatory   -
+      62   1m2s  one-minute    one-minute    one-minute    one-minute    one-minute    -
+      72  1m12s  start         start         start         start         start         -
+
+    """
+  expect_printed(lines, printed, stations: "A B C D E F")
+}
+
+test "one beat out of touch stands a station down until a recall" with scenarios {
+  lines: List<Text> = [
+    "quorum 2",
+    "countdown 30s 20s 10s",
+    "notice 10s",
+    ask("A B", "0s", :start),
+    "at 15s D vanishes",
+    "at 16s D recovers",
+    ask("A B", "40s", :start),
+    ask("A B", "80s", :recall),
+    ask("A B", "90s", :start),
+  ]
+  printed = """
+    beat   time  A            B            C            D (faulty)
+       2     2s  warning      warning      warning      warning
+      12    12s  preparatory  preparatory  preparatory  preparatory
+      22    22s  one-minute   one-minute   one-minute   -
+      32    32s  start        start        start        -
+      42    42s  warning      warning      warning      -
+      52    52s  preparatory  preparatory  preparatory  -
+      62   1m2s  one-minute   one-minute   one-minute   -
+      72  1m12s  start        start        start        -
+      82  1m22s  recall       recall       recall       recall
+      92  1m32s  resume       resume       resume       resume
+     102  1m42s  warning      warning      warning      warning
+     112  1m52s  preparatory  preparatory  preparatory  preparatory
+     122   2m2s  one-minute   one-minute   one-minute   one-minute
+     132  2m12s  start        start        start        start
+
+    """
+  expect_printed(lines, printed)
+}
+
+test "a station stands down from the very beat, even the start's" with scenarios {
+  lines: List<Text> = ["countdown 30s 20s 10s", ask("A B C D E", "0s", :start), "at 31s G vanishes"]
+  printed = """
+    beat  time  A            B            C            D            E            F            G (faulty)
+       2    2s  warning      warning      warning      warning      warning      warning      warning
+      12   12s  preparatory  preparatory  preparatory  preparatory  preparatory  preparatory  preparatory
+      22   22s  one-minute   one-minute   one-minute   one-minute   one-minute   one-minute   one-minute
+      32   32s  start        start        start        start        start        start        -
+
+    """
+  expect_printed(lines, printed, stations: "A B C D E F G")
+}
+
+test "a station that recovers after missing a postponement doesn't start early" with scenarios {
+  lines: List<Text> = [
+    "countdown 30s 20s 10s",
+    "at 0s F vanishes",
+    ask("A B C D", "5s", :postponement),
+    "at 20s F recovers",
+    ask("A B C D", "30s", :start),
+  ]
+  printed = """
+    beat   time  A             B             C             D             E             F (faulty)
+       7     7s  postponement  postponement  postponement  postponement  postponement  -
+      32    32s  resume        resume        resume        resume        resume        -
+      92  1m32s  warning       warning       warning       warning       warning       -
+     102  1m42s  preparatory   preparatory   preparatory   preparatory   preparatory   -
+     112  1m52s  one-minute    one-minute    one-minute    one-minute    one-minute    -
+     122   2m2s  start         start         start         start         start         -
+
+    """
+  expect_printed(lines, printed, stations: "A B C D E F")
+}
+
+test "without a countdown, no station stands down" with scenarios {
+  lines: List<Text> = ["at 0s F vanishes for A B", ask("A B C D", "5s", :start)]
+  printed = """
+    beat  time  A      B      C      D      E      F (faulty)
+       7    7s  start  start  start  start  start  start
+
+    """
+  expect_printed(lines, printed, stations: "A B C D E F")
+}
+
+test "the trace has no line for standing down" with scenarios {
+  lines: List<Text> = [
+    "quorum 2",
+    "countdown 3s 2s 1s",
+    ask("A B", "0s", :start),
+    "at 3s D vanishes",
+  ]
+  story = """
+    beat 0 (0s)
+      A requests start
+      B requests start
+    beat 2 (2s)
+      confirmed: start from A B
+      SIGNAL: warning at A B C D
+    beat 3 (3s)
+      D vanishes for A B C
+      SIGNAL: preparatory at A B C D
+    beat 4 (4s)
+      D tells A B C: nothing
+      SIGNAL: one-minute at A B C
+    beat 5 (5s)
+      D tells A B C: nothing
+      SIGNAL: start at A B C
+    beat 6 (6s)
+      D tells A B C: nothing
+    beat  time  A            B            C            D (faulty)
+       2    2s  warning      warning      warning      warning
+       3    3s  preparatory  preparatory  preparatory  preparatory
+       4    4s  one-minute   one-minute   one-minute   -
+       5    5s  start        start        start        -
+
+    """
+  expect_printed(lines, story, options: "--trace")
+}
+
+test "at the default quorum of four stations, one that vanishes stands down alone" with scenarios {
+  lines: List<Text> = ["countdown 30s 20s 10s", three_ask("0s", :start), "at 15s D vanishes"]
+  printed = """
+    beat  time  A            B            C            D (faulty)
+       2    2s  warning      warning      warning      warning
+      12   12s  preparatory  preparatory  preparatory  preparatory
+      22   22s  one-minute   one-minute   one-minute   -
+      32   32s  start        start        start        -
+
+    """
+  expect_printed(lines, printed)
 }
 
 // The claims stop at the simulation's beats, and this follows them to what's printed.
