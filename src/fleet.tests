@@ -1,4 +1,5 @@
 import ./agreement { Message }
+import ./timetable { Timetable }
 
 type Boat = Int where 0 <= it <= 3
 
@@ -60,31 +61,6 @@ test "a recall that ties with a postponement is given on the next beat" {
 // from two beats after it's made until it's answered or lapses. One from the liar counts for a
 // single beat, two after it was made, if it was announced to two healthy stations or more.
 data Asked { boat: Int, signal: Signal, from: Int, until: Int }
-
-// The umpire writes a countdown out as a timetable, and crosses off each signal on its beat.
-data Timetable { countdown: Countdown?, due: Map<Int, Sound> = Map(), has_flag: Bool = false }
-
-fn Timetable.give(edit self, beat: Int, agreed: Signal?) -> Sound? {
-  if agreed == :postponement or agreed == :recall {
-    @due.clear()
-    @has_flag = true
-    return agreed?.sound()
-  }
-
-  if agreed == :start and @due.is_empty() {
-    times = @countdown else return :start
-    warned = if @has_flag { beat + times.notice } else { beat }
-    start = warned + times.warning
-    if warned > beat { @due[beat] = :resume }
-    @due[warned] = :warning
-    @due[start - times.preparatory] = :preparatory
-    @due[start - times.one_minute] = :one_minute
-    @due[start] = :start
-    @has_flag = false
-  }
-
-  @due.swap_remove(beat)
-}
 
 test "healthy stations signal as an umpire would, whatever the liar says" (
   intervals: List<Interval>,

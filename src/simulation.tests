@@ -1,6 +1,7 @@
-import ./agreement { is_confirmed }
+import ./agreement { agreed_signals, is_confirmed }
 import ./regattas { Regatta, Seat, Size4To7, Tenths }
 import ./scenario { parse }
+import ./timetable { Timetable }
 
 // Returns each station's signals, with the numbers of their beats.
 fn play(scenario: Scenario, seed: Int) -> List<List<(Int, Sound)>> {
@@ -197,6 +198,16 @@ test "nobody stands down over one broken link, even if the quorum is all the oth
   expect play(parse(lines.join("\n")), 1).all(log => log == countdown_from(2))
 }
 
+test "a stood-down station's request for a start outlasts the signals that it leaves out" {
+  lines =
+    race_begun + ["at 4s D requests start", "at 9s A requests start", "at 9s B requests start"]
+  expect healthy_give(lines, countdown_from(2))
+
+  stood_down = lines + ["at 0s D vanishes", "at 1s D recovers"]
+  expect healthy_give(stood_down, countdown_from(2) + countdown_from(11))
+  expect healthy_give(stood_down + ["lapse 4s"], countdown_from(2))
+}
+
 test "a vanished station misses the signals until it recovers" {
   asks = ["A", "B", "C"].map(name => "at 1s {name} requests start\nat 9s {name} requests recall")
   logs = play(parse("stations A B C D\nat 0s D vanishes\nat 6s D recovers\n{asks.join("\n")}"), 1)
@@ -294,6 +305,55 @@ test "officials who each ask once get one whole countdown, whatever the liar doe
   [(beat, :start)] =
     healthy_logs(regatta, troubled(regatta, asks), seed)[0] else panic("expected one start")
   expect logs.all(log => log == countdown_from(beat))
+}
+
+// Generated troubles seldom cut a station off and then end, so each gap does that for one beat.
+test "the faulty station stands down and comes back just when it should, and no other does" (
+  regatta: Regatta,
+  gaps: List<(Tenths, [Bool; 7])>,
+  calls: List<(Tenths, Signal)>,
+  seed: Int,
+) {
+  faulty = regatta.faulty() else return
+  quorum = each(2..regatta.size)
+  var lines: List<Text> = [
+    "quorum {quorum}",
+    "beat 250ms",
+    "countdown 1s 500ms 250ms",
+    "notice 500ms",
+  ]
+  for (when, is_cut) in gaps {
+    cut = regatta.stations().filter(at => at == faulty or is_cut[at]).map(at => "S{at}").join(" ")
+    lines.push("at {when * 100}ms S{faulty} vanishes for {cut}")
+    lines.push("at {when * 100 + 250}ms S{faulty} recovers for {cut}")
+  }
+
+  // The last two let a station that has stood down show that it's back.
+  for (when, signal) in calls + [(80, Signal.recall), (90, Signal.start)] {
+    lines += regatta.requests(regatta.healthy().map(at => (when, at, signal)))
+  }
+
+  scenario = parse(regatta.script(lines))
+  var timetables = List.filled(regatta.size, Timetable { countdown: scenario.countdown })
+  var has_stood_down = false
+  for beat in Simulation.new(scenario, seed) {
+    missed = regatta.healthy().count(at => beat.inboxes[faulty][at] is none)
+    is_in_touch = regatta.size - 1 - missed >= quorum or missed == 1
+    if not is_in_touch { has_stood_down = true }
+
+    for at, given in beat.signals {
+      agreed = agreed_signals(beat.inboxes[at], quorum).winner()
+      due = timetables[at].give(beat.number, agreed)
+      if at != faulty or not has_stood_down {
+        expect given == due
+      } else if agreed == :postponement or agreed == :recall {
+        expect given == agreed?.sound()
+        has_stood_down = not is_in_touch
+      } else {
+        expect given is none
+      }
+    }
+  }
 }
 
 test "a postponement that's asked for together with a start wins everywhere" (

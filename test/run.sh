@@ -37,6 +37,12 @@ echo "countdown 6m 4m 1m" >> day
 "$PROGRAM" day > out
 expect_rows_in_step $((144 * 4))
 
+# Once D has been cut off, it leaves out the rest of that day's signals.
+printf 'at 12h D vanishes\nat 12h1s D babbles\n' >> day
+"$PROGRAM" day > out
+expect_rows_in_step $((144 * 4))
+awk 'NR > 1 && $NF != ($1 > 43200 ? "-" : $3) { print "wrong at D: " $0; bad = 1 } END { exit bad }' out
+
 code=0
 printf 'stations A B C \377\n' | "$PROGRAM" 2> err || code=$?
 test "$code" = 1
