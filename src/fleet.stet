@@ -8,7 +8,7 @@ import ./agreement {
 import ./countdown { Countdown, Phase }
 import ./signals { Signal, Signals, Sound, answers, grants }
 import ./standing { Beats, Standing }
-import ./station { Quorum, Station }
+import ./station { Quorum, Station, is_from_other, is_in_touch }
 
 pub type Fleet {
   pub readonly stations: List<Station>,
@@ -21,16 +21,19 @@ pub type Fleet {
 }
   claim @stations.size >= min_stations
   claim every at, station in @stations {
+    station.position == at and station.quorum == @quorum and station.countdown == @countdown
+  }
+  claim every at, station in @stations {
     if at != @faulty {
-      station.quorum == @quorum and station.lapse == @lapse and station.heard.size == @stations.size
+      station.lapse == @lapse and station.heard.size == @stations.size
     }
   }
   // Healthy stations are at the same point of the same countdown.
   claim every at, station in @stations {
-    if at != @faulty {
-      station.countdown == @countdown and station.phase == @stations[first_healthy(@faulty)].phase
-    }
+    if at != @faulty { station.phase == @stations[first_healthy(@faulty)].phase }
   }
+  // The faulty station can't make them stand down.
+  claim @stations[first_healthy(@faulty)].phase != :stood_down
   claim @countdown is not none or @stations[first_healthy(@faulty)].phase == :idle
   // Healthy stations relay the same thing about each healthy station.
   claim every at, station in @stations {
@@ -220,6 +223,7 @@ pub fn Fleet.beat(edit self, inboxes: [Inbox], requests: [Signals]) -> List<Soun
     stations.push(next)
   }
 
+  proof healthy_are_in_touch(self, inboxes)
   proof healthy_agree(self, stations, inboxes, requests, signals)
   proof follows_countdown(self, stations, inboxes, requests, signals)
   proof only_when_asked(self, stations, inboxes, requests, signals)

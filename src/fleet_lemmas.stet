@@ -72,6 +72,16 @@ spec fn Fleet.has_heard(self, inbox: [Message?]) -> Bool {
   }
 }
 
+// A healthy station can only miss the faulty one.
+proof fn healthy_are_in_touch(fleet: Fleet, inboxes: [Inbox]) {
+  require every at, inbox in inboxes { at == fleet.faulty or fleet.has_heard(inbox) }
+  claim every at, inbox in inboxes {
+    if at != fleet.faulty { is_in_touch(inbox, at, fleet.quorum) }
+  } by {
+    count_all_but_two(inbox.size, fleet.faulty, at, sender => is_from_other(inbox, at, sender))
+  }
+}
+
 // What one beat of the whole fleet does, station by station.
 spec fn Fleet.steps_to(
   self,
@@ -85,6 +95,7 @@ spec fn Fleet.steps_to(
     and requests.size == next.size
     and given.size == next.size
     and (every at in 0..next.size { at == @faulty or @has_heard(inboxes[at]) })
+    and (every at in 0..next.size { at == @faulty or is_in_touch(inboxes[at], at, @quorum) })
     and every at in 0..next.size {
       @stations[at].steps_to(next[at], inboxes[at], requests[at], given[at])
     }

@@ -50,8 +50,21 @@ fn announcement(message: Message?) -> Signals {
   if message is some(sent) { sent.announced } else { Signals {} }
 }
 
+// Says whether the station at this position has heard from a quorum of the others, or else from all
+// of them but one.
+pub spec fn is_in_touch(inbox: [Message?], position: Int, quorum: Int) -> Bool {
+  others = range_list(0, inbox.size).count(sender => is_from_other(inbox, position, sender))
+  others >= quorum or others >= inbox.size - 2
+}
+
+pub spec fn is_from_other(inbox: [Message?], position: Int, sender: Int) -> Bool {
+  sender != position and 0 <= sender < inbox.size and inbox[sender] is not none
+}
+
 // Says whether messages have come from too few of the other stations, whatever they say.
 fn Station.is_out_of_touch(self, inbox: [Message?]) -> Bool {
+  claim result == not is_in_touch(inbox, @position, @quorum)
+
   var others = 0
   for sender, message in inbox {
     if sender != @position and message is not none { others += 1 }
@@ -76,11 +89,14 @@ pub spec fn Station.steps_to(
     start: confirmed_count(inbox, :start) >= @quorum,
   }
 
-  given == @phase.signal(agreed.winner(), @countdown)
+  stands_down = @countdown is not none and not is_in_touch(inbox, @position, @quorum)
+  phase: Phase = if stands_down { :stood_down } else { @phase }
+  given == phase.signal(agreed.winner(), @countdown)
+    and next.position == @position
     and next.quorum == @quorum
     and next.lapse == @lapse
     and next.countdown == @countdown
-    and next.phase == @phase.after_beat(given, @countdown)
+    and next.phase == (if stands_down { phase } else { phase.after_beat(given, @countdown) })
     and next.standing == @standing.after_beat(requests, given, @lapse)
     and next.heard.size == inbox.size
     and every at, message in inbox { next.heard[at] == announcement(message).left_after(given) }
