@@ -6,7 +6,7 @@ import ./agreement {
   Inbox, Message, confirmed_count, is_witness, min_stations, relays, witness_count,
 }
 import ./countdown { Countdown, Phase }
-import ./signals { Signal, Signals, Sound, answers, grants }
+import ./signals { Signal, Signals, Sound, answers, cancels, grants }
 import ./standing { Beats, Standing }
 import ./station { Quorum, Station, is_from_other, is_in_touch }
 
@@ -79,7 +79,9 @@ pub fn Fleet.new(
   require size >= min_stations
   claim result.stations.size == size and result.quorum == quorum and result.faulty == faulty
   claim result.lapse == lapse and result.countdown == countdown and result.phase() == :idle
-  claim every station in result.stations { station.standing == Standing {} }
+  claim every station in result.stations {
+    station.standing == Standing {} and station.phase == :idle
+  }
 
   stations = List.filled_by(size, at => Station.new(at, quorum, lapse, countdown, size))
   Fleet { stations, quorum, lapse, countdown, faulty }
@@ -187,6 +189,19 @@ pub fn Fleet.beat(edit self, inboxes: [Inbox], requests: [Signals]) -> List<Soun
         }
       }
     }
+  }
+
+  // A healthy station is never out of touch.
+  claim every at, inbox in inboxes { at == @faulty or is_in_touch(inbox, at, @quorum) }
+
+  // Even the faulty station stands down when it's out of touch, until a postponement or a recall
+  // brings it back, and gives no other signal meanwhile.
+  claim if @countdown is not none and @faulty is some(at) and 0 <= at < result.size {
+    is_cut_off = not is_in_touch(inboxes[at], at, @quorum)
+    was_stood_down = (old @stations)[at].phase == :stood_down
+    (@stations[at].phase == :stood_down)
+        == (is_cut_off or (was_stood_down and not cancels(result[at])))
+      and if is_cut_off or was_stood_down { result[at] is none or cancels(result[at]) }
   }
 
   // The liar can't keep the fleet silent. One beat after a quorum of healthy stations hold a

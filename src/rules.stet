@@ -3,7 +3,7 @@
 // each beat so far.
 import ./countdown { longest_countdown }
 import ./scenario { Event, Scenario }
-import ./signals { Signal, Sound, answers }
+import ./signals { Signal, Sound, answers, cancels }
 
 // A beat's time, in microseconds.
 pub spec fn time_of(scenario: Scenario, beat: Int) -> Int { scenario.beat.micros() * beat }
@@ -93,8 +93,6 @@ pub spec fn is_asked_between(scenario: Scenario, after: Int, until: Int, request
   }
 }
 
-pub spec fn cancels(given: Sound?) -> Bool { given == :postponement or given == :recall }
-
 // Says whether a signal was given on this beat, with no postponement or recall since.
 pub spec fn is_in_force(history: [Sound?], beat: Int, sound: Sound) -> Bool {
   0 <= beat < history.size
@@ -128,6 +126,24 @@ pub spec fn is_flag_flying(history: [Sound?]) -> Bool {
 pub spec fn opening_signal(scenario: Scenario, history: [Sound?]) -> Sound {
   times = scenario.countdown else return :start
   if is_flag_flying(history) and times.notice > 0 { :resume } else { :warning }
+}
+
+// Whether one station was in touch on a beat, and the signal that it gave.
+pub data LogEntry { is_in_touch: Bool, given: Sound? }
+
+// Says whether that station has been out of touch, and hasn't since given a postponement or a
+// recall while in touch.
+pub spec fn has_stood_down(log: [LogEntry]) -> Bool {
+  any beat, entry in log {
+    not entry.is_in_touch and every later in beat..log.size {
+      not (log[later].is_in_touch and cancels(log[later].given))
+    }
+  }
+}
+
+pub proof fn stood_down_after_beat(log: [LogEntry], entry: LogEntry) {
+  claim has_stood_down(log + [entry])
+    == (not entry.is_in_touch or (has_stood_down(log) and not cancels(entry.given)))
 }
 
 // A beat adds the requests that are made on it, and takes away those that its signal answers.

@@ -34,6 +34,8 @@ pub spec fn grants(given: Sound?, is_running: Bool) -> Signal? {
   }
 }
 
+pub spec fn cancels(given: Sound?) -> Bool { given == :postponement or given == :recall }
+
 // A set of signals, such as those that one official has asked for.
 pub data Signals { postponement: Bool = false, recall: Bool = false, start: Bool = false }
 

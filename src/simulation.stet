@@ -8,12 +8,14 @@ import ./fleet { Fleet, first_healthy }
 import ./network { Network, Packet }
 import ./rules {
   asks, can_still_count, extra_beat_fits, never_due_again, counts_after_beat, counts_on, due_count,
-  due_was_asked, is_due, is_request, is_waiting, time_of, is_asked_between, cancels, counts_down_to,
-  counts_within_a_lapse, is_counting_down, is_flag_flying, is_in_force, latest_end, opening_signal,
+  due_was_asked, is_due, is_request, is_waiting, time_of, is_asked_between, counts_down_to,
+  LogEntry, has_stood_down, stood_down_after_beat, counts_within_a_lapse, is_counting_down,
+  is_flag_flying, is_in_force, latest_end, opening_signal,
 }
 import ./scenario { Event, Scenario }
-import ./signals { Signal, Signals, Sound, grants }
+import ./signals { Signal, Signals, Sound, cancels, grants }
 import ./standing { Standing }
+import ./station { is_in_touch }
 
 // What happened on one beat. The last two lists have an item for each station.
 pub data Beat {
@@ -36,6 +38,8 @@ pub type Simulation {
   next_event: Size = 0,
   // The signal that the healthy stations gave on each beat so far.
   history: ProofOnly<List<Sound?>> = proof_only([]),
+  // How each of those beats went for the faulty station, if there is one.
+  faulty_log: ProofOnly<List<LogEntry>> = proof_only([]),
 }
   claim @fleet.faulty == @scenario.faulty and @fleet.quorum == @scenario.quorum
   claim @fleet.lapse == @scenario.lapse and @fleet.countdown == @scenario.countdown
@@ -62,6 +66,9 @@ pub type Simulation {
     origin == @fleet.faulty or is_timed_right(station.standing, @scenario, @history, origin)
   }
   claim is_in_step(@fleet.phase(), @scenario, @history)
+  claim if @scenario.countdown is not none and @scenario.faulty is some(at) {
+    (@fleet.stations[at].phase == :stood_down) == has_stood_down(@faulty_log)
+  }
   // A countdown's start comes within the time that the scenario allowed for.
   claim @scenario.has_until
     or if @fleet.phase() is :running(left) { @next_beat + left <= latest_end(@scenario) }
@@ -151,7 +158,7 @@ spec fn has_sent(network: Network, faulty: Int?, sender: Int, end: Int) -> Bool 
 
 // The seed chooses each message's delay, and what a babbling station says.
 pub fn Simulation.new(take scenario: Scenario, seed: Int) -> Simulation {
-  claim result.scenario == scenario and result.history.is_empty()
+  claim result.scenario == scenario and result.history.is_empty() and result.faulty_log.is_empty()
 
   size = scenario.names.size
   Simulation {
@@ -175,7 +182,7 @@ pub Simulation is Iterator {
         and (@scenario.has_until or not (can_still_count(@scenario, old @history) or was_running)))
 
     // Every beat is reported, in order, with a signal or none for every station.
-    claim if result is none { @history == old @history }
+    claim if result is none { @history == old @history and @faulty_log == old @faulty_log }
     claim if result is some(beat) {
       beat.number == (old @history).size
         and beat.time.micros() == time_of(@scenario, beat.number)
@@ -297,6 +304,25 @@ pub Simulation is Iterator {
       }
     }
 
+    // A healthy station is never out of touch.
+    claim if result is some(beat) {
+      every at, inbox in beat.inboxes {
+        at == @scenario.faulty or is_in_touch(inbox, at, @scenario.quorum)
+      }
+    }
+
+    // The faulty station may be, which goes into its log. From that very beat it gives no signal of
+    // a countdown, until a postponement or a recall brings it back.
+    claim if result is some(beat) and @scenario.faulty is some(at) {
+      given = beat.signals[at]
+      @faulty_log
+          == old @faulty_log
+            + [LogEntry { is_in_touch: is_in_touch(beat.inboxes[at], at, @scenario.quorum), given }]
+        and if @scenario.countdown is not none and has_stood_down(@faulty_log) {
+          given is none or cancels(given)
+        }
+    }
+
     proof running_matches(@fleet.phase(), @scenario, @history)
 
     number = @next_beat
@@ -361,6 +387,16 @@ pub Simulation is Iterator {
     }
 
     proof stays_in_step(before.phase(), @scenario, @history, given)
+
+    if @scenario.faulty is some(at) {
+      spec entry = LogEntry {
+        is_in_touch: is_in_touch(inboxes[at], at, @scenario.quorum),
+        given: signals[at],
+      }
+
+      proof stood_down_after_beat(@faulty_log, entry)
+      @faulty_log = proof_only(@faulty_log + [entry])
+    }
 
     @next_beat += 1
     @next_event += events.size

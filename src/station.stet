@@ -5,7 +5,7 @@
 // beats, and reads no clock.
 import ./agreement { Message, agreed_signals, confirmed_count }
 import ./countdown { Countdown, Phase }
-import ./signals { Signal, Signals, Sound, answers }
+import ./signals { Signal, Signals, Sound, answers, cancels }
 import ./standing { Beats, Standing }
 
 // How many stations have to ask for a signal. With fewer than two, a liar could do it alone.
@@ -107,6 +107,15 @@ pub spec fn Station.steps_to(
 pub fn Station.beat(edit self, inbox: [Message?], requests: Signals) -> Sound? {
   // A postponement that's agreed is given, whatever else is agreed.
   claim (result == :postponement) == (confirmed_count(inbox, :postponement) >= @quorum)
+
+  // So is a recall, if there's no postponement, even by a station that has stood down.
+  claim (result == :recall)
+    == (result != :postponement and confirmed_count(inbox, :recall) >= @quorum)
+
+  // Either one leaves the flag flying at a station that's in touch, whatever went before.
+  claim if @countdown is not none and cancels(result) and is_in_touch(inbox, @position, @quorum) {
+    @phase == :flag_flying
+  }
 
   // A request stands until a signal answers it or its time runs out, and no longer.
   claim every request: Signal {
