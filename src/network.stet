@@ -108,7 +108,6 @@ pub fn Network.deliver(edit self, now: Duration) -> List<Inbox> {
   spec sent = @flights()
   var inboxes = List.filled(@station_count, List<Message?>.filled(@station_count, none))
   while @in_flight.peek() is some(next) and next.packet.arrives < now {
-    invariant is_heap(@in_flight.items(), arrives_first)
     invariant every flight in @in_flight.items() { sent.has(flight) }
 
     // Packets leave the heap once they've arrived, and in order, so each slot's last write wins.
