@@ -97,6 +97,39 @@ which prints:
   begins with `resume`, and its warning comes one `notice` later, rounded up to whole beats. It can be
   canceled during the notice too. With `notice 0s` there's no `resume`, and the warning comes at once.
 
+## Standing down
+
+A silent boat is better than a false gun, so with a `countdown`, a station that may have missed a
+postponement stops counting. In examples/stand-down.txt, Safety vanishes at 30s and recovers at 31s:
+
+    beat   time  Committee     Pin           Mark          Safety (faulty)
+       2     2s  warning       warning       warning       warning
+      62   1m2s  preparatory   preparatory   preparatory   -
+     182   3m2s  postponement  postponement  postponement  postponement
+     602  10m2s  resume        resume        resume        resume
+     662  11m2s  warning       warning       warning       warning
+     722  12m2s  preparatory   preparatory   preparatory   preparatory
+     902  15m2s  one-minute    one-minute    one-minute    one-minute
+     962  16m2s  start         start         start         start
+
+- A station is *out of touch* on a beat if, since the beat before, messages have reached it from fewer
+  than a quorum of the other stations. What they say doesn't matter, and one such beat is enough,
+  whether or not a countdown is running.
+- But missing just one station never puts it out of touch, or the faulty station could silence a healthy
+  one. That only makes a difference when the quorum is one less than the number of stations, as it is by
+  default with four or five.
+- It then stands down. From that very beat it gives no `resume`, `warning`, `preparatory`, `one-minute`
+  or `start`, and it drops any countdown for good. It can't know what it missed, so it stays stood down
+  when messages return, through later countdowns too.
+- It still sends its messages, passes on its official's requests, and gives any postponement or recall
+  that it finds agreed. Giving one on a beat when it's in touch brings it back, with the flag flying,
+  and it takes part in the next countdown as usual.
+- Standing down is no signal, and answers no request. The table shows `-` for each signal that's left
+  out, and the trace has no line for it.
+
+Only the faulty station ever stands down. It can still give a false start if it misses a postponement
+while it stays in touch, as when it loses one station on one beat and another on the next.
+
 ## How it works
 
 With no agreed beat number, the stations can't pick a beat on which to agree. So they begin a new
@@ -142,6 +175,9 @@ others.
   or a recall cancels it. So a faulty station alone can't begin, stop, hurry or delay one.
 - With a countdown, a start is only given after the warning, preparatory and one-minute signals, each
   exactly its time before, with no postponement or recall since that warning.
+- A healthy station is never out of touch, so it never stands down.
+- With a countdown, the faulty station gives no signal of a countdown from any beat when it's out of
+  touch, until it gives a postponement or a recall on a beat when it's in touch.
 - If any healthy station finds a postponement agreed, every healthy station gives it on that beat,
   whatever else is agreed, and nobody is left waiting for a start.
 - A healthy station holds a request just from beat R to beat R+L, or until it's answered.
@@ -159,15 +195,18 @@ They rest on three more proofs:
   of two or more that the rest can make without it, and a delay below a beat (src/scenario.stet).
 
 The proofs begin at the scenario as it was read, and stop at the beats that the simulation reports.
-They promise nothing of the faulty station's signals. Nor do they rule out a panic: overflows and
-indexes that the compiler can't prove safe are checked at run time.
+Of the faulty station's signals, they promise only that it stands down. Nor do they rule out a panic:
+overflows and indexes that the compiler can't prove safe are checked at run time.
 
 ## What's only tested
 
 - That a scenario's text is read as it was meant, with its defaults, and that a good one is accepted.
 - That the lapse and the notice are rounded up to whole beats, and that a countdown's times are turned
   into beats exactly, or else refused.
-- That the faulty station's true requests lapse too, and that it runs its own countdown.
+- That the faulty station's true requests lapse too, and that it runs its own countdown, both before it
+  stands down and once it's back.
+- That in a run, a stood-down station still sends its messages, passes on requests and gives
+  postponements and recalls, and that without a countdown the faulty station never stands down.
 - That a run ends at its `until`, and that setting one changes no healthy station's earlier signals.
 - That each fault does what the table says, that the delays cover their range, and that `--seed`
   chooses them.

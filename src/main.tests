@@ -37,6 +37,7 @@ test "it prints each station's signals, from a file or from standard input" with
 
 const race_example: [u8] = embed "../examples/race.txt"
 const countdown_example: [u8] = embed "../examples/countdown.txt"
+const stand_down_example: [u8] = embed "../examples/stand-down.txt"
 const lone_liar_example: [u8] = embed "../examples/lone-liar.txt"
 
 test "the examples print what they should" with scenarios {
@@ -58,6 +59,18 @@ test "the examples print what they should" with scenarios {
        730  12m10s  preparatory   preparatory   preparatory   preparatory
        910  15m10s  one-minute    one-minute    one-minute    one-minute
        970  16m10s  start         start         start         start
+
+      """
+    expect run_command("", input: stand_down_example).stdout == """
+      beat   time  Committee     Pin           Mark          Safety (faulty)
+         2     2s  warning       warning       warning       warning
+        62   1m2s  preparatory   preparatory   preparatory   -
+       182   3m2s  postponement  postponement  postponement  postponement
+       602  10m2s  resume        resume        resume        resume
+       662  11m2s  warning       warning       warning       warning
+       722  12m2s  preparatory   preparatory   preparatory   preparatory
+       902  15m2s  one-minute    one-minute    one-minute    one-minute
+       962  16m2s  start         start         start         start
 
       """
     expect run_command("", input: lone_liar_example).stdout == "No station gave a signal.\n"
