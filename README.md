@@ -127,8 +127,9 @@ postponement stops counting. In examples/stand-down.txt, Safety vanishes at 30s 
 - Standing down is no signal, and answers no request. The table shows `-` for each signal that's left
   out, and the trace has no line for it.
 
-Only the faulty station ever stands down. It can still give a false start if it misses a postponement
-while it stays in touch, as when it loses one station on one beat and another on the next.
+Only the faulty station ever stands down. It can still give a false start if it misses a postponement,
+a recall or the beginning of a countdown while it stays in touch, as when it loses one station on one
+beat and another on the next.
 
 ## How it works
 
@@ -149,54 +150,64 @@ default lapse makes that about eight times as long, and a five-minute countdown 
 ## What's proved
 
 These hold of the simulation that the command runs, for every scenario that it accepts and every seed.
-They're claimed in src/simulation.stet, in the terms of src/rules.stet. A request takes effect on the
-first beat at or after it's made, R. It *counts* on beats R+2 to R+L+2, where L is the lapse in beats,
-until a signal answers it. A signal answers the requests for itself and those for a start, and no
-others.
+They're claimed in src/simulation.stet, in the terms of src/rules.stet.
 
-- Every beat up to the last is reported, in order, with a signal or none for every station.
-- With no `until`, a run doesn't end while a request at a healthy station could count on any later
-  beat, or while their countdown runs, so it misses no healthy station's signal. It's only extended for
-  those two reasons.
-- All healthy stations give the same signal on each beat, or none of them gives any.
-- A signal is only given on a beat when requests for it count at healthy stations: at a full quorum of
-  them, or one fewer if there's a faulty station. So a faulty station alone can't cause a start, and a
-  request at a healthy station plays no part once it has lapsed. With a countdown, the requests for a
-  start are for the signal that begins it, and its later signals need none.
-- No postponement or recall is given again unless an official at a healthy station has asked for it
-  since. Nor does a start, or with a countdown the signal that begins one, follow any signal unless such
-  an official has asked for a start since.
-- When requests count at a quorum of healthy stations, their signal or one that outranks it is given on
-  that beat, unless they're for a start and a countdown is running. A postponement outranks a recall,
-  and a recall outranks a start and every signal of a countdown.
+A request takes effect on the first beat at or after it's made, R. It *counts* on beats R+2 to R+L+2,
+where L is the lapse in beats, until a signal *answers* it. A postponement or a recall answers the
+requests for itself, and every signal answers those for a start.
+
+Of the healthy stations, and their signals only:
+
+- They all give the same signal on each beat, or none of them gives any.
+- A signal takes requests that count at a quorum of them, or at one fewer if there's a faulty station.
+  So a faulty station alone can't cause a start, though it can cast the last vote. With a countdown,
+  only its first signal takes requests.
+- When requests count at a quorum of them, they give that signal or one that outranks it on that beat,
+  unless the requests are for a start and a countdown is running. A postponement outranks a recall, and
+  a recall outranks a start and every signal of a countdown.
+- If any of them finds a postponement agreed, they all give it on that beat, whatever else is agreed,
+  and none of them is left holding a request for a start.
+- They don't repeat a postponement or a recall unless one of their officials has asked for it since.
+  After any signal, the next start or countdown likewise takes a new request.
+- None of them holds a request once it has lapsed or been answered, or drops it sooner.
 - A countdown begins with `resume` if the last signal was a postponement or a recall and the notice
   isn't 0s, and otherwise with `warning`. Its signals are never given outside one.
 - A countdown that has begun gives each of its signals on its beat and on no other, until a postponement
   or a recall cancels it. So a faulty station alone can't begin, stop, hurry or delay one.
 - With a countdown, a start is only given after the warning, preparatory and one-minute signals, each
   exactly its time before, with no postponement or recall since that warning.
-- A healthy station is never out of touch, so it never stands down.
-- With a countdown, the faulty station gives no signal of a countdown from any beat when it's out of
-  touch, until it gives a postponement or a recall on a beat when it's in touch.
-- If any healthy station finds a postponement agreed, every healthy station gives it on that beat,
-  whatever else is agreed, and nobody is left waiting for a start.
-- A healthy station holds a request just from beat R to beat R+L, or until it's answered.
+- None of them is ever out of touch, so none stands down.
 
-They rest on three more proofs:
+Of the faulty station, just one thing:
 
-- The stations keep the rules on each beat against anything at all that one faulty station sends, and
-  not just the faults above (src/fleet.stet). That assumes three things, which real boats would have to
-  provide: healthy stations' messages arrive before the next beat, nobody can send under another's
-  name, and the healthy stations begin together, with one quorum, lapse, countdown, notice and list of
-  stations, and never restart.
+- With a countdown, once it's out of touch, it gives no signal of a countdown until it gives a
+  postponement or a recall while in touch.
+
+That doesn't rule out a false gun. If it's never out of touch, it can still sound a start that the rest
+don't, even without lying. REVIEWS.md has examples.
+
+Of the run:
+
+- Every beat up to the last is reported, in order, with a signal or none for every station.
+- With no `until`, a run misses no healthy station's signal. It goes on while a request at a healthy
+  station can still count, or their countdown runs, and for nothing else. So it can end before the
+  faulty station's false gun: to see one, set a later `until`.
+
+These rest on three more proofs:
+
+- The healthy stations keep the rules on each beat against anything at all that one faulty station
+  sends, and not just the faults above (src/fleet.stet). That assumes three things, which real boats
+  would have to provide: healthy stations' messages arrive before the next beat, nobody can send under
+  another's name, and the healthy stations begin together, with one quorum, lapse, countdown, notice and
+  list of stations, and never restart.
 - In the simulator all three hold. Of one sender's messages between two beats, a station gets the last
   to arrive, and of those that tie, the last that was sent (src/network.stet).
 - A scenario is only accepted if it has four or more stations, faults at one of them at most, a quorum
   of two or more that the rest can make without it, and a delay below a beat (src/scenario.stet).
 
 The proofs begin at the scenario as it was read, and stop at the beats that the simulation reports.
-Of the faulty station's signals, they promise only that it stands down. Nor do they rule out a panic:
-overflows and indexes that the compiler can't prove safe are checked at run time.
+They don't rule out a panic: overflows and indexes that the compiler can't prove safe are checked at run
+time.
 
 ## What's only tested
 
