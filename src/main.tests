@@ -575,6 +575,77 @@ test "at the default quorum of four stations, one that vanishes stands down alon
   expect_printed(lines, printed)
 }
 
+// Returns the lines in which D loses A for the beat after this time, and B for the next.
+fn loses_a_then_b(seconds: Int) -> Text {
+  """
+    at {seconds}s D vanishes for A
+    at {seconds + 1}s D recovers
+    at {seconds + 1}s D vanishes for B
+    at {seconds + 2}s D recovers
+    """
+}
+
+test "a station that loses one boat and then another starts no postponed race" with scenarios {
+  lines: List<Text> = [
+    "countdown 5m 4m 1m",
+    "until 6m",
+    three_ask("0s", :start),
+    three_ask("3m", :postponement),
+    loses_a_then_b(180),
+  ]
+  printed = """
+    beat  time  A             B             C             D (faulty)
+       2    2s  warning       warning       warning       warning
+      62  1m2s  preparatory   preparatory   preparatory   preparatory
+     182  3m2s  postponement  postponement  postponement  -
+
+    """
+  expect_printed(lines, printed)
+}
+
+test "among five, a station that loses one boat and then another counts on" with scenarios {
+  lines: List<Text> = ["countdown 30s 20s 10s", ask("A B C E", "0s", :start), loses_a_then_b(0)]
+  printed = """
+    beat  time  A            B            C            D (faulty)   E
+       2    2s  warning      warning      warning      warning      warning
+      12   12s  preparatory  preparatory  preparatory  preparatory  preparatory
+      22   22s  one-minute   one-minute   one-minute   one-minute   one-minute
+      32   32s  start        start        start        start        start
+
+    """
+  expect_printed(lines, printed, stations: "A B C D E")
+}
+
+test "a postponement on the first beat after an outage brings no station back" with scenarios {
+  lines: List<Text> = [
+    "countdown 3s 2s 1s",
+    "notice 0s",
+    "at 0s D vanishes",
+    "at 1s D recovers",
+    three_ask("0s", :postponement),
+    three_ask("5s", :start),
+    "at 19s D vanishes",
+    "at 20s D recovers",
+    three_ask("20s", :postponement),
+    three_ask("25s", :start),
+  ]
+  printed = """
+    beat  time  A             B             C             D (faulty)
+       2    2s  postponement  postponement  postponement  postponement
+       7    7s  warning       warning       warning       -
+       8    8s  preparatory   preparatory   preparatory   -
+       9    9s  one-minute    one-minute    one-minute    -
+      10   10s  start         start         start         -
+      22   22s  postponement  postponement  postponement  postponement
+      27   27s  warning       warning       warning       warning
+      28   28s  preparatory   preparatory   preparatory   preparatory
+      29   29s  one-minute    one-minute    one-minute    one-minute
+      30   30s  start         start         start         start
+
+    """
+  expect_printed(lines, printed)
+}
+
 // The claims stop at the simulation's beats, and this follows them to what's printed.
 test "the table has each station's signals under its name, and nothing else" (
   regatta: Regatta,
