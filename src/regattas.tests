@@ -1,4 +1,5 @@
 // Generated fleets and faults, which tests write out as a scenario's text.
+import random
 import ./faults { Conduct }
 import ./signals { Signal }
 
@@ -48,6 +49,36 @@ pub fn Regatta.script(self, lines: [Text]) -> Text {
 // Returns a scenario's line for each of these requests.
 pub fn Regatta.requests(self, asks: [(Tenths, Seat, Signal)]) -> List<Text> {
   asks.map(((when, seat, signal)) => "at {when * 100}ms S{seat % @size} requests {signal.name}")
+}
+
+// A minute of racing, in which the faulty station only vanishes and recovers. It takes several
+// events on just the right beats to mislead one, and a generated list seldom has them, so they're
+// drawn from the seed.
+pub data BadRadio { size: Size4To7, seat: Seat, seed: u32 }
+
+pub fn BadRadio.faulty(self) -> Int { @seat % @size }
+
+// Returns a scenario with these settings. Each beat loses some links afresh, and on some of them,
+// most officials ask for a signal.
+pub fn BadRadio.script(self, settings: [Text]) -> Text {
+  regatta = Regatta { size: @size, liar: @seat, troubles: [] }
+  var rng = random.new(@seed), lines = copy settings
+  loss = 0.1 + 0.4 * rng.float()
+  for beat in 0..60 {
+    lines.push("at {beat}s S{@faulty()} recovers")
+    for at in regatta.healthy() {
+      if rng.chance(loss) { lines.push("at {beat}s S{@faulty()} vanishes for S{at}") }
+    }
+
+    for signal in Signal.all {
+      if not rng.chance(if signal == :start { 0.3 } else { 0.1 }) { continue }
+      for at in regatta.stations() {
+        if rng.chance(0.7) { lines.push("at {beat}s S{at} requests {signal.name}") }
+      }
+    }
+  }
+
+  regatta.script(lines)
 }
 
 fn names(stations: [Int]) -> Text { stations.map(at => "S{at}").join(" ") }

@@ -1,5 +1,5 @@
 import ./agreement { agreed_signals, is_confirmed }
-import ./regattas { Regatta, Seat, Size4To7, Tenths }
+import ./regattas { BadRadio, Regatta, Seat, Size4To7, Tenths }
 import ./scenario { parse }
 import ./timetable { Timetable }
 
@@ -354,6 +354,24 @@ test "the faulty station stands down and comes back just when it should, and no 
       }
     }
   }
+}
+
+// Expects each signal of the faulty station to be the healthy ones' too, unless it calls a race
+// off.
+fn expect_no_false_gun(radio: BadRadio, settings: [Text]) {
+  for quorum in 2..radio.size {
+    logs = play(parse(radio.script(["quorum {quorum}"] + settings)), 1)
+    healthy = logs[(radio.faulty() + 1) % radio.size]
+    for (beat, sound) in logs[radio.faulty()] {
+      expect sound is :postponement | :recall or healthy.has((beat, sound))
+    }
+  }
+}
+
+test "a station with only a bad radio gives no signal of a countdown that the rest don't" (
+  radio: BadRadio,
+) {
+  expect_no_false_gun(radio, ["countdown 3s 2s 1s", "notice {each(0, 2)}s", "lapse {each(0, 3)}s"])
 }
 
 test "a postponement that's asked for together with a start wins everywhere" (
