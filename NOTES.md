@@ -1,13 +1,7 @@
 # Notes
 
 ## Open questions about the spec
-- Is it right that one silent station never puts another out of touch? The ticket on standing down says
-  that a station is out of touch if it hears from fewer than a quorum of the others. But when the quorum
-  is one less than the number of stations, as it is by default with four or five, that means all of
-  them. The faulty station could then silence any healthy one by dropping a single message, against
-  rules 1, 4 and 9. So those rules win: at that quorum, a station is only out of touch if it misses two
-  or more. That goes for the faulty one too, since a station that misses just one other can't tell which
-  of the two is at fault. At every lower quorum, the ticket's rule applies as written.
+None.
 
 ## Rules that must always hold
 These hold with four or more stations, of which at most one is faulty, as long as a message between
@@ -28,11 +22,15 @@ restarts counts as the faulty one.
    one-minute signals, each exactly its time before, with no postponement or recall since that warning.
 9. A countdown that has begun gives every signal on its beat, unless a postponement or recall is given.
    A faulty station alone can't begin, stop, hurry or delay one. So a healthy station never stands down.
-10. With a `countdown`, a station stands down on any beat when it's out of touch: since the beat before,
-    it has heard from fewer than a quorum of the others, and has missed at least two. From that beat it
-    gives no signal of a countdown, until it gives a postponement or a recall on a beat when it's in
-    touch. This holds of the faulty station too.
+10. With a `countdown`, a station stands down on any beat when it's out of touch. That's when it has
+    heard from fewer than a quorum of the others since the beat before, and has missed at least two, or
+    when its reception is patchy: fewer than two others were heard from on both that beat and the one
+    before. From that beat it gives no signal of a countdown, until it gives a postponement or a recall
+    on a beat when it's in touch. This holds of the faulty station too.
 11. Without a `countdown`, no station stands down.
+12. One silent station never puts another out of touch.
+13. A station whose only faults are `vanishes` and `recovers` never gives any signal of a countdown,
+    unless the healthy stations give it on that same beat.
 
 ## Other rules
 - "Enough" officials is a setting, the quorum, from 2 to one less than the number of stations. A liar
@@ -63,7 +61,7 @@ restarts counts as the faulty one.
   beats, the one that arrives later counts, and if they arrive at the same instant, the one that was
   sent later.
 - The faulty station's column shows what the ordinary rules made of the messages that reached it.
-  Only rules 10 and 11 are promised of it, and a run doesn't go on for that station's requests, signals
+  Only rules 10 to 13 are promised of it, and a run doesn't go on for that station's requests, signals
   or countdown.
   When it differs from the rest, the trace has a `SIGNAL:` line for each signal, in this order:
   postponement, recall, start, resume, warning, preparatory, one-minute.

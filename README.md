@@ -118,6 +118,10 @@ postponement stops counting. In examples/stand-down.txt, Safety vanishes at 30s 
 - But missing just one station never puts it out of touch, or the faulty station could silence a healthy
   one. That only makes a difference when the quorum is one less than the number of stations, as it is by
   default with four or five.
+- It's also out of touch if its reception is *patchy*: fewer than two other stations were heard from on
+  both that beat and the one before. Before beat 0, everyone counts as heard. So the first beat after a
+  whole outage is patchy. Losing one station on one beat and another on the next is patchy among four
+  stations, but not among five.
 - It then stands down. From that very beat it gives no `resume`, `warning`, `preparatory`, `one-minute`
   or `start`, and it drops any countdown for good. It can't know what it missed, so it stays stood down
   when messages return, through later countdowns too.
@@ -127,9 +131,9 @@ postponement stops counting. In examples/stand-down.txt, Safety vanishes at 30s 
 - Standing down is no signal, and answers no request. The table shows `-` for each signal that's left
   out, and the trace has no line for it.
 
-Only the faulty station ever stands down. It can still give a false start if it misses a postponement,
-a recall or the beginning of a countdown while it stays in touch, as when it loses one station on one
-beat and another on the next.
+Only the faulty station ever stands down. If its only faults are `vanishes` and `recovers`, it never gives
+a signal of a countdown unless the healthy stations give it on that same beat. **A station that also lies
+or lags may still give a false gun,** since it can miss a postponement while it stays in touch.
 
 ## How it works
 

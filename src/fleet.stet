@@ -8,7 +8,7 @@ import ./agreement {
 import ./countdown { Countdown, Phase }
 import ./signals { Signal, Signals, Sound, answers, cancels, grants }
 import ./standing { Beats, Standing }
-import ./station { Quorum, Station, is_from_other, is_in_touch }
+import ./station { Quorum, Station }
 
 pub type Fleet {
   pub readonly stations: List<Station>,
@@ -23,10 +23,8 @@ pub type Fleet {
   claim every at, station in @stations {
     station.position == at and station.quorum == @quorum and station.countdown == @countdown
   }
-  claim every at, station in @stations {
-    if at != @faulty {
-      station.lapse == @lapse and station.heard.size == @stations.size
-    }
+  claim every station in @stations {
+    station.lapse == @lapse and station.heard.size == station.was_heard.size == @stations.size
   }
   // Healthy stations are at the same point of the same countdown.
   claim every at, station in @stations {
@@ -35,6 +33,12 @@ pub type Fleet {
   // The faulty station can't make them stand down.
   claim @stations[first_healthy(@faulty)].phase != :stood_down
   claim @countdown is not none or @stations[first_healthy(@faulty)].phase == :idle
+  // Healthy stations heard from each other on the last beat.
+  claim every at, station in @stations {
+    every sender in 0..@stations.size {
+      if at != @faulty and sender != @faulty { station.was_heard[sender] }
+    }
+  }
   // Healthy stations relay the same thing about each healthy station.
   claim every at, station in @stations {
     every origin in 0..@stations.size {
@@ -123,6 +127,7 @@ fn Fleet.has_heard_healthy(self, inbox: [Message?]) -> Bool {
 // Gives each station its inbox and its official's new requests, and returns each one's signal.
 pub fn Fleet.beat(edit self, inboxes: [Inbox], requests: [Signals]) -> List<Sound?> {
   require inboxes.size == @stations.size and requests.size == @stations.size
+  proved require every inbox in inboxes { inbox.size == @stations.size }
 
   // This is all that's asked of the network. It's checked on every beat, and the program has to
   // prove that the check passes.
@@ -191,13 +196,16 @@ pub fn Fleet.beat(edit self, inboxes: [Inbox], requests: [Signals]) -> List<Soun
     }
   }
 
+  // Each station will judge its reception on the next beat by what reached it on this one.
+  claim every at, inbox in inboxes { @stations[at].remembers(inbox) }
+
   // A healthy station is never out of touch.
-  claim every at, inbox in inboxes { at == @faulty or is_in_touch(inbox, at, @quorum) }
+  claim every at, inbox in inboxes { at == @faulty or (old @stations)[at].is_in_touch(inbox) }
 
   // Even the faulty station stands down when it's out of touch, until a postponement or a recall
   // brings it back, and gives no other signal meanwhile.
   claim if @countdown is not none and @faulty is some(at) and 0 <= at < result.size {
-    is_cut_off = not is_in_touch(inboxes[at], at, @quorum)
+    is_cut_off = not (old @stations)[at].is_in_touch(inboxes[at])
     was_stood_down = (old @stations)[at].phase == :stood_down
     (@stations[at].phase == :stood_down)
         == (is_cut_off or (was_stood_down and not cancels(result[at])))

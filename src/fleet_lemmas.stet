@@ -74,11 +74,14 @@ spec fn Fleet.has_heard(self, inbox: [Message?]) -> Bool {
 
 // A healthy station can only miss the faulty one.
 proof fn healthy_are_in_touch(fleet: Fleet, inboxes: [Inbox]) {
+  require inboxes.size == fleet.stations.size
   require every at, inbox in inboxes { at == fleet.faulty or fleet.has_heard(inbox) }
   claim every at, inbox in inboxes {
-    if at != fleet.faulty { is_in_touch(inbox, at, fleet.quorum) }
+    if at != fleet.faulty { fleet.stations[at].is_in_touch(inbox) }
   } by {
-    count_all_but_two(inbox.size, fleet.faulty, at, sender => is_from_other(inbox, at, sender))
+    station = fleet.stations[at]
+    count_all_but_two(inbox.size, fleet.faulty, at, sender => station.hears(inbox, sender))
+    count_all_but_two(inbox.size, fleet.faulty, at, sender => station.hears_again(inbox, sender))
   }
 }
 
@@ -95,7 +98,7 @@ spec fn Fleet.steps_to(
     and requests.size == next.size
     and given.size == next.size
     and (every at in 0..next.size { at == @faulty or @has_heard(inboxes[at]) })
-    and (every at in 0..next.size { at == @faulty or is_in_touch(inboxes[at], at, @quorum) })
+    and (every at in 0..next.size { at == @faulty or @stations[at].is_in_touch(inboxes[at]) })
     and every at in 0..next.size {
       @stations[at].steps_to(next[at], inboxes[at], requests[at], given[at])
     }

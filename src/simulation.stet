@@ -15,7 +15,6 @@ import ./rules {
 import ./scenario { Event, Scenario }
 import ./signals { Signal, Signals, Sound, cancels, grants }
 import ./standing { Standing }
-import ./station { is_in_touch }
 
 // What happened on one beat. The last two lists have an item for each station.
 pub data Beat {
@@ -304,10 +303,15 @@ pub Simulation is Iterator {
       }
     }
 
+    // Each station will judge its reception on the next beat by what reached it on this one.
+    claim if result is some(beat) {
+      every at, inbox in beat.inboxes { @fleet.stations[at].remembers(inbox) }
+    }
+
     // A healthy station is never out of touch.
     claim if result is some(beat) {
       every at, inbox in beat.inboxes {
-        at == @scenario.faulty or is_in_touch(inbox, at, @scenario.quorum)
+        at == @scenario.faulty or (old @fleet).stations[at].is_in_touch(inbox)
       }
     }
 
@@ -315,9 +319,8 @@ pub Simulation is Iterator {
     // a countdown, until a postponement or a recall brings it back.
     claim if result is some(beat) and @scenario.faulty is some(at) {
       given = beat.signals[at]
-      @faulty_log
-          == old @faulty_log
-            + [LogEntry { is_in_touch: is_in_touch(beat.inboxes[at], at, @scenario.quorum), given }]
+      is_in_touch = (old @fleet).stations[at].is_in_touch(beat.inboxes[at])
+      @faulty_log == old @faulty_log + [LogEntry { is_in_touch, given }]
         and if @scenario.countdown is not none and has_stood_down(@faulty_log) {
           given is none or cancels(given)
         }
@@ -390,7 +393,7 @@ pub Simulation is Iterator {
 
     if @scenario.faulty is some(at) {
       spec entry = LogEntry {
-        is_in_touch: is_in_touch(inboxes[at], at, @scenario.quorum),
+        is_in_touch: before.stations[at].is_in_touch(inboxes[at]),
         given: signals[at],
       }
 

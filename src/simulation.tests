@@ -335,10 +335,12 @@ test "the faulty station stands down and comes back just when it should, and no 
 
   scenario = parse(regatta.script(lines))
   var timetables = List.filled(regatta.size, Timetable { countdown: scenario.countdown })
-  var has_stood_down = false
+  var has_stood_down = false, heard_before = regatta.healthy()
   for beat in Simulation.new(scenario, seed) {
-    missed = regatta.healthy().count(at => beat.inboxes[faulty][at] is none)
-    is_in_touch = regatta.size - 1 - missed >= quorum or missed == 1
+    heard = regatta.healthy().filter(at => beat.inboxes[faulty][at] is not none)
+    is_patchy = heard.count(at => heard_before.has(at)) < 2
+    is_in_touch = (heard.size >= quorum or heard.size == regatta.size - 2) and not is_patchy
+    heard_before = heard
     if not is_in_touch { has_stood_down = true }
 
     for at, given in beat.signals {

@@ -21,6 +21,8 @@ pub type Station {
   pub readonly standing: Standing,
   // What each station announced on the last beat, less what has been answered since.
   pub readonly heard: Frozen<List<Signals>>,
+  // Whether a message came from each station on the last beat. Before the first, they all did.
+  pub readonly was_heard: Frozen<List<Bool>>,
 }
 
 pub fn Station.new(
@@ -38,6 +40,7 @@ pub fn Station.new(
     phase: :idle,
     standing: Standing {},
     heard: Frozen.of(List.filled(station_count, Signals {})),
+    was_heard: Frozen.of(List.filled(station_count, true)),
   }
 }
 
@@ -50,20 +53,38 @@ fn announcement(message: Message?) -> Signals {
   if message is some(sent) { sent.announced } else { Signals {} }
 }
 
-// Says whether the station at this position has heard from a quorum of the others, or else from all
-// of them but one.
-pub spec fn is_in_touch(inbox: [Message?], position: Int, quorum: Int) -> Bool {
-  others = range_list(0, inbox.size).count(sender => is_from_other(inbox, position, sender))
-  others >= quorum or others >= inbox.size - 2
+pub spec fn Station.hears(self, inbox: [Message?], sender: Int) -> Bool {
+  sender != @position and 0 <= sender < inbox.size and inbox[sender] is not none
 }
 
-pub spec fn is_from_other(inbox: [Message?], position: Int, sender: Int) -> Bool {
-  sender != position and 0 <= sender < inbox.size and inbox[sender] is not none
+pub spec fn Station.hears_again(self, inbox: [Message?], sender: Int) -> Bool {
+  @hears(inbox, sender) and @was_heard.get(sender) == true
+}
+
+// Says whether it has heard from a quorum of the others, or else from all of them but one.
+pub spec fn Station.hears_enough(self, inbox: [Message?]) -> Bool {
+  others = range_list(0, inbox.size).count(sender => @hears(inbox, sender))
+  others >= @quorum or others >= inbox.size - 2
+}
+
+// Says whether its reception isn't patchy.
+pub spec fn Station.hears_steadily(self, inbox: [Message?]) -> Bool {
+  range_list(0, inbox.size).count(sender => @hears_again(inbox, sender)) >= 2
+}
+
+pub spec fn Station.is_in_touch(self, inbox: [Message?]) -> Bool {
+  @hears_enough(inbox) and @hears_steadily(inbox)
+}
+
+// Says whether the stations that it remembers hearing from are just those in this inbox.
+pub spec fn Station.remembers(self, inbox: [Message?]) -> Bool {
+  @was_heard.size == inbox.size
+    and every sender, message in inbox { @was_heard[sender] == (message is not none) }
 }
 
 // Says whether messages have come from too few of the other stations, whatever they say.
-fn Station.is_out_of_touch(self, inbox: [Message?]) -> Bool {
-  claim result == not is_in_touch(inbox, @position, @quorum)
+fn Station.hears_too_few(self, inbox: [Message?]) -> Bool {
+  claim result == not @hears_enough(inbox)
 
   var others = 0
   for sender, message in inbox {
@@ -73,6 +94,19 @@ fn Station.is_out_of_touch(self, inbox: [Message?]) -> Bool {
   // All the others but one are enough at any quorum. Otherwise the faulty station could make a
   // healthy one stand down, just by not sending to it.
   others < min(@quorum, inbox.size - 2)
+}
+
+// Says whether fewer than two other stations were heard from on both this beat and the one before.
+// Those are the two rounds of the agreement that's ending, so it may have missed a request.
+fn Station.is_patchy(self, inbox: [Message?]) -> Bool {
+  claim result == not @hears_steadily(inbox)
+
+  var others = 0
+  for sender, message in inbox {
+    if sender != @position and message is not none and @was_heard[sender] { others += 1 }
+  }
+
+  others < 2
 }
 
 // All that one beat does to a station, for the proofs about the fleet.
@@ -89,7 +123,7 @@ pub spec fn Station.steps_to(
     start: confirmed_count(inbox, :start) >= @quorum,
   }
 
-  stands_down = @countdown is not none and not is_in_touch(inbox, @position, @quorum)
+  stands_down = @countdown is not none and not @is_in_touch(inbox)
   phase: Phase = if stands_down { :stood_down } else { @phase }
   given == phase.signal(agreed.winner(), @countdown)
     and next.position == @position
@@ -98,6 +132,7 @@ pub spec fn Station.steps_to(
     and next.countdown == @countdown
     and next.phase == (if stands_down { phase } else { phase.after_beat(given, @countdown) })
     and next.standing == @standing.after_beat(requests, given, @lapse)
+    and next.remembers(inbox)
     and next.heard.size == inbox.size
     and every at, message in inbox { next.heard[at] == announcement(message).left_after(given) }
 }
@@ -113,7 +148,7 @@ pub fn Station.beat(edit self, inbox: [Message?], requests: Signals) -> Sound? {
     == (result != :postponement and confirmed_count(inbox, :recall) >= @quorum)
 
   // Either one leaves the flag flying at a station that's in touch, whatever went before.
-  claim if @countdown is not none and cancels(result) and is_in_touch(inbox, @position, @quorum) {
+  claim if @countdown is not none and cancels(result) and (old self).is_in_touch(inbox) {
     @phase == :flag_flying
   }
 
@@ -126,7 +161,7 @@ pub fn Station.beat(edit self, inbox: [Message?], requests: Signals) -> Sound? {
   claim (old self).steps_to(self, inbox, requests, result)
 
   // While it's out of touch, not even a postponement or a recall brings it back.
-  stands_down = @countdown is not none and @is_out_of_touch(inbox)
+  stands_down = @countdown is not none and (@hears_too_few(inbox) or @is_patchy(inbox))
   if stands_down { @phase = :stood_down }
   given = @phase.signal(agreed_signals(inbox, @quorum).winner(), @countdown)
   if not stands_down { @phase = @phase.after_beat(given, @countdown) }
@@ -135,5 +170,6 @@ pub fn Station.beat(edit self, inbox: [Message?], requests: Signals) -> Sound? {
   // The next agreement is half done, and carries the requests that have just been answered. Every
   // healthy station drops the same ones from it, or the signal would sound twice.
   @heard = Frozen.of(inbox.map(message => announcement(message).left_after(given)))
+  @was_heard = Frozen.of(inbox.map(message => message is not none))
   given
 }

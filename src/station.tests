@@ -73,6 +73,18 @@ test "if the quorum is all the others, a station can miss one of them, but not t
   expect not warns(5, "yyyy..")
 }
 
+// Says whether the first station gives a warning, after a quiet beat when it heard from these.
+fn warns_after(marks_before: Str, marks: Str) -> Bool {
+  var station = Station.new(0, 2, 30, short_countdown, marks.size)
+  _ = station.beat(inbox_from(marks_before), quiet)
+  station.beat(inbox_from(marks, start), quiet) == :warning
+}
+
+test "a station has to hear from the same two others on two beats running" {
+  expect warns_after("y.yy", "y.yy") and not warns_after("y.yy", "yy.y")
+  expect warns_after("yyyy...", "y.yyyyy") and not warns_after("yyyy...", "y..yyyy")
+}
+
 test "a message that says nothing keeps a station in touch" {
   var station = Station.new(0, 2, 30, short_countdown, 4)
   empty = Message { announced: quiet, relayed: Frozen.of([]) }

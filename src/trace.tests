@@ -109,10 +109,10 @@ test "what a faulty first station misses is still confirmed, and signaled by the
 }
 
 test "a faulty station's countdown has its own line, when it differs from the rest" {
-  asks = ["A", "B"].map(name => "at 0s {name} requests start\nat 1s {name} requests recall")
+  asks = ["A", "D"].map(name => "at 0s {name} requests start\nat 1s {name} requests recall")
 
-  // D stays in touch, but it misses A's request for a recall, and then B's relay of it.
-  gaps: List<Text> = ["at 1s D vanishes for A", "at 2s D recovers", "at 2s D vanishes for B"]
+  // D stays in touch, but its request for a recall is late to reach C, and it misses A's relay.
+  gaps: List<Text> = ["at 1s D lags 5s for C", "at 2s D vanishes for A"]
   told = story(["quorum 2", "countdown 3s 2s 1s"] + gaps + asks)
   expect told.contains("  SIGNAL: recall at A B C\n  SIGNAL: preparatory at D\n")
 }
