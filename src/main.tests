@@ -646,6 +646,26 @@ test "a postponement on the first beat after an outage brings no station back" w
   expect_printed(lines, printed)
 }
 
+test "with no until, the table shows the false gun of a station that also lags" with scenarios {
+  lines: List<Text> = [
+    "countdown 5m 4m 1m",
+    three_ask("0s", :start),
+    "at 0s D lags 5s for C",
+    ask("A B D", "3m", :postponement),
+    "at 181s D vanishes for A",
+  ]
+  printed = """
+    beat  time  A             B             C             D (faulty)
+       2    2s  warning       warning       warning       warning
+      62  1m2s  preparatory   preparatory   preparatory   preparatory
+     182  3m2s  postponement  postponement  postponement  -
+     242  4m2s  -             -             -             one-minute
+     302  5m2s  -             -             -             start
+
+    """
+  expect_printed(lines, printed)
+}
+
 // The claims stop at the simulation's beats, and this follows them to what's printed.
 test "the table has each station's signals under its name, and nothing else" (
   regatta: Regatta,
