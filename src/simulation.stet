@@ -196,6 +196,11 @@ pub Simulation is Iterator {
       }
     }
 
+    // Nor is any station, even the faulty one, left with a countdown to finish.
+    claim if result is none and not @scenario.has_until {
+      every station in @fleet.stations { not station.phase.is_running() }
+    }
+
     // The beat that's reported has the same signal for every station that the scenario calls
     // healthy.
     claim if result is some(beat) {

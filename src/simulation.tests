@@ -469,15 +469,15 @@ test "a run goes on to the end of the healthy stations' countdown, unless it has
   expect last_beat_of(lines + ["at 3s {each("A", "D")} vanishes"]) == 6
 }
 
-test "with no until, a longer run would show no more signals at healthy stations" (
+test "with no until, a longer run would show no more signals at any station" (
   regatta: Regatta,
   asks: List<(Tenths, Seat, Signal)>,
   lapse: Tenths,
   seed: Int,
 ) {
   lines = ["quorum 2", "lapse {lapse * 200}ms"] + regatta.requests(asks)
-  expect healthy_logs(regatta, parse(regatta.script(lines)), seed)
-    == healthy_logs(regatta, parse(regatta.script(lines + ["until 40s"])), seed)
+  expect play(parse(regatta.script(lines)), seed)
+    == play(parse(regatta.script(lines + ["until 40s"])), seed)
 }
 
 test "with no until, a longer run would show no more of a countdown" (
@@ -488,8 +488,8 @@ test "with no until, a longer run would show no more of a countdown" (
 ) {
   lines = ["quorum 2", "lapse {lapse * 100}ms", "countdown 9s 5s 2s", "notice 4s"]
     + regatta.requests(asks)
-  expect healthy_logs(regatta, parse(regatta.script(lines)), seed)
-    == healthy_logs(regatta, parse(regatta.script(lines + ["until 40s"])), seed)
+  expect play(parse(regatta.script(lines)), seed)
+    == play(parse(regatta.script(lines + ["until 40s"])), seed)
 }
 
 // This model of the faults and the network works from the regatta, and not from the scenario.
