@@ -17,7 +17,7 @@ restarts counts as the faulty one.
 5. A request that takes effect at a healthy station on beat R counts on beats R+2 to R+L+2, and on no
    others, where L is the lapse in beats. It stops once a signal answers it, so none is used twice.
 6. No station needs a clock, or to know the beat's number.
-7. With no `until`, no healthy station's signal is missed: a longer run would show no more of them.
+7. With no `until`, a longer run would show no more signals, at any station.
 8. With a `countdown`, a healthy station gives a start only after the warning, preparatory and
    one-minute signals, each exactly its time before, with no postponement or recall since that warning.
 9. A countdown that has begun gives every signal on its beat, unless a postponement or recall is given.
@@ -61,8 +61,7 @@ restarts counts as the faulty one.
   beats, the one that arrives later counts, and if they arrive at the same instant, the one that was
   sent later.
 - The faulty station's column shows what the ordinary rules made of the messages that reached it.
-  Only rules 10 to 13 are promised of it, and a run doesn't go on for that station's requests, signals
-  or countdown.
+  Only rules 7 and 10 to 13 are promised of it.
   When it differs from the rest, the trace has a `SIGNAL:` line for each signal, in this order:
   postponement, recall, start, resume, warning, preparatory, one-minute.
 - A signal that a station leaves out answers none of its requests. So a stood-down station's request for

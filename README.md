@@ -28,7 +28,7 @@ the trace couldn't be written.
     lapse 30s                             # the default, for how long a request lasts
     countdown 5m 4m 1m                    # by default there's none
     notice 1m                             # the default, and only allowed with a countdown
-    until 30s                             # by default, until no healthy station can signal
+    until 30s                             # by default, until no station can signal
     at 0s Safety invents start for Pin Mark
     at 2.4s Committee requests start      # or postponement, or recall
     at 4.1s Pin requests start
@@ -51,9 +51,9 @@ other, and with `lapse 0s`, on the same beat. Asking again renews a request, but
 vote. A request that comes after its signal counts toward another until it lapses.
 
 With no `until`, a run lasts for three beats after the last event, and then for as long as an unanswered
-request at a healthy station can still count, or the healthy stations' countdown runs. Every one of those
-beats is played, so a very long lapse or countdown can make a very long run. With `until`, a run ends
-there, even in mid-countdown.
+request at a healthy station can still count, or any station's countdown runs, even the faulty one's. The
+faulty station's requests don't keep it going. Every one of those beats is played, so a very long lapse or
+countdown can make a very long run. With `until`, a run ends there, even in mid-countdown.
 
 ## Countdowns
 
@@ -193,9 +193,8 @@ don't, even without lying. REVIEWS.md has examples.
 Of the run:
 
 - Every beat up to the last is reported, in order, with a signal or none for every station.
-- With no `until`, a run misses no healthy station's signal. It goes on while a request at a healthy
-  station can still count, or their countdown runs, and for nothing else. So it can end before the
-  faulty station's false gun: to see one, set a later `until`.
+- With no `until`, a run misses no station's signal, not even the faulty one's. It goes on while a request
+  at a healthy station can still count, or any station's countdown runs, and for nothing else.
 
 These rest on three more proofs:
 
@@ -222,7 +221,7 @@ time.
   stands down and once it's back.
 - That in a run, a stood-down station still sends its messages, passes on requests and gives
   postponements and recalls, and that without a countdown the faulty station never stands down.
-- That a run ends at its `until`, and that setting one changes no healthy station's earlier signals.
+- That a run ends at its `until`, and that setting one changes no station's earlier signals.
 - That each fault does what the table says, that the delays cover their range, and that `--seed`
   chooses them.
 - What's printed, and the exit codes.

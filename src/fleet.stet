@@ -5,7 +5,7 @@ part fleet_lemmas
 import ./agreement {
   Inbox, Message, confirmed_count, is_witness, min_stations, relays, witness_count,
 }
-import ./countdown { Countdown, Phase }
+import ./countdown { Countdown, Phase, longest_countdown }
 import ./signals { Signal, Signals, Sound, answers, cancels, grants }
 import ./standing { Beats, Standing }
 import ./station { Quorum, Station }
@@ -25,6 +25,9 @@ pub type Fleet {
   }
   claim every station in @stations {
     station.lapse == @lapse and station.heard.size == station.was_heard.size == @stations.size
+  }
+  claim every station in @stations {
+    if station.phase is :running(left) { left > 0 }
   }
   // Healthy stations are at the same point of the same countdown.
   claim every at, station in @stations {
@@ -96,6 +99,13 @@ pub fn Fleet.phase(self) -> Phase {
   @stations[if @faulty == 0 { 1 } else { 0 }].phase
 }
 
+// Says whether any station's countdown is running, even the faulty one's.
+pub fn Fleet.has_running_countdown(self) -> Bool {
+  claim result == any station in @stations { station.phase.is_running() }
+
+  @stations.any(station => station.phase.is_running())
+}
+
 // Says whether a request at some healthy station can still count toward a signal.
 pub fn Fleet.has_live_request(self) -> Bool {
   claim result == any origin in 0..@stations.size {
@@ -127,10 +137,12 @@ fn Fleet.has_heard_healthy(self, inbox: [Message?]) -> Bool {
 // Gives each station its inbox and its official's new requests, and returns each one's signal.
 pub fn Fleet.beat(edit self, inboxes: [Inbox], requests: [Signals]) -> List<Sound?> {
   require inboxes.size == @stations.size and requests.size == @stations.size
-  proved require every inbox in inboxes { inbox.size == @stations.size }
 
-  // This is all that's asked of the network. It's checked on every beat, and the program has to
-  // prove that the check passes.
+  // Nobody can send under a healthy station's name, even to the faulty one.
+  proved require every inbox in inboxes { @is_unforged(inbox) }
+
+  // This is all else that's asked of the network. It's checked on every beat, and the program has
+  // to prove that the check passes.
   require every at, inbox in inboxes { at == @faulty or @has_heard_healthy(inbox) }
   proved require every at, inbox in inboxes { at == @faulty or @has_heard(inbox) }
 
@@ -162,10 +174,21 @@ pub fn Fleet.beat(edit self, inboxes: [Inbox], requests: [Signals]) -> List<Soun
     }
   }
 
-  // So there's never such a signal that no official at a healthy station is waiting for.
+  // Not even the faulty station gives such a signal if no healthy one's official is waiting for it.
   claim every at, given in result {
-    if at != @faulty and grants(given, was_running) is some(signal) {
+    if grants(given, (old @stations)[at].phase.is_running()) is some(signal) {
       any origin in 0..@stations.size { (old self).is_underway(origin, signal) }
+    }
+  }
+
+  // At any station, it takes such a signal to begin a countdown, which then only gets shorter.
+  claim every at, station in @stations {
+    if station.phase is :running(left) {
+      if (old @stations)[at].phase is :running(before) {
+        0 < left < before
+      } else {
+        0 < left <= longest_countdown(@countdown) and grants(result[at], false) == :start
+      }
     }
   }
 
@@ -250,6 +273,7 @@ pub fn Fleet.beat(edit self, inboxes: [Inbox], requests: [Signals]) -> List<Soun
   proof healthy_agree(self, stations, inboxes, requests, signals)
   proof follows_countdown(self, stations, inboxes, requests, signals)
   proof only_when_asked(self, stations, inboxes, requests, signals)
+  proof none_unasked(self, stations, inboxes, requests, signals)
   proof quorum_is_confirmed(self, inboxes[first_healthy(@faulty)])
   spec before = self
   @stations = stations

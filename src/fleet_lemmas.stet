@@ -14,6 +14,12 @@ proof fn count_at_most(n: Int, except: Int?, f: fn(Int) -> Bool, g: fn(Int) -> B
   if n > 0 { count_at_most(n - 1, except, f, g) }
 }
 
+// A liar alone is never two.
+proof fn count_only(n: Int, liar: Int?, f: fn(Int) -> Bool) {
+  require every i in 0..n { i == liar or not f(i) }
+  claim range_list(0, n).count(f) < 2
+}
+
 // Leaving out a liar and an origin leaves all but two.
 proof fn count_all_but_two(n: Int, liar: Int?, origin: Int, f: fn(Int) -> Bool) {
   require every i in 0..n {
@@ -69,6 +75,31 @@ proof fn same_count(fleet: Fleet, a: [Message?], b: [Message?], signal: Signal) 
 spec fn Fleet.has_heard(self, inbox: [Message?]) -> Bool {
   inbox.size == @stations.size and every sender, station in @stations {
     sender == @faulty or inbox[sender] == station.message()
+  }
+}
+
+// Says whether all that an inbox holds from healthy stations is their latest messages.
+spec fn Fleet.is_unforged(self, inbox: [Message?]) -> Bool {
+  inbox.size == @stations.size and every sender, station in @stations {
+    sender == @faulty or inbox[sender] is none or inbox[sender] == station.message()
+  }
+}
+
+// To miss messages can only lose requests, so one of any two that are confirmed is really underway.
+proof fn quorum_has_healthy(fleet: Fleet, inbox: [Message?], signal: Signal) {
+  require fleet.is_unforged(inbox), confirmed_count(inbox, signal) >= 2
+  claim any origin in 0..fleet.stations.size { fleet.is_underway(origin, signal) }
+
+  prove every origin in 0..inbox.size {
+    if origin != fleet.faulty and not fleet.is_underway(origin, signal) {
+      witness_count(inbox, origin, signal) < 2
+    }
+  } by {
+    count_only(inbox.size, fleet.faulty, witness => is_witness(inbox, witness, origin, signal))
+  }
+
+  if not any origin in 0..inbox.size { fleet.is_underway(origin, signal) } {
+    count_only(inbox.size, fleet.faulty, origin => witness_count(inbox, origin, signal) >= 2)
   }
 }
 
@@ -162,12 +193,31 @@ proof fn only_when_asked(
   require fleet.steps_to(next, inboxes, requests, given)
   claim if grants(given[first_healthy(fleet.faulty)], fleet.phase().is_running()) is some(signal) {
     fleet.underway_count(signal) >= fleet.quorum - Int(fleet.faulty is not none)
-      and any origin in 0..fleet.stations.size { fleet.is_underway(origin, signal) }
   }
 
   first = first_healthy(fleet.faulty)
   if grants(given[first], fleet.phase().is_running()) is some(signal) {
     count_is_close(fleet, inboxes[first], signal)
+  }
+}
+
+proof fn none_unasked(
+  fleet: Fleet,
+  next: [Station],
+  inboxes: [Inbox],
+  requests: [Signals],
+  given: [Sound?],
+) {
+  require fleet.steps_to(next, inboxes, requests, given)
+  require every inbox in inboxes { fleet.is_unforged(inbox) }
+  claim every at, station in fleet.stations {
+    if grants(given[at], station.phase.is_running()) is some(signal) {
+      any origin in 0..fleet.stations.size { fleet.is_underway(origin, signal) }
+    }
+  } by {
+    if grants(given[at], station.phase.is_running()) is some(signal) {
+      quorum_has_healthy(fleet, inboxes[at], signal)
+    }
   }
 }
 

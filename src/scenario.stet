@@ -21,7 +21,7 @@ pub type Scenario {
   pub readonly countdown: Countdown?,
   // The simulator numbers the beats from 0. The stations never learn these numbers. With `until`,
   // a run ends on this one. Without, it goes on while a healthy station's request can still count,
-  // or their countdown runs.
+  // or any station's countdown runs.
   pub readonly earliest_end: Int,
   pub readonly has_until: Bool,
   pub readonly faulty: Int?,

@@ -69,8 +69,9 @@ pub type Simulation {
     (@fleet.stations[at].phase == :stood_down) == has_stood_down(@faulty_log)
   }
   // A countdown's start comes within the time that the scenario allowed for.
-  claim @scenario.has_until
-    or if @fleet.phase() is :running(left) { @next_beat + left <= latest_end(@scenario) }
+  claim @scenario.has_until or every station in @fleet.stations {
+    if station.phase is :running(left) { @next_beat + left <= latest_end(@scenario) }
+  }
 
 // Says whether the stations' place in the countdown is the one that their signals so far imply.
 spec fn is_in_step(phase: Phase, scenario: Scenario, history: [Sound?]) -> Bool {
@@ -175,10 +176,12 @@ pub Simulation is Iterator {
     spec was_running = is_counting_down(old @scenario, old @history)
 
     // A run lasts to its earliest end. With no `until`, it then goes on just while an unanswered
-    // request at a healthy station can still count, or their countdown runs.
+    // request at a healthy station can still count, or any station's countdown runs.
+    spec has_countdown = was_running or (old @fleet).has_running_countdown()
     claim (result is none)
       == ((old @history).size > @scenario.earliest_end
-        and (@scenario.has_until or not (can_still_count(@scenario, old @history) or was_running)))
+        and (@scenario.has_until
+          or not (can_still_count(@scenario, old @history) or has_countdown)))
 
     // Every beat is reported, in order, with a signal or none for every station.
     claim if result is none { @history == old @history and @faulty_log == old @faulty_log }
@@ -199,6 +202,15 @@ pub Simulation is Iterator {
     // Nor is any station, even the faulty one, left with a countdown to finish.
     claim if result is none and not @scenario.has_until {
       every station in @fleet.stations { not station.phase.is_running() }
+    }
+
+    // With no countdown running, even the faulty station's signals take a healthy one's request.
+    claim if result is some(beat) {
+      every at, given in beat.signals {
+        if grants(given, (old @fleet).stations[at].phase.is_running()) is some(signal) {
+          any origin in 0..@scenario.names.size { is_due(@scenario, old @history, origin, signal) }
+        }
+      }
     }
 
     // The beat that's reported has the same signal for every station that the scenario calls
@@ -332,16 +344,18 @@ pub Simulation is Iterator {
     }
 
     proof running_matches(@fleet.phase(), @scenario, @history)
+    proof if not @scenario.has_until and can_still_count(@scenario, @history) {
+      counts_within_a_lapse(@scenario, @history)
+    }
 
     number = @next_beat
     if number > @scenario.earliest_end {
       if @scenario.has_until { return none }
-      if not @fleet.has_live_request() and not @fleet.phase().is_running() {
+      if not @fleet.has_live_request() and not @fleet.has_running_countdown() {
         proof never_due_again(@scenario, @history)
         return none
       }
 
-      proof if can_still_count(@scenario, @history) { counts_within_a_lapse(@scenario, @history) }
       proof extra_beat_fits(@scenario, number)
     }
 
@@ -361,11 +375,14 @@ pub Simulation is Iterator {
       }
     }
 
+    prove every request: Signal {
+      @fleet.underway_count(request) == due_count(@scenario, @history, request)
+    }
+
     spec before = @fleet
     signals = @fleet.beat(inboxes, requests)
     proof if grants(signals[first_healthy(@scenario.faulty)], was_running) is some(signal) {
       due_was_asked(@scenario, @history, signal)
-      if not @scenario.has_until { counts_within_a_lapse(@scenario, @history) }
     }
 
     // The fleet still holds what the officials are waiting on, with this beat in the history.

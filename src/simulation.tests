@@ -464,9 +464,18 @@ test "a run goes on to the end of the healthy stations' countdown, unless it has
   expect last_beat_of(race_begun + ["until 5s"]) == 5
   expect last_beat_of(race_begun + three_ask(0, :recall) + three_ask(3, :start)) == 71
 
-  // A flag doesn't keep it going, and nor does the countdown of a station that missed the recall.
+  // A flag doesn't keep it going, and nor does a station that missed the recall and stood down.
   lines = ["countdown 5m 4m 1m", "quorum 2"] + three_ask(0, :start) + three_ask(3, :recall)
   expect last_beat_of(lines + ["at 3s {each("A", "D")} vanishes"]) == 6
+}
+
+test "a run goes on to the end of the faulty station's own countdown, unless it has an until" {
+  lines = race_begun
+    + ["A", "B", "D"].map(name => "at 1s {name} requests recall")
+    + ["at 1s D lags 5s for C", "at 2s D vanishes for A"]
+  expect healthy_give(lines, [(2, :warning), (3, :recall)])
+  expect last_beat_of(lines) == 8
+  expect last_beat_of(lines + ["until 6s"]) == 6
 }
 
 test "with no until, a longer run would show no more signals at any station" (
