@@ -666,6 +666,23 @@ test "with no until, the table shows the false gun of a station that also lags" 
   expect_printed(lines, printed)
 }
 
+test "without a countdown, a station doesn't start as the rest postpone" with scenarios {
+  lines: List<Text> = [
+    "quorum 2",
+    ask("A B", "0s", :postponement),
+    ask("B C", "0s", :start),
+    loses_a_then_b(0),
+    ask("A B", "10s", :start),
+  ]
+  printed = """
+    beat  time  A             B             C             D (faulty)
+       2    2s  postponement  postponement  postponement  -
+      12   12s  start         start         start         start
+
+    """
+  expect_printed(lines, printed)
+}
+
 // The claims stop at the simulation's beats, and this follows them to what's printed.
 test "the table has each station's signals under its name, and nothing else" (
   regatta: Regatta,
