@@ -64,6 +64,7 @@ pub fn BadRadio.script(self, settings: [Text]) -> Text {
   regatta = Regatta { size: @size, liar: @seat, troubles: [] }
   var rng = random.new(@seed), lines = copy settings
   loss = 0.1 + 0.4 * rng.float()
+  pace = 0.2 + 0.7 * rng.float()
   for beat in 0..60 {
     lines.push("at {beat}s S{@faulty()} recovers")
     for at in regatta.healthy() {
@@ -71,7 +72,7 @@ pub fn BadRadio.script(self, settings: [Text]) -> Text {
     }
 
     for signal in Signal.all {
-      if not rng.chance(if signal == :start { 0.3 } else { 0.1 }) { continue }
+      if not rng.chance(if signal == :start { pace } else { pace / 3.0 }) { continue }
       for at in regatta.stations() {
         if rng.chance(0.7) { lines.push("at {beat}s S{at} requests {signal.name}") }
       }

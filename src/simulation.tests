@@ -376,6 +376,12 @@ test "a station with only a bad radio gives no signal of a countdown that the re
   expect_no_false_gun(radio, ["countdown 3s 2s 1s", "notice {each(0, 2)}s", "lapse {each(0, 3)}s"])
 }
 
+test "with no countdown, a station with only a bad radio gives no start that the rest don't" (
+  radio: BadRadio,
+) {
+  expect_no_false_gun(radio, ["lapse {each(0, 3)}s"])
+}
+
 test "a postponement that's asked for together with a start wins everywhere" (
   regatta: Regatta,
   seed: Int,
