@@ -21,16 +21,18 @@ restarts counts as the faulty one.
 8. With a `countdown`, a healthy station gives a start only after the warning, preparatory and
    one-minute signals, each exactly its time before, with no postponement or recall since that warning.
 9. A countdown that has begun gives every signal on its beat, unless a postponement or recall is given.
-   A faulty station alone can't begin, stop, hurry or delay one. So a healthy station never stands down.
+   A faulty station alone can't begin, stop, hurry or delay one.
 10. With a `countdown`, a station stands down on any beat when it's out of touch. That's when it has
     heard from fewer than a quorum of the others since the beat before, and has missed at least two, or
     when its reception is patchy: fewer than two others were heard from on both that beat and the one
     before. From that beat it gives no signal of a countdown, until it gives a postponement or a recall
     on a beat when it's in touch. This holds of the faulty station too.
-11. Without a `countdown`, no station stands down.
-12. One silent station never puts another out of touch.
-13. A station whose only faults are `vanishes` and `recovers` never gives any signal of a countdown,
-    unless the healthy stations give it on that same beat.
+11. Without a `countdown`, no station stands down. One leaves out a start on a beat when its reception is
+    patchy, and leaves out nothing else.
+12. One silent station never puts another out of touch, and a faulty station can never make a healthy one
+    stand down or leave out a signal.
+13. A station whose only faults are `vanishes` and `recovers` never gives a start, or any signal of a
+    countdown, unless the healthy stations give it on that same beat.
 
 ## Other rules
 - "Enough" officials is a setting, the quorum, from 2 to one less than the number of stations. A liar

@@ -131,9 +131,14 @@ postponement stops counting. In examples/stand-down.txt, Safety vanishes at 30s 
 - Standing down is no signal, and answers no request. The table shows `-` for each signal that's left
   out, and the trace has no line for it.
 
-Only the faulty station ever stands down. If its only faults are `vanishes` and `recovers`, it never gives
-a signal of a countdown unless the healthy stations give it on that same beat. **A station that also lies
-or lags may still give a false gun,** since it can miss a postponement while it stays in touch.
+Without a `countdown`, no station stands down. But one leaves out a start on a beat when its reception is
+patchy, even a start that the rest give. That's for that beat alone, and it still gives postponements and
+recalls.
+
+Only the faulty station ever stands down or leaves out a signal. If its only faults are `vanishes` and
+`recovers`, it never gives a start, or any signal of a countdown, unless the healthy stations give it on
+that same beat. **A station that also lies or lags may still give a false gun,** since it can miss a
+postponement while its reception is good.
 
 ## How it works
 

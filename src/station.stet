@@ -125,7 +125,8 @@ pub spec fn Station.steps_to(
 
   stands_down = @countdown is not none and not @is_in_touch(inbox)
   phase: Phase = if stands_down { :stood_down } else { @phase }
-  given == phase.signal(agreed.winner(), @countdown)
+  leaves_out_start = agreed.winner() == :start and not @hears_steadily(inbox)
+  given == (if leaves_out_start { none } else { phase.signal(agreed.winner(), @countdown) })
     and next.position == @position
     and next.quorum == @quorum
     and next.lapse == @lapse
@@ -160,10 +161,16 @@ pub fn Station.beat(edit self, inbox: [Message?], requests: Signals) -> Sound? {
 
   claim (old self).steps_to(self, inbox, requests, result)
 
+  winner = agreed_signals(inbox, @quorum).winner()
+  is_patchy = @is_patchy(inbox)
+
   // While it's out of touch, not even a postponement or a recall brings it back.
-  stands_down = @countdown is not none and (@hears_too_few(inbox) or @is_patchy(inbox))
+  stands_down = @countdown is not none and (@hears_too_few(inbox) or is_patchy)
   if stands_down { @phase = :stood_down }
-  given = @phase.signal(agreed_signals(inbox, @quorum).winner(), @countdown)
+
+  // With patchy reception, it may have missed a signal that outranks the start.
+  leaves_out_start = winner == :start and is_patchy
+  given = if leaves_out_start { none } else { @phase.signal(winner, @countdown) }
   if not stands_down { @phase = @phase.after_beat(given, @countdown) }
   @standing = @standing.after_beat(requests, given, @lapse)
 

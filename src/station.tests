@@ -12,6 +12,7 @@ test "a request is announced on every beat until it's answered" {
   expect station.beat([none, none, none, none], quiet) is none
   expect station.message().announced == start
 
+  expect station.beat(inbox_relaying(quiet), quiet) is none
   expect station.beat(inbox_relaying(start), quiet) == :start
   expect station.message().announced == quiet
 }
@@ -109,7 +110,16 @@ test "a signal that's left out answers no request, and wipes nothing that's to b
   expect station.message() == inbox_relaying(start)[0]
 }
 
-test "without a countdown, a station that's out of touch still gives a start" {
+test "without a countdown, a station that hears from fewer than a quorum still gives a start" {
   var station = Station.new(0, 4, 30, none, 6)
   expect station.beat(inbox_from("yyyy..", start), quiet) == :start
+}
+
+test "without a countdown, patchy reception leaves out just a start, and for that beat alone" {
+  signal = each(Signal.all)
+  var station = Station.new(0, 3, 30, none, 4)
+  expect station.beat(inbox_from("y..."), quiet) is none
+  expect station.beat(inbox_from("yyyy", Signals.only(signal)), quiet)
+    == if signal == :start { none } else { some(signal.sound()) }
+  expect station.beat(inbox_from("yyyy", start), quiet) == :start
 }
