@@ -683,6 +683,40 @@ test "without a countdown, a station doesn't start as the rest postpone" with sc
   expect_printed(lines, printed)
 }
 
+test "a stood-down station's request doesn't begin a second race" with scenarios {
+  lines: List<Text> = [
+    "countdown 9s 6s 3s",
+    "at 0s D vanishes",
+    "at 1s D recovers",
+    ask("A B C D", "5s", :start),
+    ask("A B", "20s", :start),
+  ]
+  printed = """
+    beat  time  A            B            C            D (faulty)
+       7    7s  warning      warning      warning      -
+      10   10s  preparatory  preparatory  preparatory  -
+      13   13s  one-minute   one-minute   one-minute   -
+      16   16s  start        start        start        -
+
+    """
+  expect_printed(lines, printed)
+}
+
+test "a start that's left out for patchy reception still answers the request" with scenarios {
+  lines: List<Text> = [
+    "at 0s D vanishes",
+    "at 1s D recovers",
+    ask("A B C D", "0s", :start),
+    ask("A B", "20s", :start),
+  ]
+  printed = """
+    beat  time  A      B      C      D (faulty)
+       2    2s  start  start  start  -
+
+    """
+  expect_printed(lines, printed)
+}
+
 // The claims stop at the simulation's beats, and this follows them to what's printed.
 test "the table has each station's signals under its name, and nothing else" (
   regatta: Regatta,
