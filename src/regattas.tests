@@ -58,6 +58,9 @@ pub data BadRadio { size: Size4To7, seat: Seat, seed: u32 }
 
 pub fn BadRadio.faulty(self) -> Int { @seat % @size }
 
+// Returns one of the healthy stations.
+pub fn BadRadio.witness(self) -> Int { (@seat + 1) % @size }
+
 // Returns a scenario with these settings. Each beat loses some links afresh, and on some of them,
 // most officials ask for a signal.
 pub fn BadRadio.script(self, settings: [Text]) -> Text {

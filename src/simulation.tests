@@ -363,7 +363,7 @@ test "the faulty station stands down and comes back just when it should, and no 
 fn expect_no_false_gun(radio: BadRadio, settings: [Text]) {
   for quorum in 2..radio.size {
     logs = play(parse(radio.script(["quorum {quorum}"] + settings)), 1)
-    healthy = logs[(radio.faulty() + 1) % radio.size]
+    healthy = logs[radio.witness()]
     for (beat, sound) in logs[radio.faulty()] {
       expect sound is :postponement | :recall or healthy.has((beat, sound))
     }
@@ -380,6 +380,26 @@ test "with no countdown, a station with only a bad radio gives no start that the
   radio: BadRadio,
 ) {
   expect_no_false_gun(radio, ["lapse {each(0, 3)}s"])
+}
+
+test "with nobody lying, each race takes a quorum of requests that aren't known to be spent" (
+  radio: BadRadio,
+) {
+  (settings, opening) = each(("", Sound.start), ("countdown 3s 2s 1s\nnotice 0s", Sound.warning))
+  scenario = parse(radio.script([settings]))
+  var askers = Set<Int>()
+  for beat in Simulation.new(scenario, 1) {
+    for event in beat.events {
+      if event.action == :request(:start) { askers.add(event.station) }
+    }
+
+    if beat.signals[radio.witness()] == opening { expect askers.size >= scenario.quorum }
+
+    // Only a station that never learns of a race can bring its request to the next.
+    askers.retain(at => {
+      beat.signals[at] is none and not agreed_signals(beat.inboxes[at], scenario.quorum).start
+    })
+  }
 }
 
 test "a postponement that's asked for together with a start wins everywhere" (
