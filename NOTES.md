@@ -66,7 +66,8 @@ restarts counts as the faulty one.
   Only rules 7 and 10 to 13 are promised of it.
   When it differs from the rest, the trace has a `SIGNAL:` line for each signal, in this order:
   postponement, recall, start, resume, warning, preparatory, one-minute.
-- A signal that a station leaves out answers none of its requests. So a stood-down station's request for
-  a start outlasts the others' signals, and can count toward the next race until it lapses.
+- A station that leaves out a start also drops the requests for it from what it relays next, as if it had
+  given it. One that has stood down does so whenever it finds that a start has won, even if the rest
+  ignore that quorum because they're counting down.
 - The faulty station always hears its own true message, so naming it after `for` changes nothing.
 - Names are single words, and their case matters. A `#` begins a comment.

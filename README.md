@@ -128,12 +128,16 @@ postponement stops counting. In examples/stand-down.txt, Safety vanishes at 30s 
 - It still sends its messages, passes on its official's requests, and gives any postponement or recall
   that it finds agreed. Giving one on a beat when it's in touch brings it back, with the flag flying,
   and it takes part in the next countdown as usual.
-- Standing down is no signal, and answers no request. The table shows `-` for each signal that's left
-  out, and the trace has no line for it.
+- Standing down is no signal, and by itself answers no request. The table shows `-` for each signal
+  that's left out, and the trace has no line for it.
 
 Without a `countdown`, no station stands down. But one leaves out a start on a beat when its reception is
 patchy, even a start that the rest give. That's for that beat alone, and it still gives postponements and
 recalls.
+
+When a station finds that a start has won, but leaves out the signal because it has stood down or its
+reception is patchy, its requests for a start are answered just as if it had given it. But a request whose
+signal the station never learns of still lasts until it lapses, and can count toward the next race.
 
 Only the faulty station ever stands down or leaves out a signal. If its only faults are `vanishes` and
 `recovers`, it never gives a start, or any signal of a countdown, unless the healthy stations give it on

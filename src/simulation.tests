@@ -198,7 +198,7 @@ test "nobody stands down over one broken link, even if the quorum is all the oth
   expect play(parse(lines.join("\n")), 1).all(log => log == countdown_from(2))
 }
 
-test "a stood-down station's request for a start outlasts the signals that it leaves out" {
+test "a stood-down station's request for a start outlasts the signals that it never learns of" {
   lines =
     race_begun + ["at 4s D requests start", "at 9s A requests start", "at 9s B requests start"]
   expect healthy_give(lines, countdown_from(2))
@@ -206,6 +206,9 @@ test "a stood-down station's request for a start outlasts the signals that it le
   stood_down = lines + ["at 0s D vanishes", "at 1s D recovers"]
   expect healthy_give(stood_down, countdown_from(2) + countdown_from(11))
   expect healthy_give(stood_down + ["lapse 4s"], countdown_from(2))
+
+  // It can't tell that the rest are counting down, so their next quorum seems to it to have won.
+  expect healthy_give(stood_down + three_ask(5, :start), countdown_from(2))
 }
 
 test "a vanished station misses the signals until it recovers" {

@@ -24,6 +24,8 @@ pub type Station {
   // Whether a message came from each station on the last beat. Before the first, they all did.
   pub readonly was_heard: Frozen<List<Bool>>,
 }
+  // Without a countdown, it never stands down.
+  claim @countdown is not none or @phase == :idle
 
 pub fn Station.new(
   position: Int,
@@ -125,17 +127,19 @@ pub spec fn Station.steps_to(
 
   stands_down = @countdown is not none and not @is_in_touch(inbox)
   phase: Phase = if stands_down { :stood_down } else { @phase }
-  leaves_out_start = agreed.winner() == :start and not @hears_steadily(inbox)
+  leaves_out_start =
+    agreed.winner() == :start and (phase == :stood_down or not @hears_steadily(inbox))
+  answer: Sound? = if leaves_out_start { :start } else { given }
   given == (if leaves_out_start { none } else { phase.signal(agreed.winner(), @countdown) })
     and next.position == @position
     and next.quorum == @quorum
     and next.lapse == @lapse
     and next.countdown == @countdown
     and next.phase == (if stands_down { phase } else { phase.after_beat(given, @countdown) })
-    and next.standing == @standing.after_beat(requests, given, @lapse)
+    and next.standing == @standing.after_beat(requests, answer, @lapse)
     and next.remembers(inbox)
     and next.heard.size == inbox.size
-    and every at, message in inbox { next.heard[at] == announcement(message).left_after(given) }
+    and every at, message in inbox { next.heard[at] == announcement(message).left_after(answer) }
 }
 
 // Takes the messages and the official's requests that have come since the last beat, and returns
@@ -153,10 +157,14 @@ pub fn Station.beat(edit self, inbox: [Message?], requests: Signals) -> Sound? {
     @phase == :flag_flying
   }
 
-  // A request stands until a signal answers it or its time runs out, and no longer.
+  // A request stands until it's answered or its time runs out, and no longer. A start that has won
+  // answers it even if the station leaves the signal out.
   claim every request: Signal {
+    is_left_out = confirmed_count(inbox, :start) >= @quorum
+      and (@phase == :stood_down or not (old self).hears_steadily(inbox))
     has_time = (old @standing).beats_left(request) is some(left) and left > 0
-    @standing.has(request) == ((has_time or requests.has(request)) and not answers(result, request))
+    is_answered = answers(result, request) or (request == :start and is_left_out)
+    @standing.has(request) == ((has_time or requests.has(request)) and not is_answered)
   }
 
   claim (old self).steps_to(self, inbox, requests, result)
@@ -169,14 +177,17 @@ pub fn Station.beat(edit self, inbox: [Message?], requests: Signals) -> Sound? {
   if stands_down { @phase = :stood_down }
 
   // With patchy reception, it may have missed a signal that outranks the start.
-  leaves_out_start = winner == :start and is_patchy
+  leaves_out_start = winner == :start and (is_patchy or @phase == :stood_down)
   given = if leaves_out_start { none } else { @phase.signal(winner, @countdown) }
   if not stands_down { @phase = @phase.after_beat(given, @countdown) }
-  @standing = @standing.after_beat(requests, given, @lapse)
+
+  // A start that's left out has still used up its requests, or they'd count toward a second race.
+  answer: Sound? = if leaves_out_start { :start } else { given }
+  @standing = @standing.after_beat(requests, answer, @lapse)
 
   // The next agreement is half done, and carries the requests that have just been answered. Every
   // healthy station drops the same ones from it, or the signal would sound twice.
-  @heard = Frozen.of(inbox.map(message => announcement(message).left_after(given)))
+  @heard = Frozen.of(inbox.map(message => announcement(message).left_after(answer)))
   @was_heard = Frozen.of(inbox.map(message => message is not none))
   given
 }

@@ -103,11 +103,15 @@ test "a stood-down station gives a postponement or a recall, which brings it bac
   expect station.beat(inbox_from("yyyyyy", start), quiet) == :resume
 }
 
-test "a signal that's left out answers no request, and wipes nothing that's to be relayed" {
-  var station = Station.new(0, 2, 30, short_countdown, 4)
-  expect station.beat(inbox_from("y..."), start) is none
-  expect station.beat(inbox_relaying(start), quiet) is none
-  expect station.message() == inbox_relaying(start)[0]
+test "a start that's left out answers just what it would have, and being cut off answers nothing" {
+  var station = Station.new(0, 2, 30, each(none, some(short_countdown)), 4)
+  both = Signals { start: true, recall: true }
+  expect station.beat(inbox_from("y..."), both) is none
+  expect station.message().announced == both
+
+  expect station.beat(inbox_relaying(start), each(quiet, start)) is none
+  expect station.message().announced == Signals.only(:recall)
+  expect station.message().relayed.value == [quiet, quiet, quiet, quiet]
 }
 
 test "without a countdown, a station that hears from fewer than a quorum still gives a start" {
