@@ -717,6 +717,17 @@ test "a start that's left out for patchy reception still answers the request" wi
   expect_printed(lines, printed)
 }
 
+test "a bare CR ends a line, and its comment" with scenarios {
+  input = "stations A B C D # the boats\rat 0s A requests start\r"
+    + "at 0s B requests start\r\nat 0s C requests start\n"
+  stdout = """
+    beat  time  A      B      C      D
+       2    2s  start  start  start  start
+
+    """
+  with_tool(() => { expect run_command("", input) == CommandResult { stdout } })
+}
+
 // The claims stop at the simulation's beats, and this follows them to what's printed.
 test "the table has each station's signals under its name, and nothing else" (
   regatta: Regatta,
