@@ -144,6 +144,33 @@ test "a line that can't be understood is refused" {
   expect is_refused("{four}at 1s A babbles {each("for", "B")}", 2, "followed by `for`")
 }
 
+table Ending | text: Str {
+  lf         | "\n"
+  cr_lf      | "\r\n"
+  cr         | "\r"
+}
+
+data Line { asks_at: Tenths?, has_comment: Bool, ending: Ending }
+
+test "with any mix of endings, every line is read, and counts as one" (lines: List<Line>) {
+  var text: Text = four, asked = List<Duration>()
+  for line in lines {
+    if line.asks_at is some(when) {
+      text += "at {when * 100}ms A requests start"
+      asked.push(when * 100ms)
+    }
+
+    if line.has_comment { text += "# a comment" }
+
+    // With nothing between them, the two endings would be one CRLF.
+    if line.ending == :lf and text.ends_with("\r") { text += " " }
+    text += line.ending.text
+  }
+
+  expect parse(text).events.map(event => event.time) == asked.sorted()
+  expect is_refused("{text}lunch", lines.size + 2, "expected `quorum N`")
+}
+
 test "a countdown takes three times, each shorter than the last and above 0s" {
   miscounted = ["", "5m", "5m 4m", "5m 4m 1m 30s", "5m 4m soon 1m"]
   unordered = ["5m 5m 1m", "5m 4m 4m", "1m 4m 5m", "5m 1m 4m", "5m 4m 0s", "5m 4m -1m"]
