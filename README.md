@@ -33,6 +33,8 @@ the trace couldn't be written.
     at 2.4s Committee requests start      # or postponement, or recall
     at 4.1s Pin requests start
 
+A line, and any comment on it, ends with LF, CRLF or a bare CR. A scenario may mix them.
+
 Any one station may have faults. Each sets how it treats the stations after `for`, or all of them,
 until another takes its place.
 

@@ -89,7 +89,8 @@ type Draft {
 
 pub fn parse(text: Str) -> Scenario {
   var draft: Draft? = none
-  for index, line in text.lines() {
+  with_lf_endings = text.replace("\r\n", "\n").replace("\r", "\n")
+  for index, line in with_lf_endings.lines() {
     words = line.cut('#').0.words().list()
     if words.is_empty() { continue }
     {
