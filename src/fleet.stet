@@ -1,6 +1,6 @@
 // All the stations together, taking one beat at a time. No station ever sees this: it's where the
 // rules about the whole regatta are stated.
-part fleet_lemmas
+part fleet_bad_radio, fleet_lemmas
 
 import ./agreement {
   Inbox, Message, confirmed_count, is_witness, min_stations, relays, witness_count,
@@ -89,6 +89,8 @@ pub fn Fleet.new(
   claim every station in result.stations {
     station.standing == Standing {} and station.phase == :idle
   }
+
+  claim if faulty is some(at) and 0 <= at < size { result.keeps_up(at) }
 
   stations = List.filled_by(size, at => Station.new(at, quorum, lapse, countdown, size))
   Fleet { stations, quorum, lapse, countdown, faulty }
@@ -235,6 +237,15 @@ pub fn Fleet.beat(edit self, inboxes: [Inbox], requests: [Signals]) -> List<Soun
       and if is_cut_off or was_stood_down { result[at] is none or cancels(result[at]) }
   }
 
+  // For as long as the faulty station only loses links, it gives no start, or other signal of a
+  // countdown, that the healthy ones don't.
+  claim if @faulty is some(at)
+      and (old self).keeps_up(at)
+      and (old self).only_loses_links(inboxes) {
+    given = result[at]
+    @keeps_up(at) and (given is none or cancels(given) or given == result[first_healthy(@faulty)])
+  }
+
   // The liar can't keep the fleet silent. One beat after a quorum of healthy stations hold a
   // request, it has been answered or is underway for all of them…
   claim every at, given in result {
@@ -278,5 +289,9 @@ pub fn Fleet.beat(edit self, inboxes: [Inbox], requests: [Signals]) -> List<Soun
   spec before = self
   @stations = stations
   proof standing_gets_underway(before, self, inboxes, requests, signals)
+  proof if @faulty is some(at) and before.keeps_up(at) and before.only_loses_links(inboxes) {
+    gives_no_false_gun(before, self, at, inboxes, requests, signals)
+  }
+
   signals
 }
