@@ -191,15 +191,15 @@ Of the healthy stations, and their signals only:
   or a recall cancels it. So a faulty station alone can't begin, stop, hurry or delay one.
 - With a countdown, a start is only given after the warning, preparatory and one-minute signals, each
   exactly its time before, with no postponement or recall since that warning.
-- None of them is ever out of touch, so none stands down.
+- None of them is ever out of touch or has patchy reception, so none stands down or leaves out a signal.
 
-Of the faulty station, just one thing:
+Of the faulty station:
 
-- With a countdown, once it's out of touch, it gives no signal of a countdown until it gives a
-  postponement or a recall while in touch.
-
-That doesn't rule out a false gun. If it's never out of touch, it can still sound a start that the rest
-don't, even without lying. REVIEWS.md has examples.
+- If its only faults are `vanishes` and `recovers`, it never gives a start, or any signal of a countdown,
+  unless the healthy stations give it on that same beat (src/fleet_bad_radio.stet has the reason). That
+  doesn't hold if it also lies or lags. Nor does it cover a recall, which it may give as the rest postpone.
+- With a countdown, and whatever its faults, once it's out of touch it gives no signal of a countdown
+  until it gives a postponement or a recall while in touch.
 
 Of the run:
 
@@ -228,10 +228,11 @@ time.
 - That a scenario's text is read as it was meant, with its defaults, and that a good one is accepted.
 - That the lapse and the notice are rounded up to whole beats, and that a countdown's times are turned
   into beats exactly, or else refused.
-- That the faulty station's true requests lapse too, and that it runs its own countdown, both before it
-  stands down and once it's back.
+- That in a run, the faulty station's true requests lapse too, and a start that it leaves out answers them.
+- That it runs its own countdown, both before it stands down and once it's back.
 - That in a run, a stood-down station still sends its messages, passes on requests and gives
-  postponements and recalls, and that without a countdown the faulty station never stands down.
+  postponements and recalls.
+- That without a countdown, the faulty station leaves out a start just when its reception is patchy.
 - That a run ends at its `until`, and that setting one changes no station's earlier signals.
 - That each fault does what the table says, that the delays cover their range, and that `--seed`
   chooses them.

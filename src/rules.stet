@@ -128,6 +128,13 @@ pub spec fn opening_signal(scenario: Scenario, history: [Sound?]) -> Sound {
   if is_flag_flying(history) and times.notice > 0 { :resume } else { :warning }
 }
 
+// Says whether the only faults among these events are `vanishes` and `recovers`.
+pub spec fn is_just_bad_radio(events: [Event]) -> Bool {
+  every event in events {
+    if event.action is :fault(conduct, _) { conduct is :vanished | :honest }
+  }
+}
+
 // Whether one station was in touch on a beat, and the signal that it gave.
 pub data LogEntry { is_in_touch: Bool, given: Sound? }
 

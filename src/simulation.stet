@@ -10,7 +10,7 @@ import ./rules {
   asks, can_still_count, extra_beat_fits, never_due_again, counts_after_beat, counts_on, due_count,
   due_was_asked, is_due, is_request, is_waiting, time_of, is_asked_between, counts_down_to,
   LogEntry, has_stood_down, stood_down_after_beat, counts_within_a_lapse, is_counting_down,
-  is_flag_flying, is_in_force, latest_end, opening_signal,
+  is_flag_flying, is_in_force, is_just_bad_radio, latest_end, opening_signal,
 }
 import ./scenario { Event, Scenario }
 import ./signals { Signal, Signals, Sound, cancels, grants }
@@ -67,6 +67,20 @@ pub type Simulation {
   claim is_in_step(@fleet.phase(), @scenario, @history)
   claim if @scenario.countdown is not none and @scenario.faulty is some(at) {
     (@fleet.stations[at].phase == :stood_down) == has_stood_down(@faulty_log)
+  }
+  // A station with just a bad radio tells the truth wherever it's heard, and keeps up with the
+  // rest.
+  claim if is_just_bad_radio(@scenario.events) {
+    every conduct in @conduct { conduct is :vanished | :honest }
+  }
+  claim if is_just_bad_radio(@scenario.events) {
+    every flight in @network.flights() {
+      is_clear(@conduct, @fleet.faulty, flight.packet.sender, flight.packet.receiver)
+        and is_true_and_timely(flight.packet, @fleet, time_of(@scenario, @next_beat))
+    }
+  }
+  claim if is_just_bad_radio(@scenario.events) and @scenario.faulty is some(at) {
+    @fleet.keeps_up(at)
   }
   // A countdown's start comes within the time that the scenario allowed for.
   claim @scenario.has_until or every station in @fleet.stations {
@@ -147,10 +161,22 @@ spec fn is_true_and_timely(packet: Packet, fleet: Fleet, deadline: Int) -> Bool 
     and packet.arrives.micros() < deadline
 }
 
-// Says whether a healthy sender has a packet on its way to every healthy station below `end`.
-spec fn has_sent(network: Network, faulty: Int?, sender: Int, end: Int) -> Bool {
+// Says whether no fault touches the link between two stations.
+spec fn is_clear(conduct: [Conduct], faulty: Int?, a: Int, b: Int) -> Bool {
+  a == b
+    or ((a != faulty or conduct.get(b) == :honest) and (b != faulty or conduct.get(a) == :honest))
+}
+
+// Says whether a sender has a packet on each clear link to a station below `end`.
+spec fn has_sent(
+  network: Network,
+  conduct: [Conduct],
+  faulty: Int?,
+  sender: Int,
+  end: Int,
+) -> Bool {
   every receiver in 0..end {
-    if sender != faulty and receiver != faulty {
+    if is_clear(conduct, faulty, sender, receiver) {
       any flight in network.flights() { flight.is_on(sender, receiver) }
     }
   }
@@ -343,6 +369,14 @@ pub Simulation is Iterator {
         }
     }
 
+    // A station whose only faults are `vanishes` and `recovers` never gives a start, or any signal
+    // of a countdown, unless the healthy stations give it on that same beat.
+    claim if result is some(beat) and is_just_bad_radio(@scenario.events) {
+      every given in beat.signals {
+        given is none or cancels(given) or given == beat.signals[first_healthy(@scenario.faulty)]
+      }
+    }
+
     proof running_matches(@fleet.phase(), @scenario, @history)
     proof if not @scenario.has_until and can_still_count(@scenario, @history) {
       counts_within_a_lapse(@scenario, @history)
@@ -364,6 +398,12 @@ pub Simulation is Iterator {
     // The stations were already running before the first beat.
     @send_messages(now - @scenario.beat)
     inboxes = @network.deliver(now)
+
+    // A bad radio only loses links, and leaves no packet in flight.
+    prove if is_just_bad_radio(@scenario.events) { @fleet.only_loses_links(inboxes) }
+    prove if @network.flights().first() is some(late) {
+      late.packet.arrives >= now and not is_just_bad_radio(@scenario.events)
+    }
 
     events = @events_by(now)
     requests = @apply(events)
@@ -434,15 +474,22 @@ fn Simulation.send_messages(edit self, now: Duration) {
   proved require time_of(@scenario, @next_beat + 1) <= 1 << 60
   proved require now.micros() == time_of(@scenario, @next_beat - 1)
   claim identical(self, Simulation { ..old self, network: @network, rng: @rng })
-  claim every from in 0..@conduct.size { has_sent(@network, @fleet.faulty, from, @conduct.size) }
+  claim every from in 0..@conduct.size {
+    has_sent(@network, @conduct, @fleet.faulty, from, @conduct.size)
+  }
 
   for sender, station in @fleet.stations {
-    invariant every from in 0..sender { has_sent(@network, @fleet.faulty, from, @conduct.size) }
+    invariant every from in 0..sender {
+      has_sent(@network, @conduct, @fleet.faulty, from, @conduct.size)
+    }
 
     truth = station.message()
     for receiver in 0..@conduct.size {
-      invariant every from in 0..sender { has_sent(@network, @fleet.faulty, from, @conduct.size) }
-      invariant has_sent(@network, @fleet.faulty, sender, receiver)
+      invariant every from in 0..sender {
+        has_sent(@network, @conduct, @fleet.faulty, from, @conduct.size)
+      }
+
+      invariant has_sent(@network, @conduct, @fleet.faulty, sender, receiver)
 
       conduct = @conduct_between(sender, receiver)
       message = conduct.distort(truth, edit @rng) else continue
@@ -473,6 +520,10 @@ fn Simulation.events_by(self, now: Duration) -> List<Event> {
 
 // Starts the faults, and returns what each station's official has asked for.
 fn Simulation.apply(edit self, events: [Event]) -> List<Signals> {
+  proved require if is_just_bad_radio(@scenario.events) {
+    is_just_bad_radio(events) and @network.flights().is_empty()
+  }
+
   claim identical(self, Simulation { ..old self, conduct: @conduct })
   claim result.size == @conduct.size
   claim every origin, asked in result {
