@@ -145,6 +145,8 @@ pub spec fn Station.steps_to(
 // Takes the messages and the official's requests that have come since the last beat, and returns
 // the signal to give on this one.
 pub fn Station.beat(edit self, inbox: [Message?], requests: Signals) -> Sound? {
+  require inbox.size == @was_heard.size
+
   // A postponement that's agreed is given, whatever else is agreed.
   claim (result == :postponement) == (confirmed_count(inbox, :postponement) >= @quorum)
 
@@ -188,6 +190,11 @@ pub fn Station.beat(edit self, inbox: [Message?], requests: Signals) -> Sound? {
   // The next agreement is half done, and carries the requests that have just been answered. Every
   // healthy station drops the same ones from it, or the signal would sound twice.
   @heard = Frozen.of(inbox.map(message => announcement(message).left_after(answer)))
-  @was_heard = Frozen.of(inbox.map(message => message is not none))
+
+  // This seldom changes, so most beats need no new list.
+  if any sender, message in inbox { @was_heard[sender] != (message is not none) } {
+    @was_heard = Frozen.of(inbox.map(message => message is not none))
+  }
+
   given
 }
