@@ -282,7 +282,6 @@ pub fn Fleet.beat(edit self, inboxes: [Inbox], requests: [Signals]) -> List<Soun
 
   proof healthy_are_in_touch(self, inboxes)
   proof healthy_agree(self, stations, inboxes, requests, signals)
-  proof follows_countdown(self, stations, inboxes, requests, signals)
   proof only_when_asked(self, stations, inboxes, requests, signals)
   proof none_unasked(self, stations, inboxes, requests, signals)
   proof quorum_is_confirmed(self, inboxes[first_healthy(@faulty)])

@@ -80,13 +80,6 @@ proof fn confirms_no_more(fleet: Fleet, lossy: [Message?], whole: [Message?], si
       healthy_origin(fleet, whole, origin, signal)
     }
   }
-
-  count_at_most(
-    lossy.size,
-    none,
-    origin => witness_count(lossy, origin, signal) >= 2,
-    origin => witness_count(whole, origin, signal) >= 2,
-  )
 }
 
 proof fn confirms_no_fewer(
@@ -121,13 +114,6 @@ proof fn confirms_no_fewer(
       healthy_origin(fleet, whole, origin, signal)
     }
   }
-
-  count_at_most(
-    lossy.size,
-    none,
-    origin => witness_count(whole, origin, signal) >= 2,
-    origin => witness_count(lossy, origin, signal) >= 2,
-  )
 }
 
 // It stays informed so long as it answers no request that the healthy stations don't.

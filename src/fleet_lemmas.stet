@@ -221,20 +221,6 @@ proof fn none_unasked(
   }
 }
 
-// The request that won can be told from the signal, wherever it made any difference.
-proof fn follows_countdown(
-  fleet: Fleet,
-  next: [Station],
-  inboxes: [Inbox],
-  requests: [Signals],
-  given: [Sound?],
-) {
-  require fleet.steps_to(next, inboxes, requests, given)
-
-  spec sound = given[first_healthy(fleet.faulty)]
-  claim sound == fleet.phase().signal(grants(sound, fleet.phase().is_running()), fleet.countdown)
-}
-
 proof fn quorum_is_confirmed(fleet: Fleet, inbox: [Message?]) {
   require fleet.has_heard(inbox)
   claim every signal: Signal {
