@@ -156,6 +156,10 @@ quorum. A station counts down the beats that each of its own requests has left, 
 announcing it, so it lapses everywhere on the same beat. A countdown needs no messages of its own: the
 healthy stations begin it on the same beat, and each counts off the beats to the start.
 
+A station that loses messages can only undercount, but that's enough to miss a postponement. If it tells
+the truth, and hears the same two others in both rounds, they and it are witnesses enough to every request.
+That's why patchy reception is judged over two beats.
+
 src/station.stet, standing.stet, countdown.stet, agreement.stet and signals.stet are all that a boat
 would run. src/fleet.stet states the rules for one beat of the whole regatta, and the rest is the
 simulator. A beat's work grows with the cube of the number of stations: a start among 300 takes a second

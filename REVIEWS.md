@@ -1,5 +1,8 @@
 # Reviews
 
+A ticket has since dealt with gaps 1 to 4, and README.md gives the limits that are left of them. The owner
+chose to leave gaps 5 to 13 as they are.
+
 ## 2027-01-09, after standing down was added (1c2cba5)
 
 **No bug found.** Some gaps that README.md or NOTES.md allow could hurt a user, and are listed below.
