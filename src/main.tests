@@ -805,3 +805,124 @@ test "a reader that goes away ends the tool with 141" with scenarios {
     expect process.wait_for_exit(1m) == 141
   })
 }
+
+test "a first station that babbles gives the start too, if it hears the rest" with scenarios {
+  input = "stations A B C D\ndelay 999ms\nat 0s A babbles\n{ask("B C D", "4s", :start)}\n"
+  stdout = """
+    beat  time  A (faulty)  B      C      D
+       6    6s  start       start  start  start
+
+    """
+  scenarios.run(main, autostart: false, files: [("race.txt", input)], () => {
+    expect run_command("race.txt --seed 7") == CommandResult { stdout }
+  })
+}
+
+test "the trace tells of a recall that's hidden, and given all the same" with scenarios {
+  lines: List<Text> = ["until 2s", "at 0s D hides recall for A B", three_ask("0s", :recall)]
+  story = """
+    beat 0 (0s)
+      D hides recall for A B
+      A requests recall
+      B requests recall
+      C requests recall
+    beat 2 (2s)
+      D tells A B: nobody has asked
+      confirmed: recall from A B C
+      SIGNAL: recall at A B C D
+    beat  time  A       B       C       D (faulty)
+       2    2s  recall  recall  recall  recall
+
+    """
+  expect_printed(lines, story, options: "--trace")
+}
+
+test "a postponement that's asked for one beat before the gun comes too late" with scenarios {
+  lines: List<Text> = [
+    "countdown 9s 6s 3s",
+    three_ask("0s", :start),
+    ask("A B C D", "10s", :postponement),
+  ]
+  expect_printed(lines, """
+    beat  time  A             B             C             D
+       2    2s  warning       warning       warning       warning
+       5    5s  preparatory   preparatory   preparatory   preparatory
+       8    8s  one-minute    one-minute    one-minute    one-minute
+      11   11s  start         start         start         start
+      12   12s  postponement  postponement  postponement  postponement
+
+    """)
+}
+
+test "an outage between two beats does nothing, but a shorter one across a beat does"
+    with scenarios {
+  lines: List<Text> = [
+    "countdown 9s 6s 3s",
+    three_ask("0s", :start),
+    "at 3.1s D vanishes",
+    "at 4s D recovers",
+    "at 8.9s D vanishes",
+    "at 9.1s D recovers",
+  ]
+  expect_printed(lines, """
+    beat  time  A            B            C            D (faulty)
+       2    2s  warning      warning      warning      warning
+       5    5s  preparatory  preparatory  preparatory  preparatory
+       8    8s  one-minute   one-minute   one-minute   one-minute
+      11   11s  start        start        start        -
+
+    """)
+}
+
+test "a station with a bad radio can give a recall as the rest postpone" with scenarios {
+  lines: List<Text> = [
+    "quorum 2",
+    ask("A B", "0s", :postponement),
+    ask("B C", "0s", :recall),
+    loses_a_then_b(0),
+  ]
+  expect_printed(lines, """
+    beat  time  A             B             C             D (faulty)
+       2    2s  postponement  postponement  postponement  recall
+       3    3s  recall        recall        recall        recall
+
+    """)
+}
+
+test "a stood-down station's request during a countdown counts toward the next" with scenarios {
+  lines: List<Text> = [
+    "countdown 6s 4s 1s",
+    "at 0s D vanishes",
+    "at 1s D recovers",
+    three_ask("0s", :start),
+    "at 4s D requests start",
+    ask("A B", "9s", :start),
+  ]
+  expect_printed(lines, """
+    beat  time  A            B            C            D (faulty)
+       2    2s  warning      warning      warning      -
+       4    4s  preparatory  preparatory  preparatory  -
+       7    7s  one-minute   one-minute   one-minute   -
+       8    8s  start        start        start        -
+      11   11s  warning      warning      warning      -
+      13   13s  preparatory  preparatory  preparatory  -
+      16   16s  one-minute   one-minute   one-minute   -
+      17   17s  start        start        start        -
+
+    """)
+}
+
+test "a mistake's line number counts comments and blank lines, with any endings" with scenarios {
+  input = "stations A B C D\r# two faults\r\n\rat 0s A babbles\nat 9s B vanishes\n"
+  stderr = "one-start: line 5: only one station may be faulty, and A already is\n"
+  with_tool(() => {
+    expect run_command("", input) == CommandResult { exit_code: 1, stderr }
+  })
+}
+
+test "a file that's missing is named, and exits with 2" with scenarios {
+  stderr = "one-start: \"missing.txt\": no such file or folder\n"
+  with_tool(() => {
+    expect run_command("missing.txt") == CommandResult { exit_code: 2, stderr }
+  })
+}
