@@ -9,7 +9,7 @@
 // - If the origin is the liar, every witness is healthy, so everyone counts the same relays.
 //
 // This is Lamport, Shostak and Pease's "oral messages" algorithm, for one traitor.
-import ./signals { Signal, Signals }
+import ./signals { Request, Requests }
 
 // An origin, a liar and two healthy witnesses.
 pub const min_stations = 4
@@ -18,58 +18,58 @@ pub const min_stations = 4
 // agreements, which are told apart by their age, so it needs no beat number.
 pub data Message {
   // The first round of a new agreement: the sender's own requests.
-  announced: Signals,
+  announced: Requests,
   // The second round of the previous one: what the sender heard each station announce.
-  relayed: Frozen<List<Signals>>,
+  relayed: Frozen<List<Requests>>,
 }
 
 // An inbox has a slot for each station, with the message that came from it since the last beat.
 pub type Inbox = List<Message?>
 
 // A message that's missing or too short says nothing.
-pub fn relays(message: Message?, origin: Int, signal: Signal) -> Bool {
-  message is some(sent) and sent.relayed.get(origin) is some(heard) and heard.has(signal)
+pub fn relays(message: Message?, origin: Int, request: Request) -> Bool {
+  message is some(sent) and sent.relayed.get(origin) is some(heard) and heard.has(request)
 }
 
-pub spec fn is_witness(inbox: [Message?], sender: Int, origin: Int, signal: Signal) -> Bool {
-  sender != origin and 0 <= sender < inbox.size and relays(inbox[sender], origin, signal)
+pub spec fn is_witness(inbox: [Message?], sender: Int, origin: Int, request: Request) -> Bool {
+  sender != origin and 0 <= sender < inbox.size and relays(inbox[sender], origin, request)
 }
 
-pub spec fn witness_count(inbox: [Message?], origin: Int, signal: Signal) -> Int {
-  range_list(0, inbox.size).count(sender => is_witness(inbox, sender, origin, signal))
+pub spec fn witness_count(inbox: [Message?], origin: Int, request: Request) -> Int {
+  range_list(0, inbox.size).count(sender => is_witness(inbox, sender, origin, request))
 }
 
-pub spec fn confirmed_count(inbox: [Message?], signal: Signal) -> Int {
-  range_list(0, inbox.size).count(origin => witness_count(inbox, origin, signal) >= 2)
+pub spec fn confirmed_count(inbox: [Message?], request: Request) -> Int {
+  range_list(0, inbox.size).count(origin => witness_count(inbox, origin, request) >= 2)
 }
 
-pub fn is_confirmed(inbox: [Message?], origin: Int, signal: Signal) -> Bool {
-  claim result == (witness_count(inbox, origin, signal) >= 2)
+pub fn is_confirmed(inbox: [Message?], origin: Int, request: Request) -> Bool {
+  claim result == (witness_count(inbox, origin, request) >= 2)
 
   var witnesses = 0
   for witness, message in inbox {
-    if witness != origin and relays(message, origin, signal) { witnesses += 1 }
+    if witness != origin and relays(message, origin, request) { witnesses += 1 }
   }
 
   witnesses >= 2
 }
 
-fn count_confirmed(inbox: [Message?], signal: Signal) -> Int {
-  claim result == confirmed_count(inbox, signal)
+fn count_confirmed(inbox: [Message?], request: Request) -> Int {
+  claim result == confirmed_count(inbox, request)
 
   var origins = 0
   for origin in 0..inbox.size {
-    if is_confirmed(inbox, origin, signal) { origins += 1 }
+    if is_confirmed(inbox, origin, request) { origins += 1 }
   }
 
   origins
 }
 
-// Finishes the older agreement: returns each signal that a quorum of stations has asked for.
-pub fn agreed_signals(inbox: [Message?], quorum: Int) -> Signals {
-  claim every signal: Signal {
-    result.has(signal) == (confirmed_count(inbox, signal) >= quorum)
+// Finishes the older agreement: returns each request that a quorum of stations has made.
+pub fn agreed_requests(inbox: [Message?], quorum: Int) -> Requests {
+  claim every request: Request {
+    result.has(request) == (confirmed_count(inbox, request) >= quorum)
   }
 
-  Signals.where_true(signal => count_confirmed(inbox, signal) >= quorum)
+  Requests.where_true(request => count_confirmed(inbox, request) >= quorum)
 }

@@ -1,7 +1,7 @@
 // Returns a message that relays a request for a start from each station that's marked with a y.
 fn relaying(marks: Str) -> Message? {
-  heard = marks.bytes.map(mark => Signals { start: mark == 'y' })
-  Message { announced: Signals {}, relayed: Frozen.of(heard) }
+  heard = marks.bytes.map(mark => Requests { start: mark == 'y' })
+  Message { announced: Requests {}, relayed: Frozen.of(heard) }
 }
 
 test "two witnesses confirm a request, and one doesn't" {
@@ -18,12 +18,12 @@ test "a station is no witness to its own request" {
 
 test "a signal is agreed when a quorum of requests is confirmed" {
   inbox: Inbox = [relaying("yy.."), relaying("yy.."), relaying("yy.."), relaying("..yy")]
-  expect agreed_signals(inbox, 2) == Signals.only(:start)
-  expect agreed_signals(inbox, 3) == Signals {}
+  expect agreed_requests(inbox, 2) == Requests.only(:start)
+  expect agreed_requests(inbox, 3) == Requests {}
 }
 
 test "a relay of the wrong length counts only for the stations that it covers" {
   inbox: Inbox = [relaying(""), relaying("y"), relaying("yyyyyy"), relaying("y...yy")]
-  expect agreed_signals(inbox, 1) == Signals.only(:start)
-  expect agreed_signals(inbox, 2) == Signals {}
+  expect agreed_requests(inbox, 1) == Requests.only(:start)
+  expect agreed_requests(inbox, 2) == Requests {}
 }

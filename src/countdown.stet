@@ -1,7 +1,7 @@
 // The countdown to a start. Each station runs it alone, by counting off the beats that are left.
 // The healthy ones begin and cancel it on the same beat, so they stay in step with no further
 // messages.
-import ./signals { Signal, Sound }
+import ./signals { Request, Signal }
 import ./standing { Beats }
 
 // How many beats before the start each of the three signals comes, and how many before the warning
@@ -26,16 +26,16 @@ pub type Phase =
 pub fn Phase.is_running(self) -> Bool { self is :running(_) }
 
 // Returns the signal to give on a beat, from the request that has won the agreement on it.
-pub fn Phase.signal(self, agreed: Signal?, countdown: Countdown?) -> Sound? {
-  if agreed is some(signal) and signal != :start { return signal.sound() }
-  times = countdown else return agreed?.sound()
+pub fn Phase.signal(self, agreed: Request?, countdown: Countdown?) -> Signal? {
+  if agreed is some(request) and request != :start { return request.signal() }
+  times = countdown else return agreed?.signal()
   if self == :stood_down { return none }
   if self is :running(left) { return times.signal_due(left - 1) }
   if agreed is none { return none }
   if self == :flag_flying and times.notice > 0 { :resume } else { :warning }
 }
 
-fn Countdown.signal_due(self, beats_to_start: Int) -> Sound? {
+fn Countdown.signal_due(self, beats_to_start: Int) -> Signal? {
   if beats_to_start == @warning { return :warning }
   if beats_to_start == @preparatory { return :preparatory }
   if beats_to_start == @one_minute { return :one_minute }
@@ -43,7 +43,7 @@ fn Countdown.signal_due(self, beats_to_start: Int) -> Sound? {
 }
 
 // Returns the phase after a beat that gave this signal.
-pub fn Phase.after_beat(self, given: Sound?, countdown: Countdown?) -> Phase {
+pub fn Phase.after_beat(self, given: Signal?, countdown: Countdown?) -> Phase {
   times = countdown else return :idle
   match given {
     :postponement | :recall => :flag_flying

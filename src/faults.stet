@@ -1,24 +1,24 @@
 // The ways in which the faulty station can treat another station.
 import random
 import ./agreement { Message }
-import ./signals { Signal, Signals }
+import ./signals { Request, Requests }
 
 pub type Conduct =
   | honest
-  | vanished           // It neither sends nor receives.
-  | inventing(Signal)  // It says that everyone has asked for the signal.
-  | hiding(Signal)     // It says that nobody has.
-  | babbling           // It says something different each time, or nothing.
-  | lagging(Duration)  // It tells the truth, but this much later.
+  | vanished            // It neither sends nor receives.
+  | inventing(Request)  // It says that everyone has made the request.
+  | hiding(Request)     // It says that nobody has.
+  | babbling            // It says something different each time, or nothing.
+  | lagging(Duration)   // It tells the truth, but this much later.
 
 // Returns what's sent in place of the true message.
 pub fn Conduct.distort(self, truth: Message, edit rng: random.Rng) -> Message? {
   match self {
     :honest | :lagging(_) => truth
     :vanished => none
-    :inventing(signal) => rewrite(truth, said => said.union(Signals.only(signal)))
-    :hiding(signal) =>
-      rewrite(truth, said => Signals.where_true(each => each != signal and said.has(each)))
+    :inventing(request) => rewrite(truth, said => said.union(Requests.only(request)))
+    :hiding(request) =>
+      rewrite(truth, said => Requests.where_true(each => each != request and said.has(each)))
     :babbling => babble(truth.relayed.size, edit rng)
   }
 }
@@ -27,7 +27,7 @@ pub fn Conduct.lag(self) -> Duration {
   if self is :lagging(lag) { lag } else { 0s }
 }
 
-fn rewrite(message: Message, change: fn(Signals) -> Signals) -> Message {
+fn rewrite(message: Message, change: fn(Requests) -> Requests) -> Message {
   Message { announced: change(message.announced), relayed: Frozen.of(message.relayed.map(change)) }
 }
 
@@ -35,8 +35,8 @@ fn rewrite(message: Message, change: fn(Signals) -> Signals) -> Message {
 fn babble(station_count: Size, edit rng: random.Rng) -> Message? {
   if rng.chance(0.1) { return none }
   size = if rng.chance(0.1) { rng.between(0, 2 * station_count) } else { station_count }
-  relayed = List.filled_by(size, _ => random_signals(edit rng))
-  Message { announced: random_signals(edit rng), relayed: Frozen.of(relayed) }
+  relayed = List.filled_by(size, _ => random_requests(edit rng))
+  Message { announced: random_requests(edit rng), relayed: Frozen.of(relayed) }
 }
 
-fn random_signals(edit rng: random.Rng) -> Signals { Signals.where_true(_ => rng.chance(0.5)) }
+fn random_requests(edit rng: random.Rng) -> Requests { Requests.where_true(_ => rng.chance(0.5)) }

@@ -1,9 +1,9 @@
-const quiet = Signals {}
-const start = Signals { start: true }
-const recall = Signals { recall: true }
-const both = Signals { start: true, recall: true }
+const quiet = Requests {}
+const start = Requests { start: true }
+const recall = Requests { recall: true }
+const both = Requests { start: true, recall: true }
 
-fn message(announced: Signals, relayed: [Signals]) -> Message {
+fn message(announced: Requests, relayed: [Requests]) -> Message {
   Message { announced, relayed: Frozen.of(copy relayed) }
 }
 
@@ -18,20 +18,20 @@ test "each conduct changes just what it lies about" {
 }
 
 test "any signal can be invented or hidden, in every part of a message" (
-  announced: Signals,
-  relayed: List<Signals>,
+  announced: Requests,
+  relayed: List<Requests>,
 ) {
-  signal = each(Signal.all)
+  request = each(Request.all)
   invents = each(true, false)
-  conduct: Conduct = if invents { :inventing(signal) } else { :hiding(signal) }
+  conduct: Conduct = if invents { :inventing(request) } else { :hiding(request) }
   var rng = random.new(0)
   lie = conduct.distort(message(announced, relayed), edit rng) else panic("it said nothing")
   expect lie.relayed.size == relayed.size
 
   truths = [announced] + relayed
   for at, said in [lie.announced] + lie.relayed.value {
-    for other in Signal.all {
-      expect said.has(other) == if other == signal { invents } else { truths[at].has(other) }
+    for other in Request.all {
+      expect said.has(other) == if other == request { invents } else { truths[at].has(other) }
     }
   }
 }

@@ -6,7 +6,7 @@ import ./agreement {
   Inbox, Message, confirmed_count, is_witness, min_stations, relays, witness_count,
 }
 import ./countdown { Countdown, Phase, longest_countdown }
-import ./signals { Signal, Signals, Sound, answers, cancels, grants }
+import ./signals { Request, Requests, Signal, answers, cancels, grants }
 import ./standing { Beats, Standing }
 import ./station { Quorum, Station }
 
@@ -56,23 +56,23 @@ pub spec fn first_healthy(faulty: Int?) -> Int {
 }
 
 // Says whether a station is healthy, and holds this request from its official.
-pub spec fn Fleet.is_standing(self, origin: Int, request: Signal) -> Bool {
+pub spec fn Fleet.is_standing(self, origin: Int, request: Request) -> Bool {
   origin != @faulty and @stations.get(origin) is some(station) and station.standing.has(request)
 }
 
 // Says whether a healthy station's request is in the agreement that ends on the next beat.
-pub spec fn Fleet.is_underway(self, origin: Int, request: Signal) -> Bool {
+pub spec fn Fleet.is_underway(self, origin: Int, request: Request) -> Bool {
   origin != @faulty
     and @stations.get(first_healthy(@faulty)) is some(witness)
     and witness.heard.get(origin) is some(heard)
     and heard.has(request)
 }
 
-pub spec fn Fleet.standing_count(self, request: Signal) -> Int {
+pub spec fn Fleet.standing_count(self, request: Request) -> Int {
   range_list(0, @stations.size).count(origin => @is_standing(origin, request))
 }
 
-pub spec fn Fleet.underway_count(self, request: Signal) -> Int {
+pub spec fn Fleet.underway_count(self, request: Request) -> Int {
   range_list(0, @stations.size).count(origin => @is_underway(origin, request))
 }
 
@@ -111,7 +111,7 @@ pub fn Fleet.has_running_countdown(self) -> Bool {
 // Says whether a request at some healthy station can still count toward a signal.
 pub fn Fleet.has_live_request(self) -> Bool {
   claim result == any origin in 0..@stations.size {
-    any request: Signal {
+    any request: Request {
       @is_standing(origin, request) or @is_underway(origin, request)
     }
   }
@@ -120,7 +120,7 @@ pub fn Fleet.has_live_request(self) -> Bool {
   witness = @stations[if @faulty == 0 { 1 } else { 0 }]
   for origin, station in @stations {
     if origin != @faulty
-        and (station.standing != Standing {} or witness.heard[origin] != Signals {}) {
+        and (station.standing != Standing {} or witness.heard[origin] != Requests {}) {
       return true
     }
   }
@@ -137,7 +137,7 @@ fn Fleet.has_heard_healthy(self, inbox: [Message?]) -> Bool {
 }
 
 // Gives each station its inbox and its official's new requests, and returns each one's signal.
-pub fn Fleet.beat(edit self, inboxes: [Inbox], requests: [Signals]) -> List<Sound?> {
+pub fn Fleet.beat(edit self, inboxes: [Inbox], requests: [Requests]) -> List<Signal?> {
   require inboxes.size == @stations.size and requests.size == @stations.size
 
   // Nobody can send under a healthy station's name, even to the faulty one.
@@ -171,15 +171,15 @@ pub fn Fleet.beat(edit self, inboxes: [Inbox], requests: [Signals]) -> List<Soun
   // Any signal but a running countdown's takes a quorum of requests that are underway, of which the
   // liar can stand in for one.
   claim every at, given in result {
-    if at != @faulty and grants(given, was_running) is some(signal) {
-      (old self).underway_count(signal) >= if @faulty is none { @quorum } else { @quorum - 1 }
+    if at != @faulty and grants(given, was_running) is some(request) {
+      (old self).underway_count(request) >= if @faulty is none { @quorum } else { @quorum - 1 }
     }
   }
 
   // Not even the faulty station gives such a signal if no healthy one's official is waiting for it.
   claim every at, given in result {
-    if grants(given, (old @stations)[at].phase.is_running()) is some(signal) {
-      any origin in 0..@stations.size { (old self).is_underway(origin, signal) }
+    if grants(given, (old @stations)[at].phase.is_running()) is some(request) {
+      any origin in 0..@stations.size { (old self).is_underway(origin, request) }
     }
   }
 
@@ -196,7 +196,7 @@ pub fn Fleet.beat(edit self, inboxes: [Inbox], requests: [Signals]) -> List<Soun
 
   // A request is underway just when it stood before this beat, which didn't answer it.
   claim every origin, given in result {
-    every request: Signal {
+    every request: Request {
       @is_underway(origin, request)
         == ((old self).is_standing(origin, request) and not answers(given, request))
     }
@@ -249,7 +249,7 @@ pub fn Fleet.beat(edit self, inboxes: [Inbox], requests: [Signals]) -> List<Soun
   // The liar can't keep the fleet silent. One beat after a quorum of healthy stations hold a
   // request, it has been answered or is underway for all of them…
   claim every at, given in result {
-    every request: Signal {
+    every request: Request {
       if at != @faulty and (old self).standing_count(request) >= @quorum {
         answers(given, request) or @underway_count(request) >= @quorum
       }
@@ -259,16 +259,16 @@ pub fn Fleet.beat(edit self, inboxes: [Inbox], requests: [Signals]) -> List<Soun
   // …and on the beat after that, it's granted, unless a request that outranks it is, or it's for a
   // start and a countdown is running.
   claim every at, given in result {
-    every request: Signal {
+    every request: Request {
       if at != @faulty
           and (old self).underway_count(request) >= @quorum
           and not (request == :start and was_running) {
-        grants(given, was_running) is some(signal) and Int(signal) <= Int(request)
+        grants(given, was_running) is some(granted) and Int(granted) <= Int(request)
       }
     }
   }
 
-  var stations = List<Station>(), signals = List<Sound?>()
+  var stations = List<Station>(), signals = List<Signal?>()
   for at, station in @stations {
     invariant stations.size == at and signals.size == at
     invariant every i in 0..at {

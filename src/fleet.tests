@@ -5,18 +5,18 @@ type Boat = Int where 0 <= it <= 3
 
 // What happens between two beats, in a fleet of four.
 data Interval {
-  requests: List<(Boat, Signal)> = [],
+  requests: List<(Boat, Request)> = [],
   // What reaches each station from the faulty one.
   lies: [Lie?; 4] = [none; 4],
 }
 
-data Lie { announced: Signals, relayed: List<Signals> }
+data Lie { announced: Requests, relayed: List<Requests> }
 
-fn requests_in(interval: Interval) -> List<Signals> {
-  List.filled_by(4, boat => Signals.where_true(signal => interval.requests.has((boat, signal))))
+fn requests_in(interval: Interval) -> List<Requests> {
+  List.filled_by(4, boat => Requests.where_true(request => interval.requests.has((boat, request))))
 }
 
-fn Fleet.pass(edit self, interval: Interval) -> List<Sound?> {
+fn Fleet.pass(edit self, interval: Interval) -> List<Signal?> {
   inboxes = List.filled_by(4, receiver => List.filled_by(4, sender => {
     if sender != @faulty { return some(@stations[sender].message()) }
     lie = try interval.lies[receiver]
@@ -27,7 +27,7 @@ fn Fleet.pass(edit self, interval: Interval) -> List<Sound?> {
 }
 
 // Returns the signals of station 0 on each beat, while station 3 is silent.
-fn signals_for(requests: [List<(Boat, Signal)>], beats: Int) -> List<Sound?> {
+fn signals_for(requests: [List<(Boat, Request)>], beats: Int) -> List<Signal?> {
   var fleet = Fleet.new(4, 2, 30, none, 3)
   List.filled_by(beats, beat => fleet.pass(Interval { requests: requests.get(beat) else [] })[0])
 }
@@ -38,7 +38,7 @@ test "a signal sounds once, two beats after the request that makes the quorum" {
 }
 
 test "a start that ties with a postponement is canceled" {
-  requests: List<(Boat, Signal)> = [
+  requests: List<(Boat, Request)> = [
     (0, :start),
     (1, :start),
     (1, :postponement),
@@ -48,7 +48,7 @@ test "a start that ties with a postponement is canceled" {
 }
 
 test "a recall that ties with a postponement is given on the next beat" {
-  requests: List<(Boat, Signal)> = [
+  requests: List<(Boat, Request)> = [
     (0, :recall),
     (1, :recall),
     (1, :postponement),
@@ -60,7 +60,7 @@ test "a recall that ties with a postponement is given on the next beat" {
 // The model is an umpire who sees everything, and who knows the beat's number. A request counts
 // from two beats after it's made until it's answered or lapses. One from the liar counts for a
 // single beat, two after it was made, if it was announced to two healthy stations or more.
-data Asked { boat: Int, signal: Signal, from: Int, until: Int }
+data Asked { boat: Int, request: Request, from: Int, until: Int }
 
 test "healthy stations signal as an umpire would, whatever the liar says" (
   intervals: List<Interval>,
@@ -78,28 +78,28 @@ test "healthy stations signal as an umpire would, whatever the liar says" (
   var timetable = Timetable { countdown }
   healthy = [0, 1, 2, 3].filter(boat => boat != liar)
   for beat, interval in intervals {
-    for (boat, signal) in interval.requests {
+    for (boat, request) in interval.requests {
       if boat != liar {
-        asked.push(Asked { boat, signal, from: beat + 2, until: beat + lapse + 2 })
+        asked.push(Asked { boat, request, from: beat + 2, until: beat + lapse + 2 })
       }
     }
 
     // What arrives by this beat was sent on the one before.
-    for signal in Signal.all {
-      told = healthy.count(boat => interval.lies[boat] is some(lie) and lie.announced.has(signal))
+    for request in Request.all {
+      told = healthy.count(boat => interval.lies[boat] is some(lie) and lie.announced.has(request))
       if told >= 2 {
-        asked.push(Asked { boat: liar, signal, from: beat + 1, until: beat + 1 })
+        asked.push(Asked { boat: liar, request, from: beat + 1, until: beat + 1 })
       }
     }
 
     counting = asked.filter(each => each.from <= beat <= each.until)
-    agreed = [Signal.postponement, Signal.recall, Signal.start].first_where(signal => {
-      Set.of(counting.filter(each => each.signal == signal).map(each => each.boat)).size >= quorum
+    agreed = [Request.postponement, Request.recall, Request.start].first_where(request => {
+      Set.of(counting.filter(each => each.request == request).map(each => each.boat)).size >= quorum
     })
 
     expected = timetable.give(beat, agreed)
-    if expected is some(sound) {
-      asked.retain(each => each.signal.sound() != sound and each.signal != :start)
+    if expected is some(signal) {
+      asked.retain(each => each.request.signal() != signal and each.request != :start)
     }
 
     given = fleet.pass(interval)

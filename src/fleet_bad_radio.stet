@@ -34,7 +34,7 @@ spec fn Fleet.is_between_races(self) -> Bool {
     and every origin in 0..@stations.size { not @is_underway(origin, :start) }
 }
 
-spec fn Fleet.will_relay(self, witness: Int, origin: Int, request: Signal) -> Bool {
+spec fn Fleet.will_relay(self, witness: Int, origin: Int, request: Request) -> Bool {
   @stations.get(witness) is some(station)
     and station.heard.get(origin) is some(heard)
     and heard.has(request)
@@ -44,7 +44,7 @@ spec fn Fleet.will_relay(self, witness: Int, origin: Int, request: Signal) -> Bo
 // each other's requests anyone will.
 spec fn Fleet.is_informed(self, at: Int) -> Bool {
   @stations.get(at) is some(station) and every other in 0..@stations.size {
-    every request: Signal {
+    every request: Request {
       if other != at and station.was_heard[other] {
         (if @is_underway(other, request) { @will_relay(at, other, request) })
           and every third in 0..@stations.size {
@@ -66,18 +66,18 @@ proof fn count_two(n: Int, f: fn(Int) -> Bool) {
   if n > 0 { count_two(n - 1, f) }
 }
 
-proof fn confirms_no_more(fleet: Fleet, lossy: [Message?], whole: [Message?], signal: Signal) {
+proof fn confirms_no_more(fleet: Fleet, lossy: [Message?], whole: [Message?], request: Request) {
   require fleet.is_unforged(lossy), fleet.has_heard(whole)
-  claim confirmed_count(lossy, signal) <= confirmed_count(whole, signal)
+  claim confirmed_count(lossy, request) <= confirmed_count(whole, request)
 
   prove every origin in 0..lossy.size {
-    witness_count(lossy, origin, signal) < 2 or witness_count(whole, origin, signal) >= 2
+    witness_count(lossy, origin, request) < 2 or witness_count(whole, origin, request) >= 2
   } by {
-    count_two(lossy.size, witness => is_witness(lossy, witness, origin, signal))
+    count_two(lossy.size, witness => is_witness(lossy, witness, origin, request))
     if origin == fleet.faulty {
-      count_two(whole.size, witness => is_witness(whole, witness, origin, signal))
+      count_two(whole.size, witness => is_witness(whole, witness, origin, request))
     } else {
-      healthy_origin(fleet, whole, origin, signal)
+      healthy_origin(fleet, whole, origin, request)
     }
   }
 }
@@ -87,31 +87,31 @@ proof fn confirms_no_fewer(
   at: Int,
   lossy: [Message?],
   whole: [Message?],
-  signal: Signal,
+  request: Request,
 ) {
   require at == fleet.faulty,
     fleet.is_informed(at),
     fleet.is_unforged(lossy),
     fleet.has_heard(whole)
   require fleet.stations[at].hears_steadily(lossy), lossy[at] == fleet.stations[at].message()
-  claim confirmed_count(lossy, signal) >= confirmed_count(whole, signal)
+  claim confirmed_count(lossy, request) >= confirmed_count(whole, request)
 
   station = fleet.stations[at]
   count_two(lossy.size, sender => station.hears_again(lossy, sender))
   prove every origin in 0..lossy.size {
-    witness_count(whole, origin, signal) < 2 or witness_count(lossy, origin, signal) >= 2
+    witness_count(whole, origin, request) < 2 or witness_count(lossy, origin, request) >= 2
   } by {
-    count_two(lossy.size, witness => is_witness(lossy, witness, origin, signal))
+    count_two(lossy.size, witness => is_witness(lossy, witness, origin, request))
     prove every witness in 0..lossy.size {
       if witness != origin and (witness == at or station.hears_again(lossy, witness)) {
-        is_witness(lossy, witness, origin, signal) == fleet.will_relay(witness, origin, signal)
+        is_witness(lossy, witness, origin, request) == fleet.will_relay(witness, origin, request)
       }
     }
 
     if origin == at {
-      count_two(whole.size, witness => is_witness(whole, witness, origin, signal))
+      count_two(whole.size, witness => is_witness(whole, witness, origin, request))
     } else {
-      healthy_origin(fleet, whole, origin, signal)
+      healthy_origin(fleet, whole, origin, request)
     }
   }
 }
@@ -122,8 +122,8 @@ proof fn stays_informed(
   next: Fleet,
   at: Int,
   inboxes: [Inbox],
-  requests: [Signals],
-  given: [Sound?],
+  requests: [Requests],
+  given: [Signal?],
 ) {
   require fleet.steps_to(next.stations, inboxes, requests, given), fleet.only_loses_links(inboxes)
   require at == fleet.faulty, at == next.faulty, 0 <= at < given.size, not cancels(given[at])
@@ -135,20 +135,20 @@ proof fn stays_informed(
   claim next.is_informed(at)
 
   healthy_agree(fleet, next.stations, inboxes, requests, given)
-  sound = given[first_healthy(fleet.faulty)]
+  signal = given[first_healthy(fleet.faulty)]
   prove every other in 0..given.size {
-    every request: Signal {
+    every request: Request {
       if other != at {
         next.will_relay(other, at, request)
           == (inboxes[at][other] is not none
             and fleet.stations[at].standing.has(request)
-            and not answers(sound, request))
+            and not answers(signal, request))
       }
     }
   }
 
   prove every other in 0..given.size {
-    every request: Signal {
+    every request: Request {
       if inboxes[at][other] is not none and next.is_underway(other, request) {
         next.will_relay(at, other, request)
       }
@@ -161,8 +161,8 @@ proof fn gives_no_false_gun(
   next: Fleet,
   at: Int,
   inboxes: [Inbox],
-  requests: [Signals],
-  given: [Sound?],
+  requests: [Requests],
+  given: [Signal?],
 ) {
   require fleet.steps_to(next.stations, inboxes, requests, given)
   require next.faulty == fleet.faulty, next.countdown == fleet.countdown
@@ -172,17 +172,17 @@ proof fn gives_no_false_gun(
   claim given[at] is none or cancels(given[at]) or given[at] == given[first]
   claim next.keeps_up(at)
 
-  prove every signal: Signal {
-    confirmed_count(inboxes[at], signal) <= confirmed_count(inboxes[first], signal)
+  prove every request: Request {
+    confirmed_count(inboxes[at], request) <= confirmed_count(inboxes[first], request)
   } by {
-    confirms_no_more(fleet, inboxes[at], inboxes[first], signal)
+    confirms_no_more(fleet, inboxes[at], inboxes[first], request)
   }
 
   if fleet.is_informed(at) and fleet.stations[at].hears_steadily(inboxes[at]) {
-    prove every signal: Signal {
-      confirmed_count(inboxes[at], signal) >= confirmed_count(inboxes[first], signal)
+    prove every request: Request {
+      confirmed_count(inboxes[at], request) >= confirmed_count(inboxes[first], request)
     } by {
-      confirms_no_fewer(fleet, at, inboxes[at], inboxes[first], signal)
+      confirms_no_fewer(fleet, at, inboxes[at], inboxes[first], request)
     }
   }
 

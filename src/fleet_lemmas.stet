@@ -30,44 +30,44 @@ proof fn count_all_but_two(n: Int, liar: Int?, origin: Int, f: fn(Int) -> Bool) 
 }
 
 // A healthy station's request is confirmed just when it was really announced.
-proof fn healthy_origin(fleet: Fleet, inbox: [Message?], origin: Int, signal: Signal) {
+proof fn healthy_origin(fleet: Fleet, inbox: [Message?], origin: Int, request: Request) {
   require fleet.has_heard(inbox), 0 <= origin < inbox.size, origin != fleet.faulty
-  claim (witness_count(inbox, origin, signal) >= 2) == fleet.is_underway(origin, signal)
+  claim (witness_count(inbox, origin, request) >= 2) == fleet.is_underway(origin, request)
 
   prove every witness in 0..inbox.size {
     if witness != fleet.faulty {
-      relays(inbox[witness], origin, signal) == fleet.is_underway(origin, signal)
+      relays(inbox[witness], origin, request) == fleet.is_underway(origin, request)
     }
   }
 
   // If it wasn't announced, the liar is the only possible witness. If it was, there are two others.
-  if fleet.is_underway(origin, signal) {
+  if fleet.is_underway(origin, request) {
     count_all_but_two(
       inbox.size,
       fleet.faulty,
       origin,
-      witness => is_witness(inbox, witness, origin, signal),
+      witness => is_witness(inbox, witness, origin, request),
     )
   }
 }
 
 // Any two healthy stations count the same requests, whatever the liar sent to each.
-proof fn same_count(fleet: Fleet, a: [Message?], b: [Message?], signal: Signal) {
+proof fn same_count(fleet: Fleet, a: [Message?], b: [Message?], request: Request) {
   require fleet.has_heard(a), fleet.has_heard(b)
-  claim confirmed_count(a, signal) == confirmed_count(b, signal)
+  claim confirmed_count(a, request) == confirmed_count(b, request)
 
   prove every origin in 0..a.size {
-    (witness_count(a, origin, signal) >= 2) == (witness_count(b, origin, signal) >= 2)
+    (witness_count(a, origin, request) >= 2) == (witness_count(b, origin, request) >= 2)
   } by {
     if origin == fleet.faulty {
       // The liar is no witness to its own request, so both inboxes have the same witnesses to that.
-      prove witness_count(a, origin, signal) == witness_count(b, origin, signal)
+      prove witness_count(a, origin, request) == witness_count(b, origin, request)
     } else {
       // One inbox confirms a healthy station's request just when it was really announced.
-      healthy_origin(fleet, a, origin, signal)
+      healthy_origin(fleet, a, origin, request)
 
       // So does the other.
-      healthy_origin(fleet, b, origin, signal)
+      healthy_origin(fleet, b, origin, request)
     }
   }
 }
@@ -86,20 +86,20 @@ spec fn Fleet.is_unforged(self, inbox: [Message?]) -> Bool {
 }
 
 // To miss messages can only lose requests, so one of any two that are confirmed is really underway.
-proof fn quorum_has_healthy(fleet: Fleet, inbox: [Message?], signal: Signal) {
-  require fleet.is_unforged(inbox), confirmed_count(inbox, signal) >= 2
-  claim any origin in 0..fleet.stations.size { fleet.is_underway(origin, signal) }
+proof fn quorum_has_healthy(fleet: Fleet, inbox: [Message?], request: Request) {
+  require fleet.is_unforged(inbox), confirmed_count(inbox, request) >= 2
+  claim any origin in 0..fleet.stations.size { fleet.is_underway(origin, request) }
 
   prove every origin in 0..inbox.size {
-    if origin != fleet.faulty and not fleet.is_underway(origin, signal) {
-      witness_count(inbox, origin, signal) < 2
+    if origin != fleet.faulty and not fleet.is_underway(origin, request) {
+      witness_count(inbox, origin, request) < 2
     }
   } by {
-    count_only(inbox.size, fleet.faulty, witness => is_witness(inbox, witness, origin, signal))
+    count_only(inbox.size, fleet.faulty, witness => is_witness(inbox, witness, origin, request))
   }
 
-  if not any origin in 0..inbox.size { fleet.is_underway(origin, signal) } {
-    count_only(inbox.size, fleet.faulty, origin => witness_count(inbox, origin, signal) >= 2)
+  if not any origin in 0..inbox.size { fleet.is_underway(origin, request) } {
+    count_only(inbox.size, fleet.faulty, origin => witness_count(inbox, origin, request) >= 2)
   }
 }
 
@@ -121,8 +121,8 @@ spec fn Fleet.steps_to(
   self,
   next: [Station],
   inboxes: [Inbox],
-  requests: [Signals],
-  given: [Sound?],
+  requests: [Requests],
+  given: [Signal?],
 ) -> Bool {
   next.size == @stations.size
     and inboxes.size == next.size
@@ -139,8 +139,8 @@ proof fn healthy_agree(
   fleet: Fleet,
   next: [Station],
   inboxes: [Inbox],
-  requests: [Signals],
-  given: [Sound?],
+  requests: [Requests],
+  given: [Signal?],
 ) {
   require fleet.steps_to(next, inboxes, requests, given)
   claim every at in 0..given.size {
@@ -151,35 +151,35 @@ proof fn healthy_agree(
   prove every at in 0..given.size {
     if at != fleet.faulty { given[at] == given[first] }
   } by {
-    // They count the same requests for every signal, so they pick the same winner.
-    prove every signal: Signal {
-      confirmed_count(inboxes[at], signal) == confirmed_count(inboxes[first], signal)
+    // They count the same for every request, so they pick the same winner.
+    prove every request: Request {
+      confirmed_count(inboxes[at], request) == confirmed_count(inboxes[first], request)
     } by {
-      same_count(fleet, inboxes[at], inboxes[first], signal)
+      same_count(fleet, inboxes[at], inboxes[first], request)
     }
   }
 }
 
 // Of the confirmed requests, all but the liar's are real, and no real one is missed.
-proof fn count_is_close(fleet: Fleet, inbox: [Message?], signal: Signal) {
+proof fn count_is_close(fleet: Fleet, inbox: [Message?], request: Request) {
   require fleet.has_heard(inbox)
-  claim fleet.underway_count(signal) <= confirmed_count(inbox, signal)
-  claim confirmed_count(inbox, signal)
-    <= fleet.underway_count(signal) + Int(fleet.faulty is not none)
+  claim fleet.underway_count(request) <= confirmed_count(inbox, request)
+  claim confirmed_count(inbox, request)
+    <= fleet.underway_count(request) + Int(fleet.faulty is not none)
 
   prove every origin in 0..inbox.size {
     if origin != fleet.faulty {
-      (witness_count(inbox, origin, signal) >= 2) == fleet.is_underway(origin, signal)
+      (witness_count(inbox, origin, request) >= 2) == fleet.is_underway(origin, request)
     }
   } by {
-    healthy_origin(fleet, inbox, origin, signal)
+    healthy_origin(fleet, inbox, origin, request)
   }
 
   count_at_most(
     inbox.size,
     fleet.faulty,
-    origin => witness_count(inbox, origin, signal) >= 2,
-    origin => fleet.is_underway(origin, signal),
+    origin => witness_count(inbox, origin, request) >= 2,
+    origin => fleet.is_underway(origin, request),
   )
 }
 
@@ -187,17 +187,17 @@ proof fn only_when_asked(
   fleet: Fleet,
   next: [Station],
   inboxes: [Inbox],
-  requests: [Signals],
-  given: [Sound?],
+  requests: [Requests],
+  given: [Signal?],
 ) {
   require fleet.steps_to(next, inboxes, requests, given)
-  claim if grants(given[first_healthy(fleet.faulty)], fleet.phase().is_running()) is some(signal) {
-    fleet.underway_count(signal) >= fleet.quorum - Int(fleet.faulty is not none)
+  claim if grants(given[first_healthy(fleet.faulty)], fleet.phase().is_running()) is some(request) {
+    fleet.underway_count(request) >= fleet.quorum - Int(fleet.faulty is not none)
   }
 
   first = first_healthy(fleet.faulty)
-  if grants(given[first], fleet.phase().is_running()) is some(signal) {
-    count_is_close(fleet, inboxes[first], signal)
+  if grants(given[first], fleet.phase().is_running()) is some(request) {
+    count_is_close(fleet, inboxes[first], request)
   }
 }
 
@@ -205,28 +205,28 @@ proof fn none_unasked(
   fleet: Fleet,
   next: [Station],
   inboxes: [Inbox],
-  requests: [Signals],
-  given: [Sound?],
+  requests: [Requests],
+  given: [Signal?],
 ) {
   require fleet.steps_to(next, inboxes, requests, given)
   require every inbox in inboxes { fleet.is_unforged(inbox) }
   claim every at, station in fleet.stations {
-    if grants(given[at], station.phase.is_running()) is some(signal) {
-      any origin in 0..fleet.stations.size { fleet.is_underway(origin, signal) }
+    if grants(given[at], station.phase.is_running()) is some(request) {
+      any origin in 0..fleet.stations.size { fleet.is_underway(origin, request) }
     }
   } by {
-    if grants(given[at], station.phase.is_running()) is some(signal) {
-      quorum_has_healthy(fleet, inboxes[at], signal)
+    if grants(given[at], station.phase.is_running()) is some(request) {
+      quorum_has_healthy(fleet, inboxes[at], request)
     }
   }
 }
 
 proof fn quorum_is_confirmed(fleet: Fleet, inbox: [Message?]) {
   require fleet.has_heard(inbox)
-  claim every signal: Signal {
-    fleet.underway_count(signal) <= confirmed_count(inbox, signal)
+  claim every request: Request {
+    fleet.underway_count(request) <= confirmed_count(inbox, request)
   } by {
-    count_is_close(fleet, inbox, signal)
+    count_is_close(fleet, inbox, request)
   }
 }
 
@@ -234,11 +234,11 @@ proof fn standing_gets_underway(
   fleet: Fleet,
   next: Fleet,
   inboxes: [Inbox],
-  requests: [Signals],
-  given: [Sound?],
+  requests: [Requests],
+  given: [Signal?],
 ) {
   require fleet.steps_to(next.stations, inboxes, requests, given), next.faulty == fleet.faulty
-  claim every request: Signal {
+  claim every request: Request {
     if not answers(given[first_healthy(fleet.faulty)], request) {
       fleet.standing_count(request) <= next.underway_count(request)
     }

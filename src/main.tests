@@ -1,7 +1,7 @@
 // These tests run the real main on a simulated machine.
 import server/scenarios { CommandResult, run_command, start_command }
 import ./regattas { Regatta, Seat, Tenths }
-import ./signals { Signal }
+import ./signals { Request }
 
 const race = """
   stations Committee Pin Mark Safety
@@ -192,11 +192,11 @@ test "with no until, the trace follows a request until it lapses" with scenarios
 }
 
 // Returns the lines in which these stations all ask for a signal at this time.
-fn ask(names: Str, time: Str, signal: Signal) -> Text {
-  names.words().map(name => "at {time} {name} requests {signal.name}").join("\n")
+fn ask(names: Str, time: Str, request: Request) -> Text {
+  names.words().map(name => "at {time} {name} requests {request.name}").join("\n")
 }
 
-fn three_ask(time: Str, signal: Signal) -> Text { ask("A B C", time, signal) }
+fn three_ask(time: Str, request: Request) -> Text { ask("A B C", time, request) }
 
 test "a countdown gives its three signals and the start" with scenarios {
   lines: List<Text> = [
@@ -731,7 +731,7 @@ test "a bare CR ends a line, and its comment" with scenarios {
 // The claims stop at the simulation's beats, and this follows them to what's printed.
 test "the table has each station's signals under its name, and nothing else" (
   regatta: Regatta,
-  asks: List<(Tenths, Seat, Signal)>,
+  asks: List<(Tenths, Seat, Request)>,
   seed: Int,
 ) with scenarios {
   // These ensure a signal, often on the last beat.

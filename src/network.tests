@@ -1,11 +1,11 @@
-import ./signals { Signal, Signals }
+import ./signals { Request, Requests }
 
-fn asking(signal: Signal) -> Message {
-  Message { announced: Signals.only(signal), relayed: Frozen.of([]) }
+fn asking(request: Request) -> Message {
+  Message { announced: Requests.only(request), relayed: Frozen.of([]) }
 }
 
-fn to_station_1(signal: Signal, arrives: Duration) -> Packet {
-  Packet { sender: 0, receiver: 1, message: asking(signal), arrives }
+fn to_station_1(request: Request, arrives: Duration) -> Packet {
+  Packet { sender: 0, receiver: 1, message: asking(request), arrives }
 }
 
 test "a message is delivered once, to its receiver, on the first beat after it arrives" {
@@ -42,11 +42,11 @@ test "the network agrees with a plain list of all that was sent" (rounds: List<L
     began = round * 1s
     for post in posts {
       // Each message has a length of its own, to tell it from the others.
-      relayed = Frozen.of(List.filled(sent.size, Signals {}))
+      relayed = Frozen.of(List.filled(sent.size, Requests {}))
       packet = Packet {
         sender: post.sender,
         receiver: post.receiver,
-        message: Message { announced: Signals {}, relayed },
+        message: Message { announced: Requests {}, relayed },
         arrives: began + post.takes * 500ms,
       }
 

@@ -1,7 +1,7 @@
 // Generated fleets and faults, which tests write out as a scenario's text.
 import random
 import ./faults { Conduct }
-import ./signals { Signal }
+import ./signals { Request }
 
 pub type Size4To7 = Int where 4 <= it <= 7
 pub type Tenths = Int where 0 <= it <= 100
@@ -47,8 +47,8 @@ pub fn Regatta.script(self, lines: [Text]) -> Text {
 }
 
 // Returns a scenario's line for each of these requests.
-pub fn Regatta.requests(self, asks: [(Tenths, Seat, Signal)]) -> List<Text> {
-  asks.map(((when, seat, signal)) => "at {when * 100}ms S{seat % @size} requests {signal.name}")
+pub fn Regatta.requests(self, asks: [(Tenths, Seat, Request)]) -> List<Text> {
+  asks.map(((when, seat, request)) => "at {when * 100}ms S{seat % @size} requests {request.name}")
 }
 
 // A minute of racing, in which the faulty station only vanishes and recovers. It takes several
@@ -74,10 +74,10 @@ pub fn BadRadio.script(self, settings: [Text]) -> Text {
       if rng.chance(loss) { lines.push("at {beat}s S{@faulty()} vanishes for S{at}") }
     }
 
-    for signal in Signal.all {
-      if not rng.chance(if signal == :start { pace } else { pace / 3.0 }) { continue }
+    for request in Request.all {
+      if not rng.chance(if request == :start { pace } else { pace / 3.0 }) { continue }
       for at in regatta.stations() {
-        if rng.chance(0.7) { lines.push("at {beat}s S{at} requests {signal.name}") }
+        if rng.chance(0.7) { lines.push("at {beat}s S{at} requests {request.name}") }
       }
     }
   }
@@ -91,8 +91,8 @@ fn verb(conduct: Conduct) -> Text {
   match conduct {
     :honest => "recovers"
     :vanished => "vanishes"
-    :inventing(signal) => "invents {signal.name}"
-    :hiding(signal) => "hides {signal.name}"
+    :inventing(request) => "invents {request.name}"
+    :hiding(request) => "hides {request.name}"
     :babbling => "babbles"
     :lagging(lag) => "lags {lag.micros()}us"
   }

@@ -3,7 +3,7 @@
 // each beat so far.
 import ./countdown { longest_countdown }
 import ./scenario { Event, Scenario }
-import ./signals { Signal, Sound, answers, cancels }
+import ./signals { Request, Signal, answers, cancels }
 
 // A beat's time, in microseconds.
 pub spec fn time_of(scenario: Scenario, beat: Int) -> Int { scenario.beat.micros() * beat }
@@ -13,12 +13,12 @@ pub spec fn latest_end(scenario: Scenario) -> Int {
   scenario.earliest_end + scenario.lapse + longest_countdown(scenario.countdown)
 }
 
-pub spec fn is_request(event: Event, origin: Int, request: Signal) -> Bool {
-  event.station == origin and event.action is :request(signal) and signal == request
+pub spec fn is_request(event: Event, origin: Int, request: Request) -> Bool {
+  event.station == origin and event.action is :request(asked) and asked == request
 }
 
 // Says whether a station's official asks for a signal on this beat, or since the one before.
-pub spec fn asks(scenario: Scenario, beat: Int, origin: Int, request: Signal) -> Bool {
+pub spec fn asks(scenario: Scenario, beat: Int, origin: Int, request: Request) -> Bool {
   any event in scenario.events {
     is_request(event, origin, request)
       and time_of(scenario, beat - 1) < event.time.micros() <= time_of(scenario, beat)
@@ -29,10 +29,10 @@ pub spec fn asks(scenario: Scenario, beat: Int, origin: Int, request: Signal) ->
 // since.
 pub spec fn is_unanswered(
   scenario: Scenario,
-  history: [Sound?],
+  history: [Signal?],
   asked: Int,
   origin: Int,
-  request: Signal,
+  request: Request,
 ) -> Bool {
   origin != scenario.faulty
     and 0 <= asked < history.size
@@ -44,10 +44,10 @@ pub spec fn is_unanswered(
 // it first.
 pub spec fn counts_on(
   scenario: Scenario,
-  history: [Sound?],
+  history: [Signal?],
   beat: Int,
   origin: Int,
-  request: Signal,
+  request: Request,
 ) -> Bool {
   any asked in 0..history.size {
     is_unanswered(scenario, history, asked, origin, request)
@@ -56,28 +56,28 @@ pub spec fn counts_on(
 }
 
 // Says whether an official's request counts on the next beat.
-pub spec fn is_due(scenario: Scenario, history: [Sound?], origin: Int, request: Signal) -> Bool {
+pub spec fn is_due(scenario: Scenario, history: [Signal?], origin: Int, request: Request) -> Bool {
   counts_on(scenario, history, history.size, origin, request)
 }
 
 // Says whether it's to count on the beat after that, for which its station has to announce it now.
 pub spec fn is_waiting(
   scenario: Scenario,
-  history: [Sound?],
+  history: [Signal?],
   origin: Int,
-  request: Signal,
+  request: Request,
 ) -> Bool {
   counts_on(scenario, history, history.size + 1, origin, request)
 }
 
-pub spec fn due_count(scenario: Scenario, history: [Sound?], request: Signal) -> Int {
+pub spec fn due_count(scenario: Scenario, history: [Signal?], request: Request) -> Int {
   range_list(0, scenario.names.size).count(origin => is_due(scenario, history, origin, request))
 }
 
 // Says whether any request that has been made at a healthy station can still count.
-pub spec fn can_still_count(scenario: Scenario, history: [Sound?]) -> Bool {
+pub spec fn can_still_count(scenario: Scenario, history: [Signal?]) -> Bool {
   any origin in 0..scenario.names.size {
-    any request: Signal {
+    any request: Request {
       is_waiting(scenario, history, origin, request) or is_due(scenario, history, origin, request)
     }
   }
@@ -85,7 +85,7 @@ pub spec fn can_still_count(scenario: Scenario, history: [Sound?]) -> Bool {
 
 // Says whether the official at some healthy station asks for a signal after one beat and by
 // another.
-pub spec fn is_asked_between(scenario: Scenario, after: Int, until: Int, request: Signal) -> Bool {
+pub spec fn is_asked_between(scenario: Scenario, after: Int, until: Int, request: Request) -> Bool {
   any event in scenario.events {
     event.station != scenario.faulty
       and event.action == :request(request)
@@ -94,14 +94,14 @@ pub spec fn is_asked_between(scenario: Scenario, after: Int, until: Int, request
 }
 
 // Says whether a signal was given on this beat, with no postponement or recall since.
-pub spec fn is_in_force(history: [Sound?], beat: Int, sound: Sound) -> Bool {
+pub spec fn is_in_force(history: [Signal?], beat: Int, signal: Signal) -> Bool {
   0 <= beat < history.size
-    and history[beat] == sound
+    and history[beat] == signal
     and every later in beat..history.size { not cancels(history[later]) }
 }
 
 // Says whether a countdown has begun, and is to give its start on this beat, which is yet to come.
-pub spec fn counts_down_to(scenario: Scenario, history: [Sound?], start: Int) -> Bool {
+pub spec fn counts_down_to(scenario: Scenario, history: [Signal?], start: Int) -> Bool {
   scenario.countdown is some(times)
     and start >= history.size
     and (is_in_force(history, start - times.warning, :warning)
@@ -109,21 +109,21 @@ pub spec fn counts_down_to(scenario: Scenario, history: [Sound?], start: Int) ->
 }
 
 // Says whether a countdown is running on the next beat.
-pub spec fn is_counting_down(scenario: Scenario, history: [Sound?]) -> Bool {
+pub spec fn is_counting_down(scenario: Scenario, history: [Signal?]) -> Bool {
   any start in history.size..history.size + longest_countdown(scenario.countdown) {
     counts_down_to(scenario, history, start)
   }
 }
 
 // Says whether the latest signal was a postponement or a recall.
-pub spec fn is_flag_flying(history: [Sound?]) -> Bool {
+pub spec fn is_flag_flying(history: [Signal?]) -> Bool {
   any beat, given in history {
     cancels(given) and every later in beat + 1..history.size { history[later] is none }
   }
 }
 
 // Returns the signal that a quorum for a start gets, when no countdown is running.
-pub spec fn opening_signal(scenario: Scenario, history: [Sound?]) -> Sound {
+pub spec fn opening_signal(scenario: Scenario, history: [Signal?]) -> Signal {
   times = scenario.countdown else return :start
   if is_flag_flying(history) and times.notice > 0 { :resume } else { :warning }
 }
@@ -136,7 +136,7 @@ pub spec fn is_just_bad_radio(events: [Event]) -> Bool {
 }
 
 // Whether one station was in touch on a beat, and the signal that it gave.
-pub data LogEntry { is_in_touch: Bool, given: Sound? }
+pub data LogEntry { is_in_touch: Bool, given: Signal? }
 
 // Says whether that station has been out of touch, and hasn't since given a postponement or a
 // recall while in touch.
@@ -156,10 +156,10 @@ pub proof fn stood_down_after_beat(log: [LogEntry], entry: LogEntry) {
 // A beat adds the requests that are made on it, and takes away those that its signal answers.
 pub proof fn counts_after_beat(
   scenario: Scenario,
-  history: [Sound?],
-  given: Sound?,
+  history: [Signal?],
+  given: Signal?,
   origin: Int,
-  request: Signal,
+  request: Request,
 ) {
   claim every beat: Int {
     is_new = origin != scenario.faulty
@@ -172,7 +172,7 @@ pub proof fn counts_after_beat(
 }
 
 // A request that's due is recent, and was made after every signal that would have answered it.
-pub proof fn due_was_asked(scenario: Scenario, history: [Sound?], request: Signal) {
+pub proof fn due_was_asked(scenario: Scenario, history: [Signal?], request: Request) {
   require due_count(scenario, history, request) > 0
   claim is_asked_between(scenario, history.size - scenario.lapse - 3, history.size - 2, request)
   claim every beat, given in history {
@@ -181,11 +181,11 @@ pub proof fn due_was_asked(scenario: Scenario, history: [Sound?], request: Signa
 }
 
 // After the last event, once no request can count, none ever will.
-pub proof fn never_due_again(scenario: Scenario, history: [Sound?]) {
+pub proof fn never_due_again(scenario: Scenario, history: [Signal?]) {
   require not scenario.has_until, history.size > scenario.earliest_end
   require not can_still_count(scenario, history)
-  claim every later: List<Sound?> {
-    every request: Signal { due_count(scenario, history + later, request) == 0 }
+  claim every later: List<Signal?> {
+    every request: Request { due_count(scenario, history + later, request) == 0 }
   } by {
     prove every origin in 0..scenario.names.size {
       not is_due(scenario, history + later, origin, request)
@@ -194,7 +194,7 @@ pub proof fn never_due_again(scenario: Scenario, history: [Sound?]) {
 }
 
 // The last request comes at least three beats before the earliest end, which bounds its time.
-pub proof fn counts_within_a_lapse(scenario: Scenario, history: [Sound?]) {
+pub proof fn counts_within_a_lapse(scenario: Scenario, history: [Signal?]) {
   require not scenario.has_until, can_still_count(scenario, history)
   claim history.size < scenario.earliest_end + scenario.lapse
 }

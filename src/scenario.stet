@@ -4,7 +4,7 @@ import time
 import ./agreement { min_stations }
 import ./countdown { Countdown, longest_countdown }
 import ./faults { Conduct }
-import ./signals { Signal }
+import ./signals { Request }
 import ./standing { Beats }
 import ./station { Quorum }
 
@@ -57,7 +57,7 @@ pub spec fn are_possible(events: [Event], station_count: Int, faulty: Int?) -> B
 pub data Event { time: Duration, station: Int, action: Action }
 
 // A fault sets how its station treats the targets from then on.
-pub type Action = request(Signal) | fault(conduct: Conduct, targets: List<Int>)
+pub type Action = request(Request) | fault(conduct: Conduct, targets: List<Int>)
 
 pub data Mistake { message: Text, line_number: Int? = none }
 
@@ -170,8 +170,8 @@ fn parse_countdown(words: [Str]) -> [Duration; 3] {
   }
 }
 
-fn parse_signal(word: Str) -> Signal {
-  Signal.from_name(word)
+fn parse_request(word: Str) -> Request {
+  Request.from_name(word)
     else fail Mistake { message: "expected start, postponement or recall, but found {word}" }
 }
 
@@ -182,9 +182,10 @@ fn Draft.find_station(self, name: Str) -> Int {
 
 fn Draft.parse_action(self, words: [Str]) -> Action {
   match words {
-    ["requests", signal] => :request(parse_signal(signal))
-    ["invents", signal, ..] => :fault(:inventing(parse_signal(signal)), @parse_targets(words[2..]))
-    ["hides", signal, ..] => :fault(:hiding(parse_signal(signal)), @parse_targets(words[2..]))
+    ["requests", request] => :request(parse_request(request))
+    ["invents", request, ..] =>
+      :fault(:inventing(parse_request(request)), @parse_targets(words[2..]))
+    ["hides", request, ..] => :fault(:hiding(parse_request(request)), @parse_targets(words[2..]))
     ["lags", lag, ..] => :fault(:lagging(parse_time(lag)), @parse_targets(words[2..]))
     ["babbles", ..] => :fault(:babbling, @parse_targets(words[1..]))
     ["vanishes", ..] => :fault(:vanished, @parse_targets(words[1..]))

@@ -63,7 +63,7 @@ test "events are put in order of time, and the run goes on until the last has se
 
 test "every line is read as its event, and those at the same time keep their order" (
   regatta: Regatta,
-  asks: List<(Tenths, Seat, Signal)>,
+  asks: List<(Tenths, Seat, Request)>,
 ) {
   var written = List<Event>()
   if regatta.faulty() is some(station) {
@@ -75,11 +75,11 @@ test "every line is read as its event, and those at the same time keep their ord
     }
   }
 
-  for (when, seat, signal) in asks {
+  for (when, seat, request) in asks {
     written.push(Event {
       time: when * 100ms,
       station: seat % regatta.size,
-      action: :request(signal),
+      action: :request(request),
     })
   }
 

@@ -1,21 +1,22 @@
-// The signals, which of them wins, and which requests each one answers.
+// Officials make requests, and stations give signals. This says which request wins, and which ones
+// each signal answers.
 
-// The signals that an official can ask for, in order of rank, highest first.
-pub type Signal = postponement | recall | start
+// What an official can ask for, in order of rank, highest first.
+pub type Request = postponement | recall | start
 
-// The signals that a station can give. The last four are a countdown's, and no message can carry
-// them.
-pub table Sound | label: Str {
-  postponement  | "postponement"
-  recall        | "recall"
-  start         | "start"
-  resume        | "resume"
-  warning       | "warning"
-  preparatory   | "preparatory"
-  one_minute    | "one-minute"
+// What a station can give. The last four are a countdown's, and no message can carry them.
+pub table Signal | label: Str {
+  postponement   | "postponement"
+  recall         | "recall"
+  start          | "start"
+  resume         | "resume"
+  warning        | "warning"
+  preparatory    | "preparatory"
+  one_minute     | "one-minute"
 }
 
-pub fn Signal.sound(self) -> Sound {
+// Returns the signal that a request asks for.
+pub fn Request.signal(self) -> Signal {
   match self {
     :postponement => :postponement
     :recall => :recall
@@ -25,7 +26,7 @@ pub fn Signal.sound(self) -> Sound {
 
 // Returns the request that has to be agreed for this signal to be given. A countdown that's already
 // running needs none.
-pub spec fn grants(given: Sound?, is_running: Bool) -> Signal? {
+pub spec fn grants(given: Signal?, is_running: Bool) -> Request? {
   match given {
     none => none
     :postponement => :postponement
@@ -34,47 +35,47 @@ pub spec fn grants(given: Sound?, is_running: Bool) -> Signal? {
   }
 }
 
-pub spec fn cancels(given: Sound?) -> Bool { given == :postponement or given == :recall }
+pub spec fn cancels(given: Signal?) -> Bool { given == :postponement or given == :recall }
 
-// A set of signals, such as those that one official has asked for.
-pub data Signals { postponement: Bool = false, recall: Bool = false, start: Bool = false }
+// A set of requests, such as those that one official has made.
+pub data Requests { postponement: Bool = false, recall: Bool = false, start: Bool = false }
 
-pub fn Signals.where_true(is_member: fn(Signal) -> Bool) -> Signals {
-  Signals {
+pub fn Requests.where_true(is_member: fn(Request) -> Bool) -> Requests {
+  Requests {
     postponement: is_member(:postponement),
     recall: is_member(:recall),
     start: is_member(:start),
   }
 }
 
-pub fn Signals.only(signal: Signal) -> Signals { Signals.where_true(each => each == signal) }
+pub fn Requests.only(request: Request) -> Requests { Requests.where_true(each => each == request) }
 
-pub fn Signals.has(self, signal: Signal) -> Bool {
-  match signal {
+pub fn Requests.has(self, request: Request) -> Bool {
+  match request {
     :postponement => @postponement
     :recall => @recall
     :start => @start
   }
 }
 
-pub fn Signals.union(self, other: Signals) -> Signals {
-  claim every signal: Signal { result.has(signal) == (@has(signal) or other.has(signal)) }
+pub fn Requests.union(self, other: Requests) -> Requests {
+  claim every request: Request { result.has(request) == (@has(request) or other.has(request)) }
 
-  Signals.where_true(signal => @has(signal) or other.has(signal))
+  Requests.where_true(request => @has(request) or other.has(request))
 }
 
-// Returns the one signal to give when all of these are agreed on the same beat.
-pub fn Signals.winner(self) -> Signal? {
+// Returns the one request to grant when all of these are agreed on the same beat.
+pub fn Requests.winner(self) -> Request? {
   claim (result == :postponement) == @postponement
   claim (result == :recall) == (@recall and not @postponement)
   claim (result == :start) == (@start and not @postponement and not @recall)
 
-  Signal.all.first_where(signal => @has(signal))
+  Request.all.first_where(request => @has(request))
 }
 
 // Says whether giving a signal settles a request. Every signal settles a request for a start, so a
 // start that lost can't sound just after the signal that beat it.
-pub table answers(given: Sound?, request: Signal) -> Bool {
+pub table answers(given: Signal?, request: Request) -> Bool {
   none          | _             => false
   _             | :start        => true
   :postponement | :postponement => true
@@ -84,28 +85,28 @@ pub table answers(given: Sound?, request: Signal) -> Bool {
 
 // The claims about the fleet lean on `answers`, so it's held to its own: a request is settled by
 // its own signal, and otherwise only by one that outranks it.
-claim every request: Signal {
-  answers(request.sound(), request) and not answers(none, request)
+claim every request: Request {
+  answers(request.signal(), request) and not answers(none, request)
 }
 
-claim every given: Signal {
-  every request: Signal {
-    if answers(given.sound(), request) { Int(given) <= Int(request) }
+claim every given: Request {
+  every request: Request {
+    if answers(given.signal(), request) { Int(given) <= Int(request) }
   }
 }
 
 // Any signal cancels a start, but the other two requests outlast every signal but their own.
-claim every given: Sound {
+claim every given: Signal {
   answers(given, :start)
     and answers(given, :recall) == (given == :recall)
     and answers(given, :postponement) == (given == :postponement)
 }
 
 // Returns the requests that still stand once this signal has been given.
-pub fn Signals.left_after(self, given: Sound?) -> Signals {
-  claim every request: Signal {
+pub fn Requests.left_after(self, given: Signal?) -> Requests {
+  claim every request: Request {
     result.has(request) == (@has(request) and not answers(given, request))
   }
 
-  Signals.where_true(request => @has(request) and not answers(given, request))
+  Requests.where_true(request => @has(request) and not answers(given, request))
 }

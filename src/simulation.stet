@@ -13,7 +13,7 @@ import ./rules {
   is_flag_flying, is_in_force, is_just_bad_radio, latest_end, opening_signal,
 }
 import ./scenario { Event, Scenario }
-import ./signals { Signal, Signals, Sound, cancels, grants }
+import ./signals { Request, Requests, Signal, cancels, grants }
 import ./standing { Standing }
 
 // What happened on one beat. The last two lists have an item for each station.
@@ -23,7 +23,7 @@ pub data Beat {
   // These happened since the beat before.
   events: List<Event>,
   inboxes: List<Inbox>,
-  signals: List<Sound?>,
+  signals: List<Signal?>,
 }
 
 pub type Simulation {
@@ -36,7 +36,7 @@ pub type Simulation {
   next_beat: Int = 0,
   next_event: Size = 0,
   // The signal that the healthy stations gave on each beat so far.
-  history: ProofOnly<List<Sound?>> = proof_only([]),
+  history: ProofOnly<List<Signal?>> = proof_only([]),
   // How each of those beats went for the faulty station, if there is one.
   faulty_log: ProofOnly<List<LogEntry>> = proof_only([]),
 }
@@ -56,7 +56,7 @@ pub type Simulation {
   }
   // The stations hold the requests that the scenario's officials are waiting on, and no others.
   claim every origin in 0..@conduct.size {
-    every request: Signal {
+    every request: Request {
       @fleet.is_standing(origin, request) == is_waiting(@scenario, @history, origin, request)
         and @fleet.is_underway(origin, request) == is_due(@scenario, @history, origin, request)
     }
@@ -88,7 +88,7 @@ pub type Simulation {
   }
 
 // Says whether the stations' place in the countdown is the one that their signals so far imply.
-spec fn is_in_step(phase: Phase, scenario: Scenario, history: [Sound?]) -> Bool {
+spec fn is_in_step(phase: Phase, scenario: Scenario, history: [Signal?]) -> Bool {
   times = scenario.countdown else return phase == :idle
   (phase == :flag_flying) == is_flag_flying(history)
     and (every start in history.size..history.size + times.notice + times.warning {
@@ -105,12 +105,12 @@ spec fn is_in_step(phase: Phase, scenario: Scenario, history: [Sound?]) -> Bool 
     }
 }
 
-proof fn running_matches(phase: Phase, scenario: Scenario, history: [Sound?]) {
+proof fn running_matches(phase: Phase, scenario: Scenario, history: [Signal?]) {
   require is_in_step(phase, scenario, history)
   claim phase.is_running() == is_counting_down(scenario, history)
 }
 
-proof fn stays_in_step(phase: Phase, scenario: Scenario, history: [Sound?], given: Sound?) {
+proof fn stays_in_step(phase: Phase, scenario: Scenario, history: [Signal?], given: Signal?) {
   require is_in_step(phase, scenario, history)
   require given == phase.signal(grants(given, phase.is_running()), scenario.countdown)
   claim is_in_step(phase.after_beat(given, scenario.countdown), scenario, history + [given])
@@ -121,10 +121,10 @@ proof fn stays_in_step(phase: Phase, scenario: Scenario, history: [Sound?], give
 spec fn is_timed_right(
   standing: Standing,
   scenario: Scenario,
-  history: [Sound?],
+  history: [Signal?],
   origin: Int,
 ) -> Bool {
-  every request: Signal {
+  every request: Request {
     every beat: Int {
       if beat > history.size {
         counts_on(scenario, history, beat, origin, request)
@@ -137,13 +137,13 @@ spec fn is_timed_right(
 proof fn stays_timed_right(
   standing: Standing,
   scenario: Scenario,
-  history: [Sound?],
+  history: [Signal?],
   origin: Int,
-  requests: Signals,
-  given: Sound?,
+  requests: Requests,
+  given: Signal?,
 ) {
   require origin != scenario.faulty, is_timed_right(standing, scenario, history, origin)
-  require every request: Signal {
+  require every request: Request {
     requests.has(request) == asks(scenario, history.size, origin, request)
   }
 
@@ -220,8 +220,8 @@ pub Simulation is Iterator {
     // With no `until`, no signal is missed. However the run went on, no request at a healthy
     // station would be due again, and with no countdown running, every signal takes one.
     claim if result is none and not @scenario.has_until {
-      every later: List<Sound?> {
-        every request: Signal { due_count(@scenario, @history + later, request) == 0 }
+      every later: List<Signal?> {
+        every request: Request { due_count(@scenario, @history + later, request) == 0 }
       }
     }
 
@@ -233,8 +233,8 @@ pub Simulation is Iterator {
     // With no countdown running, even the faulty station's signals take a healthy one's request.
     claim if result is some(beat) {
       every at, given in beat.signals {
-        if grants(given, (old @fleet).stations[at].phase.is_running()) is some(signal) {
-          any origin in 0..@scenario.names.size { is_due(@scenario, old @history, origin, signal) }
+        if grants(given, (old @fleet).stations[at].phase.is_running()) is some(request) {
+          any origin in 0..@scenario.names.size { is_due(@scenario, old @history, origin, request) }
         }
       }
     }
@@ -258,8 +258,8 @@ pub Simulation is Iterator {
     // their time, of whom the liar can stand in for one.
     claim if result is some(beat) {
       every at, given in beat.signals {
-        if at != @scenario.faulty and grants(given, was_running) is some(signal) {
-          due_count(@scenario, old @history, signal)
+        if at != @scenario.faulty and grants(given, was_running) is some(request) {
+          due_count(@scenario, old @history, request)
             >= @scenario.quorum - Int(@scenario.faulty is not none)
         }
       }
@@ -270,8 +270,8 @@ pub Simulation is Iterator {
     // lapse before that.
     claim if result is some(beat) {
       every at, given in beat.signals {
-        if at != @scenario.faulty and grants(given, was_running) is some(signal) {
-          is_asked_between(@scenario, beat.number - @scenario.lapse - 3, beat.number - 2, signal)
+        if at != @scenario.faulty and grants(given, was_running) is some(request) {
+          is_asked_between(@scenario, beat.number - @scenario.lapse - 3, beat.number - 2, request)
         }
       }
     }
@@ -279,10 +279,10 @@ pub Simulation is Iterator {
     // Nor can it have a signal given again, or revive a start that another signal canceled. That
     // takes a new request.
     claim if result is some(beat)
-        and grants(beat.signals[first_healthy(@scenario.faulty)], was_running) is some(signal) {
+        and grants(beat.signals[first_healthy(@scenario.faulty)], was_running) is some(request) {
       every earlier, given in old @history {
-        if given == signal.sound() or (signal == :start and given is not none) {
-          is_asked_between(@scenario, earlier, beat.number - 2, signal)
+        if given == request.signal() or (request == :start and given is not none) {
+          is_asked_between(@scenario, earlier, beat.number - 2, request)
         }
       }
     }
@@ -291,11 +291,11 @@ pub Simulation is Iterator {
     // one that outranks it, whatever the liar does. Only a start's go unheeded, during a countdown.
     claim if result is some(beat) {
       every at, given in beat.signals {
-        every request: Signal {
+        every request: Request {
           if at != @scenario.faulty
               and due_count(@scenario, old @history, request) >= @scenario.quorum
               and not (request == :start and was_running) {
-            grants(given, was_running) is some(signal) and Int(signal) <= Int(request)
+            grants(given, was_running) is some(granted) and Int(granted) <= Int(request)
           }
         }
       }
@@ -410,19 +410,19 @@ pub Simulation is Iterator {
 
     // These are just the requests that the scenario has for this beat.
     prove every origin, asked in requests {
-      every request: Signal {
+      every request: Request {
         asked.has(request) == asks(@scenario, number, origin, request)
       }
     }
 
-    prove every request: Signal {
+    prove every request: Request {
       @fleet.underway_count(request) == due_count(@scenario, @history, request)
     }
 
     spec before = @fleet
     signals = @fleet.beat(inboxes, requests)
-    proof if grants(signals[first_healthy(@scenario.faulty)], was_running) is some(signal) {
-      due_was_asked(@scenario, @history, signal)
+    proof if grants(signals[first_healthy(@scenario.faulty)], was_running) is some(request) {
+      due_was_asked(@scenario, @history, request)
     }
 
     // The fleet still holds what the officials are waiting on, with this beat in the history.
@@ -443,7 +443,7 @@ pub Simulation is Iterator {
     }
 
     prove every origin in 0..@conduct.size {
-      every request: Signal {
+      every request: Request {
         @fleet.is_underway(origin, request)
           == is_due(@scenario, @history + [given], origin, request)
       }
@@ -519,7 +519,7 @@ fn Simulation.events_by(self, now: Duration) -> List<Event> {
 }
 
 // Starts the faults, and returns what each station's official has asked for.
-fn Simulation.apply(edit self, events: [Event]) -> List<Signals> {
+fn Simulation.apply(edit self, events: [Event]) -> List<Requests> {
   proved require if is_just_bad_radio(@scenario.events) {
     is_just_bad_radio(events) and @network.flights().is_empty()
   }
@@ -527,16 +527,16 @@ fn Simulation.apply(edit self, events: [Event]) -> List<Signals> {
   claim identical(self, Simulation { ..old self, conduct: @conduct })
   claim result.size == @conduct.size
   claim every origin, asked in result {
-    every request: Signal {
+    every request: Request {
       asked.has(request) == any event in events { is_request(event, origin, request) }
     }
   }
 
-  var requests = List.filled(@conduct.size, Signals {})
+  var requests = List.filled(@conduct.size, Requests {})
   for event in events {
     match event.action {
-      :request(signal) =>
-        requests[event.station] = requests[event.station].union(Signals.only(signal))
+      :request(request) =>
+        requests[event.station] = requests[event.station].union(Requests.only(request))
       :fault(conduct, targets) => for target in targets { @conduct[target] = conduct }
     }
   }

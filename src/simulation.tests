@@ -1,11 +1,11 @@
-import ./agreement { agreed_signals, is_confirmed }
+import ./agreement { agreed_requests, is_confirmed }
 import ./regattas { BadRadio, Regatta, Seat, Size4To7, Tenths }
 import ./scenario { parse }
 import ./timetable { Timetable }
 
 // Returns each station's signals, with the numbers of their beats.
-fn play(scenario: Scenario, seed: Int) -> List<List<(Int, Sound)>> {
-  var logs = List.filled(scenario.names.size, List<(Int, Sound)>())
+fn play(scenario: Scenario, seed: Int) -> List<List<(Int, Signal)>> {
+  var logs = List.filled(scenario.names.size, List<(Int, Signal)>())
   for beat in Simulation.new(scenario, seed) {
     for at, given in beat.signals {
       if given is some(signal) { logs[at].push((beat.number, signal)) }
@@ -16,7 +16,7 @@ fn play(scenario: Scenario, seed: Int) -> List<List<(Int, Sound)>> {
 }
 
 // Plays these lines with four stations, and checks the signals of A, B and C.
-fn healthy_give(lines: [Str], expected: [(Int, Sound)]) -> Bool {
+fn healthy_give(lines: [Str], expected: [(Int, Signal)]) -> Bool {
   logs = play(parse("stations A B C D\nuntil 30s\n{lines.join("\n")}"), 1)
   logs[..3].all(log => log == expected)
 }
@@ -54,13 +54,13 @@ test "a recall that lost, and had needed the liar's vote, is only given if that 
 }
 
 test "the liar's vote for a postponement can cancel a start, or put a recall off by a beat" {
-  signal = each(Signal.start, Signal.recall)
-  asks = ["A", "B", "C"].map(name => "at 10s {name} requests {signal.name}")
+  request = each(Request.start, Request.recall)
+  asks = ["A", "B", "C"].map(name => "at 10s {name} requests {request.name}")
     + ["A", "B"].map(name => "at 0s {name} requests postponement")
-  expect healthy_give(asks, [(12, signal.sound())])
+  expect healthy_give(asks, [(12, request.signal())])
 
   lied_to = asks + ["at 10s D invents postponement"]
-  if signal == :start {
+  if request == :start {
     expect healthy_give(lied_to, [(12, :postponement)])
   } else {
     expect healthy_give(lied_to, [(12, :postponement), (13, :recall)])
@@ -74,13 +74,13 @@ test "a lagging station's request counts from when it arrives" {
 }
 
 test "officials make a quorum only if their requests are at most a lapse apart" {
-  signal = each(Signal.all)
+  request = each(Request.all)
   lapse = each(0, 1, 7)
-  first = ["lapse {lapse}s"] + ["A", "B"].map(name => "at 1s {name} requests {signal.name}")
-  expect healthy_give(first + ["at {lapse + 1}s C requests {signal.name}"], [
-    (lapse + 3, signal.sound()),
+  first = ["lapse {lapse}s"] + ["A", "B"].map(name => "at 1s {name} requests {request.name}")
+  expect healthy_give(first + ["at {lapse + 1}s C requests {request.name}"], [
+    (lapse + 3, request.signal()),
   ])
-  expect healthy_give(first + ["at {lapse + 1}.001s C requests {signal.name}"], [])
+  expect healthy_give(first + ["at {lapse + 1}.001s C requests {request.name}"], [])
 }
 
 test "the faulty station's true request lapses, but its lie doesn't" {
@@ -101,18 +101,18 @@ test "the liar can complete a quorum of leftover requests, but only until they l
     "at 13s B requests start",
     "at 13s C requests start",
   ]
-  races = [(2, Sound.start), (12, Sound.start)]
+  races = [(2, Signal.start), (12, Signal.start)]
   expect healthy_give(asks, races)
-  expect healthy_give(asks + ["at 25s D invents start"], races + [(27, Sound.start)])
+  expect healthy_give(asks + ["at 25s D invents start"], races + [(27, Signal.start)])
   expect healthy_give(asks + ["lapse 11s", "at 25s D invents start"], races)
 }
 
-fn three_ask(seconds: Int, signal: Signal) -> List<Text> {
-  ["A", "B", "C"].map(name => "at {seconds}s {name} requests {signal.name}")
+fn three_ask(seconds: Int, request: Request) -> List<Text> {
+  ["A", "B", "C"].map(name => "at {seconds}s {name} requests {request.name}")
 }
 
 // The signals of `countdown 6s 4s 1s`, with its warning on this beat.
-fn countdown_from(beat: Int) -> List<(Int, Sound)> {
+fn countdown_from(beat: Int) -> List<(Int, Signal)> {
   [(beat, :warning), (beat + 2, :preparatory), (beat + 5, :one_minute), (beat + 6, :start)]
 }
 
@@ -128,41 +128,41 @@ test "a quorum during a countdown, up to its start's beat, neither restarts it n
 }
 
 test "a postponement or a recall cancels a countdown for good, and replaces the signal that's due" {
-  signal = each(Signal.postponement, Signal.recall)
+  request = each(Request.postponement, Request.recall)
   beat = each(2..=9)
   expect healthy_give(
-    race_begun + three_ask(beat - 2, signal),
-    countdown_from(2).filter(((due, _)) => due < beat) + [(beat, signal.sound())],
+    race_begun + three_ask(beat - 2, request),
+    countdown_from(2).filter(((due, _)) => due < beat) + [(beat, request.signal())],
   )
 }
 
 test "a countdown's signals leave the requests for a postponement or a recall standing" {
-  signal = each(Signal.postponement, Signal.recall)
+  request = each(Request.postponement, Request.recall)
   asks = [(0, "A"), (3, "B"), (9, "C")].map(
-    ((seconds, name)) => "at {seconds}s {name} requests {signal.name}"
+    ((seconds, name)) => "at {seconds}s {name} requests {request.name}"
   )
-  expect healthy_give(race_begun + asks, countdown_from(2) + [(11, signal.sound())])
+  expect healthy_give(race_begun + asks, countdown_from(2) + [(11, request.signal())])
 }
 
 test "while a flag flies, the next countdown begins with resume, and the one after doesn't" {
-  signal = each(Signal.postponement, Signal.recall)
-  lines = ["countdown 6s 4s 1s"] + three_ask(0, signal) + three_ask(5, :start)
-  flag = [(2, signal.sound())]
+  request = each(Request.postponement, Request.recall)
+  lines = ["countdown 6s 4s 1s"] + three_ask(0, request) + three_ask(5, :start)
+  flag = [(2, request.signal())]
   notice = each(1, 4)
   expect healthy_give(
     lines + ["notice {notice}s"] + three_ask(20, :start),
-    flag + [(7, Sound.resume)] + countdown_from(7 + notice) + countdown_from(22),
+    flag + [(7, Signal.resume)] + countdown_from(7 + notice) + countdown_from(22),
   )
   expect healthy_give(lines + ["notice 0s"], flag + countdown_from(7))
 }
 
 test "a countdown can be canceled during its notice, and a flag then flies again" {
-  signal = each(Signal.postponement, Signal.recall)
+  request = each(Request.postponement, Request.recall)
   beat = each(8..=11)
   lines = race_begun + ["notice 4s"] + three_ask(0, :postponement) + three_ask(5, :start)
   expect healthy_give(
-    lines + three_ask(beat - 2, signal) + three_ask(12, :start),
-    [(2, Sound.postponement), (7, :resume), (beat, signal.sound()), (14, :resume)]
+    lines + three_ask(beat - 2, request) + three_ask(12, :start),
+    [(2, Signal.postponement), (7, :resume), (beat, request.signal()), (14, :resume)]
       + countdown_from(18),
   )
 }
@@ -171,7 +171,7 @@ test "a quorum during the notice doesn't hurry or delay the warning" {
   lines = race_begun + ["notice 4s"] + three_ask(0, :recall) + three_ask(5, :start)
   expect healthy_give(
     lines + three_ask(each(6..=11), :start),
-    [(2, Sound.recall), (7, :resume)] + countdown_from(11),
+    [(2, Signal.recall), (7, :resume)] + countdown_from(11),
   )
 }
 
@@ -267,7 +267,7 @@ fn troubled(regatta: Regatta, lines: [Text]) -> Scenario {
   parse(regatta.script(["delay 999999us", "until 20s"] + lines))
 }
 
-fn healthy_logs(regatta: Regatta, scenario: Scenario, seed: Int) -> List<List<(Int, Sound)>> {
+fn healthy_logs(regatta: Regatta, scenario: Scenario, seed: Int) -> List<List<(Int, Signal)>> {
   logs = play(scenario, seed)
   regatta.healthy().map(at => logs[at])
 }
@@ -281,14 +281,14 @@ test "with no request at a healthy station, there's no signal" (regatta: Regatta
 test "officials who each ask once get one signal, together and in time" (
   regatta: Regatta,
   times: [Tenths; 7],
-  signal: Signal,
+  request: Request,
   seed: Int,
 ) {
-  asks = regatta.stations().map(at => "at {times[at] * 100}ms S{at} requests {signal.name}")
+  asks = regatta.stations().map(at => "at {times[at] * 100}ms S{at} requests {request.name}")
   scenario = troubled(regatta, asks)
   logs = healthy_logs(regatta, scenario, seed)
   [(beat, given)] = logs[0] else panic("expected one signal, but got {logs[0]}")
-  expect given == signal.sound() and logs.all(log => log == logs[0])
+  expect given == request.signal() and logs.all(log => log == logs[0])
 
   // A liar can hurry the signal by one official, and can't slow it.
   beats = regatta.healthy().map(at => times[at].ceil_div(10)).sorted()
@@ -314,7 +314,7 @@ test "officials who each ask once get one whole countdown, whatever the liar doe
 test "the faulty station stands down and comes back just when it should, and no other does" (
   regatta: Regatta,
   gaps: List<(Tenths, [Bool; 7])>,
-  calls: List<(Tenths, Signal)>,
+  calls: List<(Tenths, Request)>,
   seed: Int,
 ) {
   faulty = regatta.faulty() else return
@@ -332,8 +332,8 @@ test "the faulty station stands down and comes back just when it should, and no 
   }
 
   // The last two let a station that has stood down show that it's back.
-  for (when, signal) in calls + [(80, Signal.recall), (90, Signal.start)] {
-    lines += regatta.requests(regatta.healthy().map(at => (when, at, signal)))
+  for (when, request) in calls + [(80, Request.recall), (90, Request.start)] {
+    lines += regatta.requests(regatta.healthy().map(at => (when, at, request)))
   }
 
   scenario = parse(regatta.script(lines))
@@ -347,12 +347,12 @@ test "the faulty station stands down and comes back just when it should, and no 
     if not is_in_touch { has_stood_down = true }
 
     for at, given in beat.signals {
-      agreed = agreed_signals(beat.inboxes[at], quorum).winner()
+      agreed = agreed_requests(beat.inboxes[at], quorum).winner()
       due = timetables[at].give(beat.number, agreed)
       if at != faulty or not has_stood_down {
         expect given == due
       } else if agreed == :postponement or agreed == :recall {
-        expect given == agreed?.sound()
+        expect given == agreed?.signal()
         has_stood_down = not is_in_touch
       } else {
         expect given is none
@@ -367,8 +367,8 @@ fn expect_no_false_gun(radio: BadRadio, settings: [Text]) {
   for quorum in 2..radio.size {
     logs = play(parse(radio.script(["quorum {quorum}"] + settings)), 1)
     healthy = logs[radio.witness()]
-    for (beat, sound) in logs[radio.faulty()] {
-      expect sound is :postponement | :recall or healthy.has((beat, sound))
+    for (beat, signal) in logs[radio.faulty()] {
+      expect signal is :postponement | :recall or healthy.has((beat, signal))
     }
   }
 }
@@ -388,7 +388,7 @@ test "with no countdown, a station with only a bad radio gives no start that the
 test "with nobody lying, each race takes a quorum of requests that aren't known to be spent" (
   radio: BadRadio,
 ) {
-  (settings, opening) = each(("", Sound.start), ("countdown 3s 2s 1s\nnotice 0s", Sound.warning))
+  (settings, opening) = each(("", Signal.start), ("countdown 3s 2s 1s\nnotice 0s", Signal.warning))
   scenario = parse(radio.script([settings]))
   var askers = Set<Int>()
   for beat in Simulation.new(scenario, 1) {
@@ -400,7 +400,7 @@ test "with nobody lying, each race takes a quorum of requests that aren't known 
 
     // Only a station that never learns of a race can bring its request to the next.
     askers.retain(at => {
-      beat.signals[at] is none and not agreed_signals(beat.inboxes[at], scenario.quorum).start
+      beat.signals[at] is none and not agreed_requests(beat.inboxes[at], scenario.quorum).start
     })
   }
 }
@@ -416,7 +416,7 @@ test "a postponement that's asked for together with a start wins everywhere" (
 }
 
 test "no beat is special: requests that come later get the same signals, that much later" (
-  asks: List<(Tenths, Size4To7, Signal)>,
+  asks: List<(Tenths, Size4To7, Request)>,
   later: Tenths,
 ) {
   settings = each("", "countdown 5s 3s 1s\nnotice 2s")
@@ -425,20 +425,20 @@ test "no beat is special: requests that come later get the same signals, that mu
   expect late == early.map(log => log.map(((beat, signal)) => (beat + later, signal)))
 }
 
-fn asked_after(seconds: Int, settings: Str, asks: [(Tenths, Size4To7, Signal)]) -> Scenario {
+fn asked_after(seconds: Int, settings: Str, asks: [(Tenths, Size4To7, Request)]) -> Scenario {
   lines = asks.map(
     ((
       tenths,
       boat,
-      signal,
-    )) => "at {seconds * 1000 + tenths * 100}ms S{boat} requests {signal.name}"
+      request,
+    )) => "at {seconds * 1000 + tenths * 100}ms S{boat} requests {request.name}"
   )
   parse("stations S4 S5 S6 S7\nquorum 2\n{settings}\n{lines.join("\n")}")
 }
 
 test "a request is confirmed from two beats after it's made until it lapses or is answered" (
   regatta: Regatta,
-  asks: List<(Tenths, Seat, Signal)>,
+  asks: List<(Tenths, Seat, Request)>,
   lapse: Tenths,
   seed: Int,
 ) {
@@ -449,20 +449,22 @@ test "a request is confirmed from two beats after it's made until it lapses or i
   // A faulty station that has no troubles tells the truth, so its requests are held to this too.
   truthful = if regatta.troubles.is_empty() { regatta.stations() } else { regatta.healthy() }
   var unanswered =
-    asks.map(((when, seat, signal)) => (when.ceil_div(10), seat % regatta.size, signal))
+    asks.map(((when, seat, request)) => (when.ceil_div(10), seat % regatta.size, request))
   for beat in Simulation.new(scenario, seed) {
     counting = unanswered
       .filter(((made, _, _)) => made + 2 <= beat.number <= made + lapse.ceil_div(10) + 2)
-      .map(((_, origin, signal)) => (origin, signal))
+      .map(((_, origin, request)) => (origin, request))
     for origin in truthful {
-      for signal in Signal.all {
-        expect is_confirmed(beat.inboxes[witness], origin, signal) == counting.has((origin, signal))
+      for request in Request.all {
+        expect is_confirmed(beat.inboxes[witness], origin, request)
+          == counting.has((origin, request))
       }
     }
 
     if beat.signals[witness] is some(given) {
       unanswered.retain(
-        ((made, _, signal)) => made > beat.number or (signal.sound() != given and signal != :start)
+        ((made, _, request)) => made > beat.number
+          or (request.signal() != given and request != :start)
       )
     }
   }
@@ -473,7 +475,7 @@ fn last_beat_of(lines: [Str]) -> Int? {
 }
 
 test "a run goes on just while a healthy station's request can count, unless it has an until" {
-  ask = "at 4.5s B requests {each(Signal.all).name}"
+  ask = "at 4.5s B requests {each(Request.all).name}"
   expect last_beat_of([ask]) == 37
   expect last_beat_of([ask, "at 0s {each("A", "D")} {each("vanishes", "babbles")}"]) == 37
   expect last_beat_of([ask, "until 9s"]) == 9
@@ -509,7 +511,7 @@ test "a run goes on to the end of the faulty station's own countdown, unless it 
 
 test "with no until, a longer run would show no more signals at any station" (
   regatta: Regatta,
-  asks: List<(Tenths, Seat, Signal)>,
+  asks: List<(Tenths, Seat, Request)>,
   lapse: Tenths,
   seed: Int,
 ) {
@@ -520,7 +522,7 @@ test "with no until, a longer run would show no more signals at any station" (
 
 test "with no until, a longer run would show no more of a countdown" (
   regatta: Regatta,
-  asks: List<(Tenths, Seat, Signal)>,
+  asks: List<(Tenths, Seat, Request)>,
   lapse: Tenths,
   seed: Int,
 ) {
@@ -553,7 +555,7 @@ fn Regatta.sending_beat(self, beat: Int, receiver: Int) -> Int? {
 
 test "each fault changes the messages that it should, from its beat on, and no others" (
   regatta: Regatta,
-  asks: List<(Tenths, Seat, Signal)>,
+  asks: List<(Tenths, Seat, Request)>,
 ) {
   scenario = parse(regatta.script(["delay 0s", "until 15s"] + regatta.requests(asks)))
   beats = Simulation.new(scenario, 1).list()

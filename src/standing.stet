@@ -1,6 +1,6 @@
 // The requests that a station holds for its official, until they're answered or lapse. Each has a
 // timer, so it takes neither a clock nor the beat's number to tell when its time is up.
-import ./signals { Signal, Signals, Sound, answers }
+import ./signals { Request, Requests, Signal, answers }
 
 // A length of time, in beats.
 pub type Beats = Int where it >= 0
@@ -8,7 +8,7 @@ pub type Beats = Int where it >= 0
 // Each field says how many more beats a request stands for after the latest, if it stands at all.
 pub data Standing { postponement: Beats? = none, recall: Beats? = none, start: Beats? = none }
 
-pub fn Standing.beats_left(self, request: Signal) -> Beats? {
+pub fn Standing.beats_left(self, request: Request) -> Beats? {
   match request {
     :postponement => @postponement
     :recall => @recall
@@ -16,10 +16,10 @@ pub fn Standing.beats_left(self, request: Signal) -> Beats? {
   }
 }
 
-pub fn Standing.has(self, request: Signal) -> Bool { @beats_left(request) is not none }
+pub fn Standing.has(self, request: Request) -> Bool { @beats_left(request) is not none }
 
 // Returns what stands after a beat that brought these requests, and gave this signal.
-pub fn Standing.after_beat(self, requests: Signals, given: Sound?, lapse: Beats) -> Standing {
+pub fn Standing.after_beat(self, requests: Requests, given: Signal?, lapse: Beats) -> Standing {
   Standing.filled_by(request => {
     if answers(given, request) { return none }
     if requests.has(request) { return lapse }
@@ -27,7 +27,7 @@ pub fn Standing.after_beat(self, requests: Signals, given: Sound?, lapse: Beats)
   })
 }
 
-fn Standing.filled_by(beats_left: fn(Signal) -> Beats?) -> Standing {
+fn Standing.filled_by(beats_left: fn(Request) -> Beats?) -> Standing {
   Standing {
     postponement: beats_left(:postponement),
     recall: beats_left(:recall),

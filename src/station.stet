@@ -3,9 +3,9 @@
 // A station can't know which beat the others think is the one to agree on, so it begins a new
 // agreement on every beat, and each ends two beats later for everyone at once. It never numbers the
 // beats, and reads no clock.
-import ./agreement { Message, agreed_signals, confirmed_count }
+import ./agreement { Message, agreed_requests, confirmed_count }
 import ./countdown { Countdown, Phase }
-import ./signals { Signal, Signals, Sound, answers, cancels }
+import ./signals { Request, Requests, Signal, answers, cancels }
 import ./standing { Beats, Standing }
 
 // How many stations have to ask for a signal. With fewer than two, a liar could do it alone.
@@ -20,7 +20,7 @@ pub type Station {
   pub readonly phase: Phase,
   pub readonly standing: Standing,
   // What each station announced on the last beat, less what has been answered since.
-  pub readonly heard: Frozen<List<Signals>>,
+  pub readonly heard: Frozen<List<Requests>>,
   // Whether a message came from each station on the last beat. Before the first, they all did.
   pub readonly was_heard: Frozen<List<Bool>>,
 }
@@ -41,18 +41,18 @@ pub fn Station.new(
     countdown,
     phase: :idle,
     standing: Standing {},
-    heard: Frozen.of(List.filled(station_count, Signals {})),
+    heard: Frozen.of(List.filled(station_count, Requests {})),
     was_heard: Frozen.of(List.filled(station_count, true)),
   }
 }
 
 // Returns what to send to every station after a beat.
 pub fn Station.message(self) -> Message {
-  Message { announced: Signals.where_true(request => @standing.has(request)), relayed: @heard }
+  Message { announced: Requests.where_true(request => @standing.has(request)), relayed: @heard }
 }
 
-fn announcement(message: Message?) -> Signals {
-  if message is some(sent) { sent.announced } else { Signals {} }
+fn announcement(message: Message?) -> Requests {
+  if message is some(sent) { sent.announced } else { Requests {} }
 }
 
 pub spec fn Station.hears(self, inbox: [Message?], sender: Int) -> Bool {
@@ -116,10 +116,10 @@ pub spec fn Station.steps_to(
   self,
   next: Station,
   inbox: [Message?],
-  requests: Signals,
-  given: Sound?,
+  requests: Requests,
+  given: Signal?,
 ) -> Bool {
-  agreed = Signals {
+  agreed = Requests {
     postponement: confirmed_count(inbox, :postponement) >= @quorum,
     recall: confirmed_count(inbox, :recall) >= @quorum,
     start: confirmed_count(inbox, :start) >= @quorum,
@@ -129,7 +129,7 @@ pub spec fn Station.steps_to(
   phase: Phase = if stands_down { :stood_down } else { @phase }
   leaves_out_start =
     agreed.winner() == :start and (phase == :stood_down or not @hears_steadily(inbox))
-  answer: Sound? = if leaves_out_start { :start } else { given }
+  answer: Signal? = if leaves_out_start { :start } else { given }
   given == (if leaves_out_start { none } else { phase.signal(agreed.winner(), @countdown) })
     and next.position == @position
     and next.quorum == @quorum
@@ -144,7 +144,7 @@ pub spec fn Station.steps_to(
 
 // Takes the messages and the official's requests that have come since the last beat, and returns
 // the signal to give on this one.
-pub fn Station.beat(edit self, inbox: [Message?], requests: Signals) -> Sound? {
+pub fn Station.beat(edit self, inbox: [Message?], requests: Requests) -> Signal? {
   require inbox.size == @was_heard.size
 
   // A postponement that's agreed is given, whatever else is agreed.
@@ -161,7 +161,7 @@ pub fn Station.beat(edit self, inbox: [Message?], requests: Signals) -> Sound? {
 
   // A request stands until it's answered or its time runs out, and no longer. A start that has won
   // answers it even if the station leaves the signal out.
-  claim every request: Signal {
+  claim every request: Request {
     is_left_out = confirmed_count(inbox, :start) >= @quorum
       and (@phase == :stood_down or not (old self).hears_steadily(inbox))
     has_time = (old @standing).beats_left(request) is some(left) and left > 0
@@ -171,7 +171,7 @@ pub fn Station.beat(edit self, inbox: [Message?], requests: Signals) -> Sound? {
 
   claim (old self).steps_to(self, inbox, requests, result)
 
-  winner = agreed_signals(inbox, @quorum).winner()
+  winner = agreed_requests(inbox, @quorum).winner()
   is_patchy = @is_patchy(inbox)
 
   // While it's out of touch, not even a postponement or a recall brings it back.
@@ -184,7 +184,7 @@ pub fn Station.beat(edit self, inbox: [Message?], requests: Signals) -> Sound? {
   if not stands_down { @phase = @phase.after_beat(given, @countdown) }
 
   // A start that's left out has still used up its requests, or they'd count toward a second race.
-  answer: Sound? = if leaves_out_start { :start } else { given }
+  answer: Signal? = if leaves_out_start { :start } else { given }
   @standing = @standing.after_beat(requests, answer, @lapse)
 
   // The next agreement is half done, and carries the requests that have just been answered. Every

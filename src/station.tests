@@ -1,8 +1,8 @@
-const start = Signals { start: true }
-const quiet = Signals {}
+const start = Requests { start: true }
+const quiet = Requests {}
 
 // Returns an inbox in which all four stations announce a start, and relay this about everyone.
-fn inbox_relaying(heard: Signals) -> List<Message?> {
+fn inbox_relaying(heard: Requests) -> List<Message?> {
   List.filled(4, some(Message { announced: start, relayed: Frozen.of(List.filled(4, heard)) }))
 }
 
@@ -19,8 +19,8 @@ test "a request is announced on every beat until it's answered" {
 
 test "a request is announced until it lapses, and asking again renews just that one" {
   var station = Station.new(0, 3, 2, none, 4)
-  both = Signals { start: true, recall: true }
-  var announced = List<Signals>()
+  both = Requests { start: true, recall: true }
+  var announced = List<Requests>()
   for requests in [both, quiet, start, quiet, quiet, quiet] {
     expect station.beat([none, none, none, none], requests) is none
     announced.push(station.message().announced)
@@ -44,7 +44,7 @@ test "a signal wipes what it answered from the agreement that's half done" {
 
 test "a request that came just before a signal is answered by it" {
   var station = Station.new(0, 3, 30, none, 4)
-  expect station.beat(inbox_relaying(Signals.only(:postponement)), start) == :postponement
+  expect station.beat(inbox_relaying(Requests.only(:postponement)), start) == :postponement
   expect station.standing == Standing {}
 }
 
@@ -52,7 +52,7 @@ const short_countdown = Countdown { warning: 3, preparatory: 2, one_minute: 1, n
 
 // Returns an inbox with a message from each station that's marked with a y. They all relay these
 // requests from everyone.
-fn inbox_from(marks: Str, heard: Signals = quiet) -> List<Message?> {
+fn inbox_from(marks: Str, heard: Requests = quiet) -> List<Message?> {
   message = Message { announced: quiet, relayed: Frozen.of(List.filled(marks.size, heard)) }
   marks.bytes.map(mark => if mark == 'y' { some(message) } else { none })
 }
@@ -94,23 +94,23 @@ test "a message that says nothing keeps a station in touch" {
 }
 
 test "a stood-down station gives a postponement or a recall, which brings it back if it's in touch" {
-  signal = each(Signal.postponement, Signal.recall)
+  request = each(Request.postponement, Request.recall)
   var station = Station.new(0, 4, 30, short_countdown, 6)
-  expect station.beat(inbox_from("yyyy..", Signals.only(signal)), quiet) == signal.sound()
+  expect station.beat(inbox_from("yyyy..", Requests.only(request)), quiet) == request.signal()
   expect station.beat(inbox_from("yyyyyy", start), quiet) is none
 
-  expect station.beat(inbox_from("yyyyy.", Signals.only(signal)), quiet) == signal.sound()
+  expect station.beat(inbox_from("yyyyy.", Requests.only(request)), quiet) == request.signal()
   expect station.beat(inbox_from("yyyyyy", start), quiet) == :resume
 }
 
 test "a start that's left out answers just what it would have, and being cut off answers nothing" {
   var station = Station.new(0, 2, 30, each(none, some(short_countdown)), 4)
-  both = Signals { start: true, recall: true }
+  both = Requests { start: true, recall: true }
   expect station.beat(inbox_from("y..."), both) is none
   expect station.message().announced == both
 
   expect station.beat(inbox_relaying(start), each(quiet, start)) is none
-  expect station.message().announced == Signals.only(:recall)
+  expect station.message().announced == Requests.only(:recall)
   expect station.message().relayed.value == [quiet, quiet, quiet, quiet]
 }
 
@@ -120,10 +120,10 @@ test "without a countdown, a station that hears from fewer than a quorum still g
 }
 
 test "without a countdown, patchy reception leaves out just a start, and for that beat alone" {
-  signal = each(Signal.all)
+  request = each(Request.all)
   var station = Station.new(0, 3, 30, none, 4)
   expect station.beat(inbox_from("y..."), quiet) is none
-  expect station.beat(inbox_from("yyyy", Signals.only(signal)), quiet)
-    == if signal == :start { none } else { some(signal.sound()) }
+  expect station.beat(inbox_from("yyyy", Requests.only(request)), quiet)
+    == if request == :start { none } else { some(request.signal()) }
   expect station.beat(inbox_from("yyyy", start), quiet) == :start
 }

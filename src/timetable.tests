@@ -1,15 +1,15 @@
 // A model of a countdown, which writes it out as a timetable and crosses off each signal on its
 // beat.
 import ./countdown { Countdown }
-import ./signals { Signal, Sound }
+import ./signals { Request, Signal }
 
-pub data Timetable { countdown: Countdown?, due: Map<Int, Sound> = Map(), has_flag: Bool = false }
+pub data Timetable { countdown: Countdown?, due: Map<Int, Signal> = Map(), has_flag: Bool = false }
 
-pub fn Timetable.give(edit self, beat: Int, agreed: Signal?) -> Sound? {
+pub fn Timetable.give(edit self, beat: Int, agreed: Request?) -> Signal? {
   if agreed == :postponement or agreed == :recall {
     @due.clear()
     @has_flag = true
-    return agreed?.sound()
+    return agreed?.signal()
   }
 
   if agreed == :start and @due.is_empty() {

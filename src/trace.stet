@@ -2,7 +2,7 @@
 import time
 import ./agreement { Message, is_confirmed, relays }
 import ./scenario { Event, Scenario }
-import ./signals { Signal, Sound }
+import ./signals { Request, Signal }
 import ./simulation { Beat }
 
 // Returns nothing for a beat with nothing to tell.
@@ -12,14 +12,14 @@ pub fn describe(scenario: Scenario, beat: Beat) -> Text {
 
   // Every healthy station confirms the same requests, so one can speak for them all.
   inbox = beat.inboxes[if scenario.faulty == 0 { 1 } else { 0 }]
-  for signal in Signal.all {
-    origins = names_where(scenario.names, at => is_confirmed(inbox, at, signal)) else continue
-    lines.push("confirmed: {signal.name} from {origins}")
+  for request in Request.all {
+    origins = names_where(scenario.names, at => is_confirmed(inbox, at, request)) else continue
+    lines.push("confirmed: {request.name} from {origins}")
   }
 
-  for sound in Sound.all {
-    givers = names_where(scenario.names, at => beat.signals[at] == sound) else continue
-    lines.push("SIGNAL: {sound.label} at {givers}")
+  for signal in Signal.all {
+    givers = names_where(scenario.names, at => beat.signals[at] == signal) else continue
+    lines.push("SIGNAL: {signal.label} at {givers}")
   }
 
   if lines.is_empty() { return "" }
@@ -28,13 +28,13 @@ pub fn describe(scenario: Scenario, beat: Beat) -> Text {
 
 fn describe_event(names: [Text], event: Event) -> Text {
   match event.action {
-    :request(signal) => "{names[event.station]} requests {signal.name}"
+    :request(request) => "{names[event.station]} requests {request.name}"
     :fault(conduct, targets) => {
       verb: Text = match conduct {
         :honest => "recovers"
         :vanished => "vanishes"
-        :inventing(signal) => "invents {signal.name}"
-        :hiding(signal) => "hides {signal.name}"
+        :inventing(request) => "invents {request.name}"
+        :hiding(request) => "hides {request.name}"
         :babbling => "babbles"
         :lagging(lag) => "lags {time.format_duration(lag)}"
       }
@@ -61,10 +61,10 @@ fn describe_lies(names: [Text], faulty: Int, beat: Beat) -> List<Text> {
 fn describe_message(names: [Text], message: Message?) -> Text {
   sent = message else return "nothing"
   var parts = List<Text>()
-  for signal in Signal.all {
-    if sent.announced.has(signal) { parts.push("I ask for {signal.name}") }
-    origins = names_where(names, origin => relays(sent, origin, signal)) else continue
-    parts.push("I heard {signal.name} from {origins}")
+  for request in Request.all {
+    if sent.announced.has(request) { parts.push("I ask for {request.name}") }
+    origins = names_where(names, origin => relays(sent, origin, request)) else continue
+    parts.push("I heard {request.name} from {origins}")
   }
 
   if parts.is_empty() { "nobody has asked" } else { parts.join("; ") }

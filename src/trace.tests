@@ -135,7 +135,7 @@ fn promised_in(line: Str) -> List<Text> {
 
 test "every line says which stations it's about" (
   regatta: Regatta,
-  asks: List<(Tenths, Seat, Signal)>,
+  asks: List<(Tenths, Seat, Request)>,
   seed: Int,
 ) {
   scenario = parse(regatta.script(regatta.requests(asks)))
