@@ -2,7 +2,7 @@
 // The healthy ones begin and cancel it on the same beat, so they stay in step with no further
 // messages.
 import ./signals { Request, Signal }
-import ./standing { Beats }
+import ./held_requests { Beats }
 
 // How many beats before the start each of the three signals comes, and how many before the warning
 // a `resume` does.

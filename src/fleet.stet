@@ -7,7 +7,7 @@ import ./agreement {
 }
 import ./countdown { Countdown, Phase, longest_countdown }
 import ./signals { Request, Requests, Signal, answers, cancels, grants }
-import ./standing { Beats, Standing }
+import ./held_requests { Beats, HeldRequests }
 import ./station { Quorum, Station }
 
 pub type Fleet {
@@ -24,7 +24,8 @@ pub type Fleet {
     station.position == at and station.quorum == @quorum and station.countdown == @countdown
   }
   claim every station in @stations {
-    station.lapse == @lapse and station.heard.size == station.was_heard.size == @stations.size
+    station.lapse == @lapse
+      and station.announcements.size == station.was_heard.size == @stations.size
   }
   claim every station in @stations {
     if station.phase is :running(left) { left > 0 }
@@ -46,7 +47,7 @@ pub type Fleet {
   claim every at, station in @stations {
     every origin in 0..@stations.size {
       if at != @faulty and origin != @faulty {
-        station.heard[origin] == @stations[first_healthy(@faulty)].heard[origin]
+        station.announcements[origin] == @stations[first_healthy(@faulty)].announcements[origin]
       }
     }
   }
@@ -56,20 +57,20 @@ pub spec fn first_healthy(faulty: Int?) -> Int {
 }
 
 // Says whether a station is healthy, and holds this request from its official.
-pub spec fn Fleet.is_standing(self, origin: Int, request: Request) -> Bool {
-  origin != @faulty and @stations.get(origin) is some(station) and station.standing.has(request)
+pub spec fn Fleet.is_held(self, origin: Int, request: Request) -> Bool {
+  origin != @faulty and @stations.get(origin) is some(station) and station.held.has(request)
 }
 
 // Says whether a healthy station's request is in the agreement that ends on the next beat.
 pub spec fn Fleet.is_underway(self, origin: Int, request: Request) -> Bool {
   origin != @faulty
     and @stations.get(first_healthy(@faulty)) is some(witness)
-    and witness.heard.get(origin) is some(heard)
+    and witness.announcements.get(origin) is some(heard)
     and heard.has(request)
 }
 
-pub spec fn Fleet.standing_count(self, request: Request) -> Int {
-  range_list(0, @stations.size).count(origin => @is_standing(origin, request))
+pub spec fn Fleet.held_count(self, request: Request) -> Int {
+  range_list(0, @stations.size).count(origin => @is_held(origin, request))
 }
 
 pub spec fn Fleet.underway_count(self, request: Request) -> Int {
@@ -87,7 +88,7 @@ pub fn Fleet.new(
   claim result.stations.size == size and result.quorum == quorum and result.faulty == faulty
   claim result.lapse == lapse and result.countdown == countdown and result.phase() == :idle
   claim every station in result.stations {
-    station.standing == Standing {} and station.phase == :idle
+    station.held == HeldRequests {} and station.phase == :idle
   }
 
   claim if faulty is some(at) and 0 <= at < size { result.keeps_up(at) }
@@ -111,16 +112,14 @@ pub fn Fleet.has_running_countdown(self) -> Bool {
 // Says whether a request at some healthy station can still count toward a signal.
 pub fn Fleet.has_live_request(self) -> Bool {
   claim result == any origin in 0..@stations.size {
-    any request: Request {
-      @is_standing(origin, request) or @is_underway(origin, request)
-    }
+    any request: Request { @is_held(origin, request) or @is_underway(origin, request) }
   }
 
   // Healthy stations have heard the same from each other, so one can speak for them all.
   witness = @stations[if @faulty == 0 { 1 } else { 0 }]
   for origin, station in @stations {
     if origin != @faulty
-        and (station.standing != Standing {} or witness.heard[origin] != Requests {}) {
+        and (station.held != HeldRequests {} or witness.announcements[origin] != Requests {}) {
       return true
     }
   }
@@ -194,18 +193,18 @@ pub fn Fleet.beat(edit self, inboxes: [Inbox], requests: [Requests]) -> List<Sig
     }
   }
 
-  // A request is underway just when it stood before this beat, which didn't answer it.
+  // A request is underway just when it was held before this beat, which didn't answer it.
   claim every origin, given in result {
     every request: Request {
       @is_underway(origin, request)
-        == ((old self).is_standing(origin, request) and not answers(given, request))
+        == ((old self).is_held(origin, request) and not answers(given, request))
     }
   }
 
-  // A request stands from when an official makes it until it's answered or lapses, and no longer.
+  // A request is held from when an official makes it until it's answered or lapses, and no longer.
   claim every at, station in @stations {
     if at != @faulty {
-      station.standing == (old @stations)[at].standing.after_beat(requests[at], result[at], @lapse)
+      station.held == (old @stations)[at].held.after_beat(requests[at], result[at], @lapse)
     }
   }
 
@@ -215,7 +214,7 @@ pub fn Fleet.beat(edit self, inboxes: [Inbox], requests: [Requests]) -> List<Sig
     if finder != @faulty and confirmed_count(inbox, :postponement) >= @quorum {
       every at, given in result {
         if at != @faulty {
-          given == :postponement and not @stations[at].standing.has(:start)
+          given == :postponement and not @stations[at].held.has(:start)
         }
       }
     }
@@ -250,7 +249,7 @@ pub fn Fleet.beat(edit self, inboxes: [Inbox], requests: [Requests]) -> List<Sig
   // request, it has been answered or is underway for all of them…
   claim every at, given in result {
     every request: Request {
-      if at != @faulty and (old self).standing_count(request) >= @quorum {
+      if at != @faulty and (old self).held_count(request) >= @quorum {
         answers(given, request) or @underway_count(request) >= @quorum
       }
     }
@@ -287,7 +286,7 @@ pub fn Fleet.beat(edit self, inboxes: [Inbox], requests: [Requests]) -> List<Sig
   proof quorum_is_confirmed(self, inboxes[first_healthy(@faulty)])
   spec before = self
   @stations = stations
-  proof standing_gets_underway(before, self, inboxes, requests, signals)
+  proof held_gets_underway(before, self, inboxes, requests, signals)
   proof if @faulty is some(at) and before.keeps_up(at) and before.only_loses_links(inboxes) {
     gives_no_false_gun(before, self, at, inboxes, requests, signals)
   }

@@ -36,7 +36,7 @@ spec fn Fleet.is_between_races(self) -> Bool {
 
 spec fn Fleet.will_relay(self, witness: Int, origin: Int, request: Request) -> Bool {
   @stations.get(witness) is some(station)
-    and station.heard.get(origin) is some(heard)
+    and station.announcements.get(origin) is some(heard)
     and heard.has(request)
 }
 
@@ -141,7 +141,7 @@ proof fn stays_informed(
       if other != at {
         next.will_relay(other, at, request)
           == (inboxes[at][other] is not none
-            and fleet.stations[at].standing.has(request)
+            and fleet.stations[at].held.has(request)
             and not answers(signal, request))
       }
     }

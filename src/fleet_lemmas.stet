@@ -230,7 +230,7 @@ proof fn quorum_is_confirmed(fleet: Fleet, inbox: [Message?]) {
   }
 }
 
-proof fn standing_gets_underway(
+proof fn held_gets_underway(
   fleet: Fleet,
   next: Fleet,
   inboxes: [Inbox],
@@ -240,13 +240,13 @@ proof fn standing_gets_underway(
   require fleet.steps_to(next.stations, inboxes, requests, given), next.faulty == fleet.faulty
   claim every request: Request {
     if not answers(given[first_healthy(fleet.faulty)], request) {
-      fleet.standing_count(request) <= next.underway_count(request)
+      fleet.held_count(request) <= next.underway_count(request)
     }
   } by {
     count_at_most(
       fleet.stations.size,
       none,
-      origin => fleet.is_standing(origin, request),
+      origin => fleet.is_held(origin, request),
       origin => next.is_underway(origin, request),
     )
   }

@@ -5,7 +5,7 @@ import ./agreement { min_stations }
 import ./countdown { Countdown, longest_countdown }
 import ./faults { Conduct }
 import ./signals { Request }
-import ./standing { Beats }
+import ./held_requests { Beats }
 import ./station { Quorum }
 
 // Only this module can make one, so these claims hold of every scenario that's played.

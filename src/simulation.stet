@@ -14,7 +14,7 @@ import ./rules {
 }
 import ./scenario { Event, Scenario }
 import ./signals { Request, Requests, Signal, cancels, grants }
-import ./standing { Standing }
+import ./held_requests { HeldRequests }
 
 // What happened on one beat. The last two lists have an item for each station.
 pub data Beat {
@@ -57,12 +57,12 @@ pub type Simulation {
   // The stations hold the requests that the scenario's officials are waiting on, and no others.
   claim every origin in 0..@conduct.size {
     every request: Request {
-      @fleet.is_standing(origin, request) == is_waiting(@scenario, @history, origin, request)
+      @fleet.is_held(origin, request) == is_waiting(@scenario, @history, origin, request)
         and @fleet.is_underway(origin, request) == is_due(@scenario, @history, origin, request)
     }
   }
   claim every origin, station in @fleet.stations {
-    origin == @fleet.faulty or is_timed_right(station.standing, @scenario, @history, origin)
+    origin == @fleet.faulty or is_timed_right(station.held, @scenario, @history, origin)
   }
   claim is_in_step(@fleet.phase(), @scenario, @history)
   claim if @scenario.countdown is not none and @scenario.faulty is some(at) {
@@ -119,7 +119,7 @@ proof fn stays_in_step(phase: Phase, scenario: Scenario, history: [Signal?], giv
 // Says whether each of a station's timers will have its request count on just the beats that it
 // should. The next beat is left out, since its agreement has already begun.
 spec fn is_timed_right(
-  standing: Standing,
+  held: HeldRequests,
   scenario: Scenario,
   history: [Signal?],
   origin: Int,
@@ -128,27 +128,27 @@ spec fn is_timed_right(
     every beat: Int {
       if beat > history.size {
         counts_on(scenario, history, beat, origin, request)
-          == (standing.beats_left(request) is some(left) and beat <= history.size + 1 + left)
+          == (held.beats_left(request) is some(left) and beat <= history.size + 1 + left)
       }
     }
   }
 }
 
 proof fn stays_timed_right(
-  standing: Standing,
+  held: HeldRequests,
   scenario: Scenario,
   history: [Signal?],
   origin: Int,
   requests: Requests,
   given: Signal?,
 ) {
-  require origin != scenario.faulty, is_timed_right(standing, scenario, history, origin)
+  require origin != scenario.faulty, is_timed_right(held, scenario, history, origin)
   require every request: Request {
     requests.has(request) == asks(scenario, history.size, origin, request)
   }
 
   claim is_timed_right(
-    standing.after_beat(requests, given, scenario.lapse),
+    held.after_beat(requests, given, scenario.lapse),
     scenario,
     history + [given],
     origin,
@@ -203,11 +203,11 @@ pub Simulation is Iterator {
 
     // A run lasts to its earliest end. With no `until`, it then goes on just while an unanswered
     // request at a healthy station can still count, or any station's countdown runs.
-    spec has_countdown = was_running or (old @fleet).has_running_countdown()
+    spec any_was_running = was_running or (old @fleet).has_running_countdown()
     claim (result is none)
       == ((old @history).size > @scenario.earliest_end
         and (@scenario.has_until
-          or not (can_still_count(@scenario, old @history) or has_countdown)))
+          or not (can_still_count(@scenario, old @history) or any_was_running)))
 
     // Every beat is reported, in order, with a signal or none for every station.
     claim if result is none { @history == old @history and @faulty_log == old @faulty_log }
@@ -429,11 +429,11 @@ pub Simulation is Iterator {
     spec given = signals[first_healthy(@scenario.faulty)]
     prove every origin, station in @fleet.stations {
       if origin != @fleet.faulty {
-        is_timed_right(station.standing, @scenario, @history + [given], origin)
+        is_timed_right(station.held, @scenario, @history + [given], origin)
       }
     } by {
       stays_timed_right(
-        before.stations[origin].standing,
+        before.stations[origin].held,
         @scenario,
         @history,
         origin,

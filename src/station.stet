@@ -6,7 +6,7 @@
 import ./agreement { Message, agreed_requests, confirmed_count }
 import ./countdown { Countdown, Phase }
 import ./signals { Request, Requests, Signal, answers, cancels }
-import ./standing { Beats, Standing }
+import ./held_requests { Beats, HeldRequests }
 
 // How many stations have to ask for a signal. With fewer than two, a liar could do it alone.
 pub type Quorum = Int where it >= 2
@@ -18,9 +18,9 @@ pub type Station {
   pub readonly lapse: Beats,
   pub readonly countdown: Countdown?,
   pub readonly phase: Phase,
-  pub readonly standing: Standing,
+  pub readonly held: HeldRequests,
   // What each station announced on the last beat, less what has been answered since.
-  pub readonly heard: Frozen<List<Requests>>,
+  pub readonly announcements: Frozen<List<Requests>>,
   // Whether a message came from each station on the last beat. Before the first, they all did.
   pub readonly was_heard: Frozen<List<Bool>>,
 }
@@ -40,15 +40,15 @@ pub fn Station.new(
     lapse,
     countdown,
     phase: :idle,
-    standing: Standing {},
-    heard: Frozen.of(List.filled(station_count, Requests {})),
+    held: HeldRequests {},
+    announcements: Frozen.of(List.filled(station_count, Requests {})),
     was_heard: Frozen.of(List.filled(station_count, true)),
   }
 }
 
 // Returns what to send to every station after a beat.
 pub fn Station.message(self) -> Message {
-  Message { announced: Requests.where_true(request => @standing.has(request)), relayed: @heard }
+  Message { announced: Requests.where_true(request => @held.has(request)), relayed: @announcements }
 }
 
 fn announcement(message: Message?) -> Requests {
@@ -136,10 +136,12 @@ pub spec fn Station.steps_to(
     and next.lapse == @lapse
     and next.countdown == @countdown
     and next.phase == (if stands_down { phase } else { phase.after_beat(given, @countdown) })
-    and next.standing == @standing.after_beat(requests, answer, @lapse)
+    and next.held == @held.after_beat(requests, answer, @lapse)
     and next.remembers(inbox)
-    and next.heard.size == inbox.size
-    and every at, message in inbox { next.heard[at] == announcement(message).left_after(answer) }
+    and next.announcements.size == inbox.size
+    and every at, message in inbox {
+      next.announcements[at] == announcement(message).left_after(answer)
+    }
 }
 
 // Takes the messages and the official's requests that have come since the last beat, and returns
@@ -159,14 +161,14 @@ pub fn Station.beat(edit self, inbox: [Message?], requests: Requests) -> Signal?
     @phase == :flag_flying
   }
 
-  // A request stands until it's answered or its time runs out, and no longer. A start that has won
+  // A request is held until it's answered or its time runs out, and no longer. A start that has won
   // answers it even if the station leaves the signal out.
   claim every request: Request {
     is_left_out = confirmed_count(inbox, :start) >= @quorum
       and (@phase == :stood_down or not (old self).hears_steadily(inbox))
-    has_time = (old @standing).beats_left(request) is some(left) and left > 0
+    has_time = (old @held).beats_left(request) is some(left) and left > 0
     is_answered = answers(result, request) or (request == :start and is_left_out)
-    @standing.has(request) == ((has_time or requests.has(request)) and not is_answered)
+    @held.has(request) == ((has_time or requests.has(request)) and not is_answered)
   }
 
   claim (old self).steps_to(self, inbox, requests, result)
@@ -185,11 +187,11 @@ pub fn Station.beat(edit self, inbox: [Message?], requests: Requests) -> Signal?
 
   // A start that's left out has still used up its requests, or they'd count toward a second race.
   answer: Signal? = if leaves_out_start { :start } else { given }
-  @standing = @standing.after_beat(requests, answer, @lapse)
+  @held = @held.after_beat(requests, answer, @lapse)
 
   // The next agreement is half done, and carries the requests that have just been answered. Every
   // healthy station drops the same ones from it, or the signal would sound twice.
-  @heard = Frozen.of(inbox.map(message => announcement(message).left_after(answer)))
+  @announcements = Frozen.of(inbox.map(message => announcement(message).left_after(answer)))
 
   // This seldom changes, so most beats need no new list.
   if any sender, message in inbox { @was_heard[sender] != (message is not none) } {

@@ -45,7 +45,7 @@ test "a signal wipes what it answered from the agreement that's half done" {
 test "a request that came just before a signal is answered by it" {
   var station = Station.new(0, 3, 30, none, 4)
   expect station.beat(inbox_relaying(Requests.only(:postponement)), start) == :postponement
-  expect station.standing == Standing {}
+  expect station.held == HeldRequests {}
 }
 
 const short_countdown = Countdown { warning: 3, preparatory: 2, one_minute: 1, notice: 1 }

@@ -1,36 +1,0 @@
-// The requests that a station holds for its official, until they're answered or lapse. Each has a
-// timer, so it takes neither a clock nor the beat's number to tell when its time is up.
-import ./signals { Request, Requests, Signal, answers }
-
-// A length of time, in beats.
-pub type Beats = Int where it >= 0
-
-// Each field says how many more beats a request stands for after the latest, if it stands at all.
-pub data Standing { postponement: Beats? = none, recall: Beats? = none, start: Beats? = none }
-
-pub fn Standing.beats_left(self, request: Request) -> Beats? {
-  match request {
-    :postponement => @postponement
-    :recall => @recall
-    :start => @start
-  }
-}
-
-pub fn Standing.has(self, request: Request) -> Bool { @beats_left(request) is not none }
-
-// Returns what stands after a beat that brought these requests, and gave this signal.
-pub fn Standing.after_beat(self, requests: Requests, given: Signal?, lapse: Beats) -> Standing {
-  Standing.filled_by(request => {
-    if answers(given, request) { return none }
-    if requests.has(request) { return lapse }
-    Beats.of((try @beats_left(request)) - 1)
-  })
-}
-
-fn Standing.filled_by(beats_left: fn(Request) -> Beats?) -> Standing {
-  Standing {
-    postponement: beats_left(:postponement),
-    recall: beats_left(:recall),
-    start: beats_left(:start),
-  }
-}
