@@ -21,15 +21,13 @@ pub type Phase =
   | idle
   | flag_flying                   // The last signal was a postponement or a recall.
   | running(beats_to_start: Int)  // This includes any notice.
-  | stood_down                    // It has been out of touch, and can't know what it missed.
 
 pub fn Phase.is_running(self) -> Bool { self is :running(_) }
 
-// Returns the signal to give on a beat, from the request that has won the agreement on it.
+// Returns the signal that's due on a beat, from the request that has won the agreement on it.
 pub fn Phase.signal(self, agreed: Request?, countdown: Countdown?) -> Signal? {
   if agreed is some(request) and request != :start { return request.signal() }
   times = countdown else return agreed?.signal()
-  if self == :stood_down { return none }
   if self is :running(left) { return times.signal_due(left - 1) }
   if agreed is none { return none }
   if self == :flag_flying and times.notice > 0 { :resume } else { :warning }
@@ -42,10 +40,10 @@ fn Countdown.signal_due(self, beats_to_start: Int) -> Signal? {
   if beats_to_start == 0 { :start } else { none }
 }
 
-// Returns the phase after a beat that gave this signal.
-pub fn Phase.after_beat(self, given: Signal?, countdown: Countdown?) -> Phase {
+// Returns the phase after a beat on which this signal was due.
+pub fn Phase.after_beat(self, due: Signal?, countdown: Countdown?) -> Phase {
   times = countdown else return :idle
-  match given {
+  match due {
     :postponement | :recall => :flag_flying
     :resume => :running(times.notice + times.warning)
     :warning => :running(times.warning)

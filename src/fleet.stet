@@ -21,11 +21,13 @@ pub type Fleet {
 }
   claim @stations.size >= min_stations
   claim every at, station in @stations {
-    station.position == at and station.quorum == @quorum and station.countdown == @countdown
+    station.reception.position == at
+      and station.quorum == @quorum
+      and station.countdown == @countdown
   }
   claim every station in @stations {
     station.lapse == @lapse
-      and station.announcements.size == station.was_heard.size == @stations.size
+      and station.announcements.size == station.reception.was_heard.size == @stations.size
   }
   claim every station in @stations {
     if station.phase is :running(left) { left > 0 }
@@ -35,12 +37,12 @@ pub type Fleet {
     if at != @faulty { station.phase == @stations[first_healthy(@faulty)].phase }
   }
   // The faulty station can't make them stand down.
-  claim @stations[first_healthy(@faulty)].phase != :stood_down
+  claim every at, station in @stations { at == @faulty or not station.reception.is_stood_down }
   claim @countdown is not none or @stations[first_healthy(@faulty)].phase == :idle
   // Healthy stations heard from each other on the last beat.
   claim every at, station in @stations {
     every sender in 0..@stations.size {
-      if at != @faulty and sender != @faulty { station.was_heard[sender] }
+      if at != @faulty and sender != @faulty { station.reception.was_heard[sender] }
     }
   }
   // Healthy stations relay the same thing about each healthy station.
@@ -88,7 +90,9 @@ pub fn Fleet.new(
   claim result.stations.size == size and result.quorum == quorum and result.faulty == faulty
   claim result.lapse == lapse and result.countdown == countdown and result.phase() == :idle
   claim every station in result.stations {
-    station.held == HeldRequests {} and station.phase == :idle
+    station.held == HeldRequests {}
+      and station.phase == :idle
+      and not station.reception.is_stood_down
   }
 
   claim if faulty is some(at) and 0 <= at < size { result.keeps_up(at) }
@@ -221,7 +225,7 @@ pub fn Fleet.beat(edit self, inboxes: [Inbox], requests: [Requests]) -> List<Sig
   }
 
   // Each station will judge its reception on the next beat by what reached it on this one.
-  claim every at, inbox in inboxes { @stations[at].remembers(inbox) }
+  claim every at, inbox in inboxes { @stations[at].reception.remembers(inbox) }
 
   // A healthy station is never out of touch.
   claim every at, inbox in inboxes { at == @faulty or (old @stations)[at].is_in_touch(inbox) }
@@ -230,8 +234,8 @@ pub fn Fleet.beat(edit self, inboxes: [Inbox], requests: [Requests]) -> List<Sig
   // brings it back, and gives no other signal meanwhile.
   claim if @countdown is not none and @faulty is some(at) and 0 <= at < result.size {
     is_cut_off = not (old @stations)[at].is_in_touch(inboxes[at])
-    was_stood_down = (old @stations)[at].phase == :stood_down
-    (@stations[at].phase == :stood_down)
+    was_stood_down = (old @stations)[at].reception.is_stood_down
+    @stations[at].reception.is_stood_down
         == (is_cut_off or (was_stood_down and not cancels(result[at])))
       and if is_cut_off or was_stood_down { result[at] is none or cancels(result[at]) }
   }

@@ -23,7 +23,7 @@ pub spec fn Fleet.only_loses_links(self, inboxes: [Inbox]) -> Bool {
 pub spec fn Fleet.keeps_up(self, at: Int) -> Bool {
   at == @faulty
     and @stations.get(at) is some(station)
-    and (station.phase == :stood_down
+    and (station.reception.is_stood_down
       or (station.phase == @phase() and (@is_between_races() or @is_informed(at))))
 }
 
@@ -45,7 +45,7 @@ spec fn Fleet.will_relay(self, witness: Int, origin: Int, request: Request) -> B
 spec fn Fleet.is_informed(self, at: Int) -> Bool {
   @stations.get(at) is some(station) and every other in 0..@stations.size {
     every request: Request {
-      if other != at and station.was_heard[other] {
+      if other != at and station.reception.was_heard[other] {
         (if @is_underway(other, request) { @will_relay(at, other, request) })
           and every third in 0..@stations.size {
             if third != at and @will_relay(third, at, request) { @will_relay(other, at, request) }
@@ -93,17 +93,18 @@ proof fn confirms_no_fewer(
     fleet.is_informed(at),
     fleet.is_unforged(lossy),
     fleet.has_heard(whole)
-  require fleet.stations[at].hears_steadily(lossy), lossy[at] == fleet.stations[at].message()
+  require fleet.stations[at].reception.hears_steadily(lossy),
+    lossy[at] == fleet.stations[at].message()
   claim confirmed_count(lossy, request) >= confirmed_count(whole, request)
 
   station = fleet.stations[at]
-  count_two(lossy.size, sender => station.hears_again(lossy, sender))
+  count_two(lossy.size, sender => station.reception.hears_again(lossy, sender))
   prove every origin in 0..lossy.size {
     witness_count(whole, origin, request) < 2 or witness_count(lossy, origin, request) >= 2
   } by {
     count_two(lossy.size, witness => is_witness(lossy, witness, origin, request))
     prove every witness in 0..lossy.size {
-      if witness != origin and (witness == at or station.hears_again(lossy, witness)) {
+      if witness != origin and (witness == at or station.reception.hears_again(lossy, witness)) {
         is_witness(lossy, witness, origin, request) == fleet.will_relay(witness, origin, request)
       }
     }
@@ -129,8 +130,8 @@ proof fn stays_informed(
   require at == fleet.faulty, at == next.faulty, 0 <= at < given.size, not cancels(given[at])
   require given[first_healthy(fleet.faulty)] is not none
     or (given[at] is none
-      and next.stations[at].phase != :stood_down
-      and (fleet.stations[at].hears_steadily(inboxes[at])
+      and not next.stations[at].reception.is_stood_down
+      and (fleet.stations[at].reception.hears_steadily(inboxes[at])
         or confirmed_count(inboxes[at], :start) < fleet.quorum))
   claim next.is_informed(at)
 
@@ -178,7 +179,7 @@ proof fn gives_no_false_gun(
     confirms_no_more(fleet, inboxes[at], inboxes[first], request)
   }
 
-  if fleet.is_informed(at) and fleet.stations[at].hears_steadily(inboxes[at]) {
+  if fleet.is_informed(at) and fleet.stations[at].reception.hears_steadily(inboxes[at]) {
     prove every request: Request {
       confirmed_count(inboxes[at], request) >= confirmed_count(inboxes[first], request)
     } by {
@@ -192,7 +193,7 @@ proof fn gives_no_false_gun(
 
   if cancels(given[first]) {
     prove next.is_between_races()
-  } else if next.stations[at].phase != :stood_down {
+  } else if not next.stations[at].reception.is_stood_down {
     stays_informed(fleet, next, at, inboxes, requests, given)
   }
 }

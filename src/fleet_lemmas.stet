@@ -111,8 +111,18 @@ proof fn healthy_are_in_touch(fleet: Fleet, inboxes: [Inbox]) {
     if at != fleet.faulty { fleet.stations[at].is_in_touch(inbox) }
   } by {
     station = fleet.stations[at]
-    count_all_but_two(inbox.size, fleet.faulty, at, sender => station.hears(inbox, sender))
-    count_all_but_two(inbox.size, fleet.faulty, at, sender => station.hears_again(inbox, sender))
+    count_all_but_two(
+      inbox.size,
+      fleet.faulty,
+      at,
+      sender => station.reception.hears(inbox, sender),
+    )
+    count_all_but_two(
+      inbox.size,
+      fleet.faulty,
+      at,
+      sender => station.reception.hears_again(inbox, sender),
+    )
   }
 }
 

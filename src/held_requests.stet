@@ -18,15 +18,16 @@ pub fn HeldRequests.beats_left(self, request: Request) -> Beats? {
 
 pub fn HeldRequests.has(self, request: Request) -> Bool { @beats_left(request) is not none }
 
-// Returns what's held after a beat that brought these requests, and gave this signal.
+// Returns what's held after a beat that brought these requests. The signal that's due answers them
+// whether or not the station gives it.
 pub fn HeldRequests.after_beat(
   self,
   requests: Requests,
-  given: Signal?,
+  due: Signal?,
   lapse: Beats,
 ) -> HeldRequests {
   HeldRequests.filled_by(request => {
-    if answers(given, request) { return none }
+    if answers(due, request) { return none }
     if requests.has(request) { return lapse }
     Beats.of((try @beats_left(request)) - 1)
   })

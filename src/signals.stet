@@ -73,9 +73,9 @@ pub fn Requests.winner(self) -> Request? {
   Request.all.first_where(request => @has(request))
 }
 
-// Says whether giving a signal settles a request. Every signal settles a request for a start, so a
+// Says whether a signal settles a request. Every signal settles a request for a start, so a
 // start that lost can't sound just after the signal that beat it.
-pub table answers(given: Signal?, request: Request) -> Bool {
+pub table answers(signal: Signal?, request: Request) -> Bool {
   none          | _             => false
   _             | :start        => true
   :postponement | :postponement => true
@@ -102,11 +102,11 @@ claim every given: Signal {
     and answers(given, :postponement) == (given == :postponement)
 }
 
-// Returns the requests that still stand once this signal has been given.
-pub fn Requests.left_after(self, given: Signal?) -> Requests {
+// Returns the requests that this signal doesn't answer.
+pub fn Requests.left_after(self, signal: Signal?) -> Requests {
   claim every request: Request {
-    result.has(request) == (@has(request) and not answers(given, request))
+    result.has(request) == (@has(request) and not answers(signal, request))
   }
 
-  Requests.where_true(request => @has(request) and not answers(given, request))
+  Requests.where_true(request => @has(request) and not answers(signal, request))
 }

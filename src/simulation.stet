@@ -66,7 +66,7 @@ pub type Simulation {
   }
   claim is_in_step(@fleet.phase(), @scenario, @history)
   claim if @scenario.countdown is not none and @scenario.faulty is some(at) {
-    (@fleet.stations[at].phase == :stood_down) == has_stood_down(@faulty_log)
+    @fleet.stations[at].reception.is_stood_down == has_stood_down(@faulty_log)
   }
   // A station with just a bad radio tells the truth wherever it's heard, and keeps up with the
   // rest.
@@ -348,7 +348,7 @@ pub Simulation is Iterator {
 
     // Each station will judge its reception on the next beat by what reached it on this one.
     claim if result is some(beat) {
-      every at, inbox in beat.inboxes { @fleet.stations[at].remembers(inbox) }
+      every at, inbox in beat.inboxes { @fleet.stations[at].reception.remembers(inbox) }
     }
 
     // A healthy station is never out of touch.
