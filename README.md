@@ -160,7 +160,7 @@ A station that loses messages can only undercount, but that's enough to miss a p
 the truth, and hears the same two others in both rounds, they and it are witnesses enough to every request.
 That's why patchy reception is judged over two beats.
 
-src/station.stet, reception.stet, held_requests.stet, countdown.stet, agreement.stet and signals.stet are all that a boat
+src/station.stet, reception.stet, held_requests.stet, countdown.stet, agreement.stet, signals.stet and beats.stet are all that a boat
 would run. src/fleet.stet states the rules for one beat of the whole regatta, and the rest is the
 simulator. A beat's work grows with the cube of the number of stations: a start among 300 takes a second
 to simulate, and among 1,000 half a minute. With no `until`, a request that goes unanswered for the

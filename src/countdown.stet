@@ -1,15 +1,15 @@
 // The countdown to a start. Each station runs it alone, by counting off the beats that are left.
 // The healthy ones begin and cancel it on the same beat, so they stay in step with no further
 // messages.
+import ./beats { Beats, max_micros }
 import ./signals { Request, Signal }
-import ./held_requests { Beats }
 
 // How many beats before the start each of the three signals comes, and how many before the warning
 // a `resume` does.
 pub data Countdown { warning: Beats, preparatory: Beats, one_minute: Beats, notice: Beats }
   where warning > preparatory > one_minute > 0,
-    // No Duration holds more beats than this, and it lets the two be added.
-    warning <= 1 << 60 and notice <= 1 << 60
+    // A beat lasts at least a microsecond, so no Duration holds more. It lets the two be added.
+    warning <= max_micros and notice <= max_micros
 
 // Returns the most beats that a start can come after it's agreed.
 pub fn longest_countdown(countdown: Countdown?) -> Beats {

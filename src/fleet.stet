@@ -5,9 +5,10 @@ part fleet_bad_radio, fleet_lemmas
 import ./agreement {
   Inbox, Message, confirmed_count, is_witness, min_stations, relays, witness_count,
 }
+import ./beats { Beats }
 import ./countdown { Countdown, Phase, longest_countdown }
 import ./signals { Request, Requests, Signal, answers, cancels, grants }
-import ./held_requests { Beats, HeldRequests }
+import ./held_requests { HeldRequests }
 import ./station { Quorum, Station }
 
 pub type Fleet {
@@ -54,7 +55,15 @@ pub type Fleet {
     }
   }
 
+// The healthy station by which claims speak of them all.
 pub spec fn first_healthy(faulty: Int?) -> Int {
+  if faulty == 0 { 1 } else { 0 }
+}
+
+// Returns the position of a healthy station, for when any one can speak for them all.
+pub fn pick_healthy(faulty: Int?) -> Int {
+  claim result != faulty and result == first_healthy(faulty)
+
   if faulty == 0 { 1 } else { 0 }
 }
 
@@ -102,9 +111,7 @@ pub fn Fleet.new(
 }
 
 // Returns where the healthy stations have got to in the countdown.
-pub fn Fleet.phase(self) -> Phase {
-  @stations[if @faulty == 0 { 1 } else { 0 }].phase
-}
+pub fn Fleet.phase(self) -> Phase { @stations[pick_healthy(@faulty)].phase }
 
 // Says whether any station's countdown is running, even the faulty one's.
 pub fn Fleet.has_running_countdown(self) -> Bool {
@@ -120,7 +127,7 @@ pub fn Fleet.has_live_request(self) -> Bool {
   }
 
   // Healthy stations have heard the same from each other, so one can speak for them all.
-  witness = @stations[if @faulty == 0 { 1 } else { 0 }]
+  witness = @stations[pick_healthy(@faulty)]
   for origin, station in @stations {
     if origin != @faulty
         and (station.held != HeldRequests {} or witness.announcements[origin] != Requests {}) {

@@ -1,9 +1,7 @@
 // The requests that a station holds for its official, until they're answered or lapse. Each has a
 // timer, so it takes neither a clock nor the beat's number to tell when its time is up.
+import ./beats { Beats }
 import ./signals { Request, Requests, Signal, answers }
-
-// A length of time, in beats.
-pub type Beats = Int where it >= 0
 
 // Each field says how many more beats a request is held for after the latest, if it's held at all.
 pub data HeldRequests { postponement: Beats? = none, recall: Beats? = none, start: Beats? = none }

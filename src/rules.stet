@@ -1,6 +1,7 @@
 // The terms in which the rules are claimed of a whole run. They know nothing of stations' states or
 // messages. They use just the scenario, and a history: the signal that the healthy stations gave on
 // each beat so far.
+import ./beats { max_micros }
 import ./countdown { longest_countdown }
 import ./scenario { Event, Scenario }
 import ./signals { Request, Signal, answers, cancels }
@@ -202,5 +203,5 @@ pub proof fn counts_within_a_lapse(scenario: Scenario, history: [Signal?]) {
 // A run that goes on for a request or a countdown doesn't outgrow a Duration.
 pub proof fn extra_beat_fits(scenario: Scenario, beat: Int) {
   require not scenario.has_until, beat < latest_end(scenario)
-  claim time_of(scenario, beat + 1) <= 1 << 60
+  claim time_of(scenario, beat + 1) <= max_micros
 }

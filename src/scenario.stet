@@ -2,10 +2,10 @@
 // describes.
 import time
 import ./agreement { min_stations }
+import ./beats { Beats, beats_in, fits_in_duration, max_micros }
 import ./countdown { Countdown, longest_countdown }
 import ./faults { Conduct }
 import ./signals { Request }
-import ./held_requests { Beats }
 import ./station { Quorum }
 
 // Only this module can make one, so these claims hold of every scenario that's played.
@@ -32,9 +32,9 @@ pub type Scenario {
   claim @quorum < @names.size
   claim 0s <= @max_delay < @beat
   // Every beat's time fits in a Duration.
-  claim @earliest_end >= 0 and @beat.micros() * (@earliest_end + 1) <= 1 << 60
+  claim @earliest_end >= 0 and @beat.micros() * (@earliest_end + 1) <= max_micros
   claim @has_until
-    or @beat.micros() * (@earliest_end + @lapse + longest_countdown(@countdown)) <= 1 << 60
+    or @beat.micros() * (@earliest_end + @lapse + longest_countdown(@countdown)) <= max_micros
   // Only `until` can cut an event off.
   claim @has_until or every event in @events {
     event.time.micros() <= @beat.micros() * (@earliest_end - beats_to_settle)
@@ -229,9 +229,6 @@ fn default_quorum(station_count: Size) -> Quorum {
   (station_count + 1) / 2 + 1
 }
 
-// Rounds up, so this is also the number of the first beat at or after a time.
-fn beats_in(length: Duration, beat: Duration) -> Beats { length.micros().ceil_div(beat.micros()) }
-
 fn Draft.countdown_in_beats(self, beat: Duration) -> Countdown? {
   times = @countdown else {
     if @notice is not none { fail Mistake { message: "a notice needs a countdown" } }
@@ -268,10 +265,15 @@ fn Draft.finish(self) -> Scenario {
     none => beats_in(events.last()?.time else 0s, beat) + beats_to_settle
   }
 
-  // A Duration stops growing at about 36,000 years, and the beats would then run together.
-  most_beats = earliest_end
-    + if @until is none { max(lapse + longest_countdown(countdown), 1) } else { 1 }
-  if beat * most_beats / beat < most_beats { fail Mistake { message: "the run is too long" } }
+  // A run plays the beats from 0 to its earliest end. With no `until`, it may go on to wait out a
+  // lapse and then a countdown.
+  fewest_beats = earliest_end + 1
+  most_beats = match @until {
+    some(_) => fewest_beats
+    none => max(fewest_beats, earliest_end + lapse + longest_countdown(countdown))
+  }
+
+  if not fits_in_duration(most_beats, beat) { fail Mistake { message: "the run is too long" } }
 
   quorum = @quorum else default_quorum(@names.size)
   Scenario {

@@ -2,6 +2,7 @@
 // distort its own.
 import random
 import ./agreement { Inbox, confirmed_count }
+import ./beats { max_micros }
 import ./countdown { Phase }
 import ./faults { Conduct }
 import ./fleet { Fleet, first_healthy }
@@ -471,7 +472,7 @@ pub Simulation is Iterator {
 }
 
 fn Simulation.send_messages(edit self, now: Duration) {
-  proved require time_of(@scenario, @next_beat + 1) <= 1 << 60
+  proved require time_of(@scenario, @next_beat + 1) <= max_micros
   proved require now.micros() == time_of(@scenario, @next_beat - 1)
   claim identical(self, Simulation { ..old self, network: @network, rng: @rng })
   claim every from in 0..@conduct.size {

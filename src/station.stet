@@ -4,10 +4,11 @@
 // agreement on every beat, and each ends two beats later for everyone at once. It never numbers the
 // beats, and reads no clock.
 import ./agreement { Message, agreed_requests, confirmed_count }
+import ./beats { Beats }
 import ./countdown { Countdown, Phase }
 import ./reception { Reception }
 import ./signals { Request, Requests, Signal, answers, cancels }
-import ./held_requests { Beats, HeldRequests }
+import ./held_requests { HeldRequests }
 
 // How many stations have to ask for a signal. With fewer than two, a liar could do it alone.
 pub type Quorum = Int where it >= 2

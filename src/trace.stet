@@ -1,6 +1,7 @@
 // The beat-by-beat story that --trace prints.
 import time
 import ./agreement { Message, is_confirmed, relays }
+import ./fleet { pick_healthy }
 import ./scenario { Event, Scenario }
 import ./signals { Request, Signal }
 import ./simulation { Beat }
@@ -11,7 +12,7 @@ pub fn describe(scenario: Scenario, beat: Beat) -> Text {
   if scenario.faulty is some(faulty) { lines += describe_lies(scenario.names, faulty, beat) }
 
   // Every healthy station confirms the same requests, so one can speak for them all.
-  inbox = beat.inboxes[if scenario.faulty == 0 { 1 } else { 0 }]
+  inbox = beat.inboxes[pick_healthy(scenario.faulty)]
   for request in Request.all {
     origins = names_where(scenario.names, at => is_confirmed(inbox, at, request)) else continue
     lines.push("confirmed: {request.name} from {origins}")
