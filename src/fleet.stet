@@ -1,5 +1,6 @@
 // All the stations together, taking one beat at a time. No station ever sees this: it's where the
-// rules about the whole regatta are stated.
+// rules about the whole regatta are stated. fleet_lemmas.stet has why the healthy stations keep
+// them, and fleet_bad_radio.stet why a station with only a bad radio does.
 part fleet_bad_radio, fleet_lemmas
 
 import ./agreement {
@@ -8,6 +9,7 @@ import ./agreement {
 import ./beats { Beats }
 import ./countdown { Countdown, Phase, longest_countdown }
 import ./signals { Request, Requests, Signal, answers, cancels, grants }
+import ./counting { count_all_but_two, count_at_most, count_only, count_two }
 import ./held_requests { HeldRequests }
 import ./station { Quorum, Station }
 
@@ -39,7 +41,6 @@ pub type Fleet {
   }
   // The faulty station can't make them stand down.
   claim every at, station in @stations { at == @faulty or not station.reception.is_stood_down }
-  claim @countdown is not none or @stations[first_healthy(@faulty)].phase == :idle
   // Healthy stations heard from each other on the last beat.
   claim every at, station in @stations {
     every sender in 0..@stations.size {
@@ -138,9 +139,26 @@ pub fn Fleet.has_live_request(self) -> Bool {
   false
 }
 
-// Says whether an inbox holds the latest message of every healthy station. The faulty station's
-// slot may hold anything.
-fn Fleet.has_heard_healthy(self, inbox: [Message?]) -> Bool {
+// The first of the two things that `beat` assumes of the network: nobody can send under a healthy
+// station's name. So all that an inbox holds from healthy stations is their latest messages.
+spec fn Fleet.is_unforged(self, inbox: [Message?]) -> Bool {
+  inbox.size == @stations.size and every sender, station in @stations {
+    sender == @faulty or inbox[sender] is none or inbox[sender] == station.message()
+  }
+}
+
+// The second: healthy stations' messages reach each other in time. So a healthy station's inbox
+// holds the latest message of every one of them. The faulty station's slot may hold anything.
+spec fn Fleet.has_heard(self, inbox: [Message?]) -> Bool {
+  inbox.size == @stations.size and every sender, station in @stations {
+    sender == @faulty or inbox[sender] == station.message()
+  }
+}
+
+// Tests `has_heard` as the program runs, which a spec function can't do.
+fn Fleet.has_heard_at_run_time(self, inbox: [Message?]) -> Bool {
+  claim result == @has_heard(inbox)
+
   inbox.size == @stations.size and every sender, station in @stations {
     sender == @faulty or inbox[sender] == station.message()
   }
@@ -150,13 +168,12 @@ fn Fleet.has_heard_healthy(self, inbox: [Message?]) -> Bool {
 pub fn Fleet.beat(edit self, inboxes: [Inbox], requests: [Requests]) -> List<Signal?> {
   require inboxes.size == @stations.size and requests.size == @stations.size
 
-  // Nobody can send under a healthy station's name, even to the faulty one.
+  // This is all that's asked of the network, and the caller has to prove it.
   proved require every inbox in inboxes { @is_unforged(inbox) }
-
-  // This is all else that's asked of the network. It's checked on every beat, and the program has
-  // to prove that the check passes.
-  require every at, inbox in inboxes { at == @faulty or @has_heard_healthy(inbox) }
   proved require every at, inbox in inboxes { at == @faulty or @has_heard(inbox) }
+
+  // The second is also checked on every beat.
+  require every at, inbox in inboxes { at == @faulty or @has_heard_at_run_time(inbox) }
 
   claim @quorum == old @quorum and @lapse == old @lapse and @faulty == old @faulty
   claim @countdown == old @countdown

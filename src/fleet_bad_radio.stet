@@ -55,17 +55,7 @@ spec fn Fleet.is_informed(self, at: Int) -> Bool {
   }
 }
 
-proof fn count_two(n: Int, f: fn(Int) -> Bool) {
-  claim (range_list(0, n).count(f) >= 1) == any a in 0..n { f(a) }
-  claim (range_list(0, n).count(f) >= 2) == any a in 0..n {
-    any b in 0..n { a != b and f(a) and f(b) }
-  }
-
-  decreases n
-
-  if n > 0 { count_two(n - 1, f) }
-}
-
+// An inbox that has lost messages confirms no request that a whole one doesn't.
 proof fn confirms_no_more(fleet: Fleet, lossy: [Message?], whole: [Message?], request: Request) {
   require fleet.is_unforged(lossy), fleet.has_heard(whole)
   claim confirmed_count(lossy, request) <= confirmed_count(whole, request)
@@ -82,6 +72,7 @@ proof fn confirms_no_more(fleet: Fleet, lossy: [Message?], whole: [Message?], re
   }
 }
 
+// Nor does it miss one, if its station is informed and its reception isn't patchy.
 proof fn confirms_no_fewer(
   fleet: Fleet,
   at: Int,
@@ -157,6 +148,7 @@ proof fn stays_informed(
   }
 }
 
+// A station that keeps up gives no false gun on this beat, and still keeps up after it.
 proof fn gives_no_false_gun(
   fleet: Fleet,
   next: Fleet,

@@ -1,34 +1,6 @@
 // Why the claims in fleet.stet hold.
 part of fleet
 
-// If `f` implies `g`, apart perhaps from at one position, it's true at most once more often.
-proof fn count_at_most(n: Int, except: Int?, f: fn(Int) -> Bool, g: fn(Int) -> Bool) {
-  require every i in 0..n {
-    if i != except and f(i) { g(i) }
-  }
-
-  claim range_list(0, n).count(f)
-    <= range_list(0, n).count(g) + Int(except is some(i) and 0 <= i < n)
-  decreases n
-
-  if n > 0 { count_at_most(n - 1, except, f, g) }
-}
-
-// A liar alone is never two.
-proof fn count_only(n: Int, liar: Int?, f: fn(Int) -> Bool) {
-  require every i in 0..n { i == liar or not f(i) }
-  claim range_list(0, n).count(f) < 2
-}
-
-// Leaving out a liar and an origin leaves all but two.
-proof fn count_all_but_two(n: Int, liar: Int?, origin: Int, f: fn(Int) -> Bool) {
-  require every i in 0..n {
-    if i != liar and i != origin { f(i) }
-  }
-
-  claim range_list(0, n).count(f) >= n - 2
-}
-
 // A healthy station's request is confirmed just when it was really announced.
 proof fn healthy_origin(fleet: Fleet, inbox: [Message?], origin: Int, request: Request) {
   require fleet.has_heard(inbox), 0 <= origin < inbox.size, origin != fleet.faulty
@@ -72,19 +44,6 @@ proof fn same_count(fleet: Fleet, a: [Message?], b: [Message?], request: Request
   }
 }
 
-spec fn Fleet.has_heard(self, inbox: [Message?]) -> Bool {
-  inbox.size == @stations.size and every sender, station in @stations {
-    sender == @faulty or inbox[sender] == station.message()
-  }
-}
-
-// Says whether all that an inbox holds from healthy stations is their latest messages.
-spec fn Fleet.is_unforged(self, inbox: [Message?]) -> Bool {
-  inbox.size == @stations.size and every sender, station in @stations {
-    sender == @faulty or inbox[sender] is none or inbox[sender] == station.message()
-  }
-}
-
 // To miss messages can only lose requests, so one of any two that are confirmed is really underway.
 proof fn quorum_has_healthy(fleet: Fleet, inbox: [Message?], request: Request) {
   require fleet.is_unforged(inbox), confirmed_count(inbox, request) >= 2
@@ -110,19 +69,9 @@ proof fn healthy_are_in_touch(fleet: Fleet, inboxes: [Inbox]) {
   claim every at, inbox in inboxes {
     if at != fleet.faulty { fleet.stations[at].is_in_touch(inbox) }
   } by {
-    station = fleet.stations[at]
-    count_all_but_two(
-      inbox.size,
-      fleet.faulty,
-      at,
-      sender => station.reception.hears(inbox, sender),
-    )
-    count_all_but_two(
-      inbox.size,
-      fleet.faulty,
-      at,
-      sender => station.reception.hears_again(inbox, sender),
-    )
+    reception = fleet.stations[at].reception
+    count_all_but_two(inbox.size, fleet.faulty, at, sender => reception.hears(inbox, sender))
+    count_all_but_two(inbox.size, fleet.faulty, at, sender => reception.hears_again(inbox, sender))
   }
 }
 
@@ -145,6 +94,7 @@ spec fn Fleet.steps_to(
     }
 }
 
+// Every healthy station gives the same signal.
 proof fn healthy_agree(
   fleet: Fleet,
   next: [Station],
@@ -193,6 +143,7 @@ proof fn count_is_close(fleet: Fleet, inbox: [Message?], request: Request) {
   )
 }
 
+// The healthy stations only grant a request that has a quorum, less the liar's vote.
 proof fn only_when_asked(
   fleet: Fleet,
   next: [Station],
@@ -211,6 +162,7 @@ proof fn only_when_asked(
   }
 }
 
+// Not even the faulty station grants a request that no healthy one has underway.
 proof fn none_unasked(
   fleet: Fleet,
   next: [Station],
@@ -231,6 +183,7 @@ proof fn none_unasked(
   }
 }
 
+// The liar can't keep a healthy station's request from being confirmed.
 proof fn quorum_is_confirmed(fleet: Fleet, inbox: [Message?]) {
   require fleet.has_heard(inbox)
   claim every request: Request {
@@ -240,6 +193,7 @@ proof fn quorum_is_confirmed(fleet: Fleet, inbox: [Message?]) {
   }
 }
 
+// A request that's held is underway after the beat, unless that answers it.
 proof fn held_gets_underway(
   fleet: Fleet,
   next: Fleet,

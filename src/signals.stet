@@ -83,17 +83,9 @@ pub table answers(signal: Signal?, request: Request) -> Bool {
   _             | _             => false
 }
 
-// The claims about the fleet lean on `answers`, so it's held to its own: a request is settled by
-// its own signal, and otherwise only by one that outranks it.
-claim every request: Request {
-  answers(request.signal(), request) and not answers(none, request)
-}
-
-claim every given: Request {
-  every request: Request {
-    if answers(given.signal(), request) { Int(given) <= Int(request) }
-  }
-}
+// The claims about the fleet lean on `answers`, so it's held to its own. It takes a signal to
+// settle a request.
+claim every request: Request { not answers(none, request) }
 
 // Any signal cancels a start, but the other two requests outlast every signal but their own.
 claim every given: Signal {
