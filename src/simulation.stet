@@ -1,21 +1,23 @@
 // Plays a scenario: it carries the fleet's messages over the network, and lets the faulty station
 // distort its own.
+part simulation_invariants, simulation_lemmas
+
 import random
 import ./agreement { Inbox, confirmed_count }
 import ./beats { max_micros }
 import ./countdown { Phase }
 import ./faults { Conduct }
+import ./faulty_log { LogEntry, has_stood_down }
 import ./fleet { Fleet, first_healthy }
-import ./network { Network, Packet }
-import ./rules {
-  asks, can_still_count, extra_beat_fits, never_due_again, counts_after_beat, counts_on, due_count,
-  due_was_asked, is_due, is_request, is_waiting, time_of, is_asked_between, counts_down_to,
-  LogEntry, has_stood_down, stood_down_after_beat, counts_within_a_lapse, is_counting_down,
-  is_flag_flying, is_in_force, is_just_bad_radio, latest_end, opening_signal,
-}
-import ./scenario { Event, Scenario }
-import ./signals { Request, Requests, Signal, cancels, grants }
 import ./held_requests { HeldRequests }
+import ./history {
+  asks, can_still_count, counts_down_to, counts_on, due_count, is_asked_between, is_counting_down,
+  is_due, is_flag_flying, is_in_force, is_just_bad_radio, is_request, is_waiting, latest_end,
+  opening_signal, time_of,
+}
+import ./network { Network, Packet }
+import ./scenario { Event, Scenario }
+import ./signals { Request, Requests, Signal, answers, cancels, grants }
 
 // What happened on one beat. The last two lists have an item for each station.
 pub data Beat {
@@ -87,101 +89,6 @@ pub type Simulation {
   claim @scenario.has_until or every station in @fleet.stations {
     if station.phase is :running(left) { @next_beat + left <= latest_end(@scenario) }
   }
-
-// Says whether the stations' place in the countdown is the one that their signals so far imply.
-spec fn is_in_step(phase: Phase, scenario: Scenario, history: [Signal?]) -> Bool {
-  times = scenario.countdown else return phase == :idle
-  (phase == :flag_flying) == is_flag_flying(history)
-    and (every start in history.size..history.size + times.notice + times.warning {
-      counts_down_to(scenario, history, start)
-        == (phase is :running(left) and start == history.size - 1 + left)
-    })
-    and if phase is :running(left) {
-      start = history.size - 1 + left
-      counts_down_to(scenario, history, start)
-        and (left > times.warning or is_in_force(history, start - times.warning, :warning))
-        and (left > times.preparatory
-          or is_in_force(history, start - times.preparatory, :preparatory))
-        and (left > times.one_minute or is_in_force(history, start - times.one_minute, :one_minute))
-    }
-}
-
-proof fn running_matches(phase: Phase, scenario: Scenario, history: [Signal?]) {
-  require is_in_step(phase, scenario, history)
-  claim phase.is_running() == is_counting_down(scenario, history)
-}
-
-proof fn stays_in_step(phase: Phase, scenario: Scenario, history: [Signal?], given: Signal?) {
-  require is_in_step(phase, scenario, history)
-  require given == phase.signal(grants(given, phase.is_running()), scenario.countdown)
-  claim is_in_step(phase.after_beat(given, scenario.countdown), scenario, history + [given])
-}
-
-// Says whether each of a station's timers will have its request count on just the beats that it
-// should. The next beat is left out, since its agreement has already begun.
-spec fn is_timed_right(
-  held: HeldRequests,
-  scenario: Scenario,
-  history: [Signal?],
-  origin: Int,
-) -> Bool {
-  every request: Request {
-    every beat: Int {
-      if beat > history.size {
-        counts_on(scenario, history, beat, origin, request)
-          == (held.beats_left(request) is some(left) and beat <= history.size + 1 + left)
-      }
-    }
-  }
-}
-
-proof fn stays_timed_right(
-  held: HeldRequests,
-  scenario: Scenario,
-  history: [Signal?],
-  origin: Int,
-  requests: Requests,
-  given: Signal?,
-) {
-  require origin != scenario.faulty, is_timed_right(held, scenario, history, origin)
-  require every request: Request {
-    requests.has(request) == asks(scenario, history.size, origin, request)
-  }
-
-  claim is_timed_right(
-    held.after_beat(requests, given, scenario.lapse),
-    scenario,
-    history + [given],
-    origin,
-  )
-}
-
-spec fn is_true_and_timely(packet: Packet, fleet: Fleet, deadline: Int) -> Bool {
-  fleet.stations.get(packet.sender) is some(station)
-    and packet.message == station.message()
-    and packet.arrives.micros() < deadline
-}
-
-// Says whether no fault touches the link between two stations.
-spec fn is_clear(conduct: [Conduct], faulty: Int?, a: Int, b: Int) -> Bool {
-  a == b
-    or ((a != faulty or conduct.get(b) == :honest) and (b != faulty or conduct.get(a) == :honest))
-}
-
-// Says whether a sender has a packet on each clear link to a station below `end`.
-spec fn has_sent(
-  network: Network,
-  conduct: [Conduct],
-  faulty: Int?,
-  sender: Int,
-  end: Int,
-) -> Bool {
-  every receiver in 0..end {
-    if is_clear(conduct, faulty, sender, receiver) {
-      any flight in network.flights() { flight.is_on(sender, receiver) }
-    }
-  }
-}
 
 // The seed chooses each message's delay, and what a babbling station says.
 pub fn Simulation.new(take scenario: Scenario, seed: Int) -> Simulation {

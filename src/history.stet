@@ -1,7 +1,6 @@
-// The terms in which the rules are claimed of a whole run. They know nothing of stations' states or
-// messages. They use just the scenario, and a history: the signal that the healthy stations gave on
-// each beat so far.
-import ./beats { max_micros }
+// The terms in which the rules are claimed of a whole run. They use just the scenario, and a
+// history: the signal that the healthy stations gave on each beat so far. They know nothing of
+// stations' states or messages.
 import ./countdown { longest_countdown }
 import ./scenario { Event, Scenario }
 import ./signals { Request, Signal, answers, cancels }
@@ -134,74 +133,4 @@ pub spec fn is_just_bad_radio(events: [Event]) -> Bool {
   every event in events {
     if event.action is :fault(conduct, _) { conduct is :vanished | :honest }
   }
-}
-
-// Whether one station was in touch on a beat, and the signal that it gave.
-pub data LogEntry { is_in_touch: Bool, given: Signal? }
-
-// Says whether that station has been out of touch, and hasn't since given a postponement or a
-// recall while in touch.
-pub spec fn has_stood_down(log: [LogEntry]) -> Bool {
-  any beat, entry in log {
-    not entry.is_in_touch and every later in beat..log.size {
-      not (log[later].is_in_touch and cancels(log[later].given))
-    }
-  }
-}
-
-pub proof fn stood_down_after_beat(log: [LogEntry], entry: LogEntry) {
-  claim has_stood_down(log + [entry])
-    == (not entry.is_in_touch or (has_stood_down(log) and not cancels(entry.given)))
-}
-
-// A beat adds the requests that are made on it, and takes away those that its signal answers.
-pub proof fn counts_after_beat(
-  scenario: Scenario,
-  history: [Signal?],
-  given: Signal?,
-  origin: Int,
-  request: Request,
-) {
-  claim every beat: Int {
-    is_new = origin != scenario.faulty
-      and asks(scenario, history.size, origin, request)
-      and history.size + 2 <= beat <= history.size + scenario.lapse + 2
-    counts_on(scenario, history + [given], beat, origin, request)
-      == ((is_new or counts_on(scenario, history, beat, origin, request))
-        and not answers(given, request))
-  }
-}
-
-// A request that's due is recent, and was made after every signal that would have answered it.
-pub proof fn due_was_asked(scenario: Scenario, history: [Signal?], request: Request) {
-  require due_count(scenario, history, request) > 0
-  claim is_asked_between(scenario, history.size - scenario.lapse - 3, history.size - 2, request)
-  claim every beat, given in history {
-    if answers(given, request) { is_asked_between(scenario, beat, history.size - 2, request) }
-  }
-}
-
-// After the last event, once no request can count, none ever will.
-pub proof fn never_due_again(scenario: Scenario, history: [Signal?]) {
-  require not scenario.has_until, history.size > scenario.earliest_end
-  require not can_still_count(scenario, history)
-  claim every later: List<Signal?> {
-    every request: Request { due_count(scenario, history + later, request) == 0 }
-  } by {
-    prove every origin in 0..scenario.names.size {
-      not is_due(scenario, history + later, origin, request)
-    }
-  }
-}
-
-// The last request comes at least three beats before the earliest end, which bounds its time.
-pub proof fn counts_within_a_lapse(scenario: Scenario, history: [Signal?]) {
-  require not scenario.has_until, can_still_count(scenario, history)
-  claim history.size < scenario.earliest_end + scenario.lapse
-}
-
-// A run that goes on for a request or a countdown doesn't outgrow a Duration.
-pub proof fn extra_beat_fits(scenario: Scenario, beat: Int) {
-  require not scenario.has_until, beat < latest_end(scenario)
-  claim time_of(scenario, beat + 1) <= max_micros
 }
