@@ -169,7 +169,7 @@ default lapse makes that about eight times as long, and a five-minute countdown 
 ## What's proved
 
 These hold of the simulation that the command runs, for every scenario that it accepts and every seed.
-They're claimed in src/simulation.stet, in the terms of src/history.stet.
+They're stated in src/rules.stet, and claimed in src/simulation.stet.
 
 A request takes effect on the first beat at or after it's made, R. It *counts* on beats R+2 to R+L+2,
 where L is the lapse in beats, until a signal *answers* it. A postponement or a recall answers the

@@ -16,6 +16,13 @@ import ./history {
   opening_signal, time_of,
 }
 import ./network { Network, Packet }
+import ./rules {
+  bad_radio_gives_no_false_gun, countdown_keeps_time, countdown_opens_right, has_ended,
+  healthy_signal, healthy_signal_together, healthy_stay_in_touch, is_reported_in_full, log_entry,
+  misses_no_signal, none_signals_unasked, postponement_wins, quorum_is_granted,
+  reception_is_remembered, start_is_no_surprise, stood_down_is_silent, takes_a_new_request,
+  takes_a_quorum, takes_a_recent_request,
+}
 import ./scenario { Event, Scenario }
 import ./signals { Request, Requests, Signal, answers, cancels, grants }
 
@@ -106,185 +113,49 @@ pub fn Simulation.new(take scenario: Scenario, seed: Int) -> Simulation {
 
 pub Simulation is Iterator {
   fn next(edit self) -> Beat? {
+    // Each rule is spelled out in rules.stet.
+    spec history = old @history
+    spec fleet = old @fleet
     claim @scenario == old @scenario
-    spec was_running = is_counting_down(old @scenario, old @history)
 
-    // A run lasts to its earliest end. With no `until`, it then goes on just while an unanswered
-    // request at a healthy station can still count, or any station's countdown runs.
-    spec any_was_running = was_running or (old @fleet).has_running_countdown()
-    claim (result is none)
-      == ((old @history).size > @scenario.earliest_end
-        and (@scenario.has_until
-          or not (can_still_count(@scenario, old @history) or any_was_running)))
-
-    // Every beat is reported, in order, with a signal or none for every station.
-    claim if result is none { @history == old @history and @faulty_log == old @faulty_log }
-    claim if result is some(beat) {
-      beat.number == (old @history).size
-        and beat.time.micros() == time_of(@scenario, beat.number)
-        and beat.signals.size == beat.inboxes.size == @scenario.names.size
-    }
-
-    // With no `until`, no signal is missed. However the run went on, no request at a healthy
-    // station would be due again, and with no countdown running, every signal takes one.
+    // The run.
+    claim (result is none) == has_ended(@scenario, history, fleet)
     claim if result is none and not @scenario.has_until {
-      every later: List<Signal?> {
-        every request: Request { due_count(@scenario, @history + later, request) == 0 }
-      }
+      misses_no_signal(@scenario, @history, @fleet)
     }
 
-    // Nor is any station, even the faulty one, left with a countdown to finish.
-    claim if result is none and not @scenario.has_until {
-      every station in @fleet.stations { not station.phase.is_running() }
-    }
+    claim if result is some(beat) { is_reported_in_full(@scenario, history, beat) }
 
-    // With no countdown running, even the faulty station's signals take a healthy one's request.
-    claim if result is some(beat) {
-      every at, given in beat.signals {
-        if grants(given, (old @fleet).stations[at].phase.is_running()) is some(request) {
-          any origin in 0..@scenario.names.size { is_due(@scenario, old @history, origin, request) }
-        }
-      }
-    }
-
-    // The beat that's reported has the same signal for every station that the scenario calls
-    // healthy.
-    claim if result is some(beat) {
-      every a, one in beat.signals {
-        every b, other in beat.signals {
-          if a != @scenario.faulty and b != @scenario.faulty { one == other }
-        }
-      }
-    }
-
-    // That signal goes into the history.
-    claim if result is some(beat) {
-      @history == old @history + [beat.signals[first_healthy(@scenario.faulty)]]
-    }
-
-    // Any signal but a running countdown's takes a quorum of officials whose requests are within
-    // their time, of whom the liar can stand in for one.
-    claim if result is some(beat) {
-      every at, given in beat.signals {
-        if at != @scenario.faulty and grants(given, was_running) is some(request) {
-          due_count(@scenario, old @history, request)
-            >= @scenario.quorum - Int(@scenario.faulty is not none)
-        }
-      }
-    }
-
-    // Neither a faulty station nor old requests can cause a signal that nobody wants: some line of
-    // the scenario has an official at a healthy station ask for it, two beats earlier or up to a
-    // lapse before that.
-    claim if result is some(beat) {
-      every at, given in beat.signals {
-        if at != @scenario.faulty and grants(given, was_running) is some(request) {
-          is_asked_between(@scenario, beat.number - @scenario.lapse - 3, beat.number - 2, request)
-        }
-      }
-    }
-
-    // Nor can it have a signal given again, or revive a start that another signal canceled. That
-    // takes a new request.
-    claim if result is some(beat)
-        and grants(beat.signals[first_healthy(@scenario.faulty)], was_running) is some(request) {
-      every earlier, given in old @history {
-        if given == request.signal() or (request == :start and given is not none) {
-          is_asked_between(@scenario, earlier, beat.number - 2, request)
-        }
-      }
-    }
-
-    // A quorum of requests at healthy stations that are within their time get their signal, or
-    // one that outranks it, whatever the liar does. Only a start's go unheeded, during a countdown.
-    claim if result is some(beat) {
-      every at, given in beat.signals {
-        every request: Request {
-          if at != @scenario.faulty
-              and due_count(@scenario, old @history, request) >= @scenario.quorum
-              and not (request == :start and was_running) {
-            grants(given, was_running) is some(granted) and Int(granted) <= Int(request)
-          }
-        }
-      }
-    }
-
-    // With no countdown running, the only signal besides a postponement or a recall is the one that
-    // begins a countdown, or the start itself if the scenario has none.
-    claim if result is some(beat) and not was_running {
-      given = beat.signals[first_healthy(@scenario.faulty)]
-      given is none or cancels(given) or given == opening_signal(@scenario, old @history)
-    }
-
-    // A countdown that has begun gives each signal on its beat and no other, unless it's canceled.
-    claim if result is some(beat) and @scenario.countdown is some(times) {
-      given = beat.signals[first_healthy(@scenario.faulty)]
-      every start: Int {
-        if counts_down_to(@scenario, old @history, start) and not cancels(given) {
-          given != :resume
-            and (given == :warning) == (beat.number == start - times.warning)
-            and (given == :preparatory) == (beat.number == start - times.preparatory)
-            and (given == :one_minute) == (beat.number == start - times.one_minute)
-            and (given == :start) == (beat.number == start)
-        }
-      }
-    }
-
-    // No start takes the sailors by surprise: they've had all three signals, each exactly its time
-    // before, and no postponement or recall since.
-    claim if result is some(beat) and @scenario.countdown is some(times) {
-      if beat.signals[first_healthy(@scenario.faulty)] == :start {
-        is_in_force(old @history, beat.number - times.warning, :warning)
-          and is_in_force(old @history, beat.number - times.preparatory, :preparatory)
-          and is_in_force(old @history, beat.number - times.one_minute, :one_minute)
-      }
-    }
-
-    // If any healthy station finds a postponement agreed, even by the liar's vote, they all give
-    // it, whatever else is agreed, and nobody is left waiting for a start.
-    claim if result is some(beat) {
-      every finder, inbox in beat.inboxes {
-        if finder != @scenario.faulty
-            and confirmed_count(inbox, :postponement) >= @scenario.quorum {
-          every at, given in beat.signals {
-            (at == @scenario.faulty or given == :postponement)
-              and not is_waiting(@scenario, @history, at, :start)
-          }
-        }
-      }
-    }
-
-    // Each station will judge its reception on the next beat by what reached it on this one.
-    claim if result is some(beat) {
-      every at, inbox in beat.inboxes { @fleet.stations[at].reception.remembers(inbox) }
-    }
-
-    // A healthy station is never out of touch.
-    claim if result is some(beat) {
-      every at, inbox in beat.inboxes {
-        at == @scenario.faulty or (old @fleet).stations[at].is_in_touch(inbox)
-      }
-    }
-
-    // The faulty station may be, which goes into its log. From that very beat it gives no signal of
-    // a countdown, until a postponement or a recall brings it back.
+    // The history and the faulty station's log hold just what has been reported.
+    claim if result is none { @history == history and @faulty_log == old @faulty_log }
+    claim if result is some(beat) { @history == history + [healthy_signal(@scenario, beat)] }
     claim if result is some(beat) and @scenario.faulty is some(at) {
-      given = beat.signals[at]
-      is_in_touch = (old @fleet).stations[at].is_in_touch(beat.inboxes[at])
-      @faulty_log == old @faulty_log + [LogEntry { is_in_touch, given }]
-        and if @scenario.countdown is not none and has_stood_down(@faulty_log) {
-          given is none or cancels(given)
-        }
+      @faulty_log == old @faulty_log + [log_entry(fleet, beat, at)]
     }
 
-    // A station whose only faults are `vanishes` and `recovers` never gives a start, or any signal
-    // of a countdown, unless the healthy stations give it on that same beat.
-    claim if result is some(beat) and is_just_bad_radio(@scenario.events) {
-      every given in beat.signals {
-        given is none or cancels(given) or given == beat.signals[first_healthy(@scenario.faulty)]
-      }
-    }
+    // The healthy stations' signals.
+    claim if result is some(beat) { healthy_signal_together(@scenario, beat) }
+    claim if result is some(beat) { postponement_wins(@scenario, @history, beat) }
+    claim if result is some(beat) { takes_a_quorum(@scenario, history, beat) }
+    claim if result is some(beat) { takes_a_recent_request(@scenario, history, beat) }
+    claim if result is some(beat) { takes_a_new_request(@scenario, history, beat) }
+    claim if result is some(beat) { quorum_is_granted(@scenario, history, beat) }
 
+    // Their countdown.
+    claim if result is some(beat) { countdown_opens_right(@scenario, history, beat) }
+    claim if result is some(beat) { countdown_keeps_time(@scenario, history, beat) }
+    claim if result is some(beat) { start_is_no_surprise(@scenario, history, beat) }
+
+    // Reception.
+    claim if result is some(beat) { reception_is_remembered(@fleet, beat) }
+    claim if result is some(beat) { healthy_stay_in_touch(@scenario, fleet, beat) }
+
+    // The faulty station.
+    claim if result is some(beat) { stood_down_is_silent(@scenario, @faulty_log, beat) }
+    claim if result is some(beat) { none_signals_unasked(@scenario, history, fleet, beat) }
+    claim if result is some(beat) { bad_radio_gives_no_false_gun(@scenario, beat) }
+
+    spec was_running = is_counting_down(@scenario, @history)
     proof running_matches(@fleet.phase(), @scenario, @history)
     proof if not @scenario.has_until and can_still_count(@scenario, @history) {
       counts_within_a_lapse(@scenario, @history)
