@@ -141,7 +141,7 @@ pub fn Fleet.has_live_request(self) -> Bool {
 
 // The first of the two things that `beat` assumes of the network: nobody can send under a healthy
 // station's name. So all that an inbox holds from healthy stations is their latest messages.
-spec fn Fleet.is_unforged(self, inbox: [Message?]) -> Bool {
+pub spec fn Fleet.is_unforged(self, inbox: [Message?]) -> Bool {
   inbox.size == @stations.size and every sender, station in @stations {
     sender == @faulty or inbox[sender] is none or inbox[sender] == station.message()
   }
@@ -149,7 +149,7 @@ spec fn Fleet.is_unforged(self, inbox: [Message?]) -> Bool {
 
 // The second: healthy stations' messages reach each other in time. So a healthy station's inbox
 // holds the latest message of every one of them. The faulty station's slot may hold anything.
-spec fn Fleet.has_heard(self, inbox: [Message?]) -> Bool {
+pub spec fn Fleet.has_heard(self, inbox: [Message?]) -> Bool {
   inbox.size == @stations.size and every sender, station in @stations {
     sender == @faulty or inbox[sender] == station.message()
   }

@@ -3,17 +3,17 @@
 part simulation_invariants, simulation_lemmas
 
 import random
-import ./agreement { Inbox, confirmed_count }
+import ./agreement { Inbox }
 import ./beats { max_micros }
 import ./countdown { Phase }
 import ./faults { Conduct }
 import ./faulty_log { LogEntry, has_stood_down }
-import ./fleet { Fleet, first_healthy }
+import ./fleet { Fleet }
 import ./held_requests { HeldRequests }
 import ./history {
   asks, can_still_count, counts_down_to, counts_on, due_count, is_asked_between, is_counting_down,
   is_due, is_flag_flying, is_in_force, is_just_bad_radio, is_request, is_waiting, latest_end,
-  opening_signal, time_of,
+  time_of,
 }
 import ./network { Network, Packet }
 import ./rules {
@@ -155,98 +155,83 @@ pub Simulation is Iterator {
     claim if result is some(beat) { none_signals_unasked(@scenario, history, fleet, beat) }
     claim if result is some(beat) { bad_radio_gives_no_false_gun(@scenario, beat) }
 
-    spec was_running = is_counting_down(@scenario, @history)
-    proof running_matches(@fleet.phase(), @scenario, @history)
-    proof if not @scenario.has_until and can_still_count(@scenario, @history) {
-      counts_within_a_lapse(@scenario, @history)
-    }
+    if @is_over() { return none }
 
-    number = @next_beat
-    if number > @scenario.earliest_end {
-      if @scenario.has_until { return none }
-      if not @fleet.has_live_request() and not @fleet.has_running_countdown() {
-        proof never_due_again(@scenario, @history)
-        return none
-      }
-
-      proof extra_beat_fits(@scenario, number)
-    }
-
-    now = @scenario.beat * number
-
-    // The stations were already running before the first beat.
-    @send_messages(now - @scenario.beat)
-    inboxes = @network.deliver(now)
-
-    // A bad radio only loses links, and leaves no packet in flight.
-    prove if is_just_bad_radio(@scenario.events) { @fleet.only_loses_links(inboxes) }
-    prove if @network.flights().first() is some(late) {
-      late.packet.arrives >= now and not is_just_bad_radio(@scenario.events)
-    }
-
+    // Messages arrive, the scenario's events take effect, and then every station takes its beat.
+    now = @scenario.beat * @next_beat
+    inboxes = @exchange_messages(now)
     events = @events_by(now)
     requests = @apply(events)
-
-    // These are just the requests that the scenario has for this beat.
-    prove every origin, asked in requests {
-      every request: Request {
-        asked.has(request) == asks(@scenario, number, origin, request)
-      }
-    }
-
-    prove every request: Request {
-      @fleet.underway_count(request) == due_count(@scenario, @history, request)
-    }
-
-    spec before = @fleet
+    spec before = self
     signals = @fleet.beat(inboxes, requests)
-    proof if grants(signals[first_healthy(@scenario.faulty)], was_running) is some(request) {
-      due_was_asked(@scenario, @history, request)
-    }
-
-    // The fleet still holds what the officials are waiting on, with this beat in the history.
-    spec given = signals[first_healthy(@scenario.faulty)]
-    prove every origin, station in @fleet.stations {
-      if origin != @fleet.faulty {
-        is_timed_right(station.held, @scenario, @history + [given], origin)
-      }
-    } by {
-      stays_timed_right(
-        before.stations[origin].held,
-        @scenario,
-        @history,
-        origin,
-        requests[origin],
-        given,
-      )
-    }
-
-    prove every origin in 0..@conduct.size {
-      every request: Request {
-        @fleet.is_underway(origin, request)
-          == is_due(@scenario, @history + [given], origin, request)
-      }
-    } by {
-      counts_after_beat(@scenario, @history, given, origin, request)
-    }
-
-    proof stays_in_step(before.phase(), @scenario, @history, given)
-
-    if @scenario.faulty is some(at) {
-      spec entry = LogEntry {
-        is_in_touch: before.stations[at].is_in_touch(inboxes[at]),
-        given: signals[at],
-      }
-
-      proof stood_down_after_beat(@faulty_log, entry)
-      @faulty_log = proof_only(@faulty_log + [entry])
-    }
-
+    played = Beat { number: @next_beat, time: now, events, inboxes, signals }
     @next_beat += 1
-    @next_event += events.size
-    @history = proof_only(@history + [signals[first_healthy(@scenario.faulty)]])
-    Beat { number, time: now, events, inboxes, signals }
+    @next_event += played.events.size
+
+    // The rest is only for the proof.
+    spec given = healthy_signal(@scenario, played)
+    proof fleet_matches_history(before)
+    proof due_were_asked(@scenario, history)
+    proof events_are_asks(before, played.events, requests)
+    proof requests_follow_history(before, @fleet, requests, given)
+    proof countdown_follows_history(fleet.phase(), @scenario, history, given)
+    @history = proof_only(history + [given])
+    if @scenario.faulty is some(at) {
+      proof stood_down_after_beat(@faulty_log, log_entry(fleet, played, at))
+      @faulty_log = proof_only(@faulty_log + [log_entry(fleet, played, at)])
+    }
+
+    played
   }
+}
+
+fn Simulation.is_over(self) -> Bool {
+  claim result == has_ended(@scenario, @history, @fleet)
+  claim if result and not @scenario.has_until { misses_no_signal(@scenario, @history, @fleet) }
+
+  // A run that goes on doesn't outgrow a Duration.
+  claim result or time_of(@scenario, @next_beat + 1) <= max_micros
+
+  proof fleet_matches_history(self)
+  proof if not @scenario.has_until and @next_beat > @scenario.earliest_end {
+    if can_still_count(@scenario, @history) {
+      counts_within_a_lapse(@scenario, @history)
+    } else {
+      never_due_again(@scenario, @history)
+    }
+
+    if @next_beat < latest_end(@scenario) { extra_beat_fits(@scenario, @next_beat) }
+  }
+
+  if @next_beat <= @scenario.earliest_end { return false }
+  @scenario.has_until or not (@fleet.has_live_request() or @fleet.has_running_countdown())
+}
+
+// Sends what each station had to say after the beat before, and returns each one's inbox. The
+// stations were already running before the first beat.
+fn Simulation.exchange_messages(edit self, now: Duration) -> List<Inbox> {
+  proved require time_of(@scenario, @next_beat + 1) <= max_micros
+  proved require now.micros() == time_of(@scenario, @next_beat)
+  claim identical(self, Simulation { ..old self, network: @network, rng: @rng })
+
+  // The network does all that the fleet assumes of it.
+  claim result.size == @conduct.size
+  claim every inbox in result { @fleet.is_unforged(inbox) }
+  claim every at, inbox in result { at == @fleet.faulty or @fleet.has_heard(inbox) }
+
+  // Only the faulty station's packets can be late. A bad radio's aren't, since it only loses links.
+  claim every flight in @network.flights() { flight.packet.sender == @fleet.faulty }
+  claim if is_just_bad_radio(@scenario.events) {
+    @fleet.only_loses_links(result) and @network.flights().is_empty()
+  }
+
+  @send_messages(now - @scenario.beat)
+  inboxes = @network.deliver(now)
+  prove if @network.flights().first() is some(late) {
+    late.packet.arrives >= now and not is_just_bad_radio(@scenario.events)
+  }
+
+  inboxes
 }
 
 fn Simulation.send_messages(edit self, now: Duration) {
