@@ -1,7 +1,6 @@
 import ./agreement { Message }
-import ./timetable { Timetable }
-
-type Boat = Int where 0 <= it <= 3
+import ./helpers/regattas { Boat }
+import ./helpers/timetable { Timetable }
 
 // What happens between two beats, in a fleet of four.
 data Interval {

@@ -1,6 +1,7 @@
 // These tests run the real main on a simulated machine.
 import server/scenarios { CommandResult, run_command, start_command }
-import ./regattas { Regatta, Seat, Tenths }
+import ./helpers/regattas { Regatta, Seat, Tenths }
+import ./helpers/scripts { ask, loses_a_then_b, script, three_ask }
 import ./signals { Request }
 
 const race = """
@@ -79,7 +80,7 @@ test "the examples print what they should" with scenarios {
 
 // Plays these lines, and expects just this to be printed.
 fn expect_printed(lines: [Str], stdout: Str, options: Str = "", stations: Str = "A B C D") {
-  input = "stations {stations}\n{lines.join("\n")}\n"
+  input = script(lines, stations)
   with_tool(() => {
     expect run_command(options, input) == CommandResult { stdout }
   })
@@ -150,9 +151,8 @@ test "asking again renews a request, for the lapse rounded up to whole beats" wi
 }
 
 test "a recall that loses to a postponement gets no extra time" with scenarios {
-  asks =
-    ["A", "B", "C"].map(name => "at 0s {name} requests recall\nat 0s {name} requests postponement")
-  expect_printed(["lapse 0s"] + asks, """
+  lines: List<Text> = ["lapse 0s", three_ask("0s", :recall), three_ask("0s", :postponement)]
+  expect_printed(lines, """
     beat  time  A             B             C             D
        2    2s  postponement  postponement  postponement  postponement
 
@@ -160,12 +160,7 @@ test "a recall that loses to a postponement gets no extra time" with scenarios {
 }
 
 test "with no until, a run waits for a lagging station's vote" with scenarios {
-  lines = [
-    "at 0s D lags 10s",
-    "at 0s A requests start",
-    "at 0s B requests start",
-    "at 1s D requests start",
-  ]
+  lines: List<Text> = ["at 0s D lags 10s", ask("A B", "0s", :start), "at 1s D requests start"]
   expect_printed(lines, """
     beat  time  A      B      C      D (faulty)
       13   13s  start  start  start  start
@@ -190,13 +185,6 @@ test "with no until, the trace follows a request until it lapses" with scenarios
     """
   expect_printed(["lapse 3s", "at 0s A requests start"], story, options: "--trace")
 }
-
-// Returns the lines in which these stations all ask for a signal at this time.
-fn ask(names: Str, time: Str, request: Request) -> Text {
-  names.words().map(name => "at {time} {name} requests {request.name}").join("\n")
-}
-
-fn three_ask(time: Str, request: Request) -> Text { ask("A B C", time, request) }
 
 test "a countdown gives its three signals and the start" with scenarios {
   lines: List<Text> = [
@@ -270,8 +258,7 @@ test "a recall after the start leaves a flag, and the notice is rounded up" with
     "notice 5s",
     "beat 2s",
     three_ask("0s", :start),
-    "at 11s A requests recall",
-    "at 11s B requests recall",
+    ask("A B", "11s", :recall),
     "at 12s C requests recall",
     three_ask("20s", :start),
     three_ask("40s", :start),
@@ -382,11 +369,10 @@ test "with no notice there's no resume, and the trace still confirms requests" w
 
 test "a countdown that doesn't fit the beat is a mistake" with scenarios {
   with_tool(() => {
-    expect run_command("", input: "stations A B C D\ncountdown 5m 4m 1m\nbeat 7s\n")
-      == CommandResult {
-        exit_code: 1,
-        stderr: "one-start: each time in the countdown must be a whole number of beats\n",
-      }
+    expect run_command("", input: script(["countdown 5m 4m 1m", "beat 7s"])) == CommandResult {
+      exit_code: 1,
+      stderr: "one-start: each time in the countdown must be a whole number of beats\n",
+    }
   })
 }
 
@@ -575,16 +561,6 @@ test "at the default quorum of four stations, one that vanishes stands down alon
   expect_printed(lines, printed)
 }
 
-// Returns the lines in which D loses A for the beat after this time, and B for the next.
-fn loses_a_then_b(seconds: Int) -> Text {
-  """
-    at {seconds}s D vanishes for A
-    at {seconds + 1}s D recovers
-    at {seconds + 1}s D vanishes for B
-    at {seconds + 2}s D recovers
-    """
-}
-
 test "a station that loses one boat and then another starts no postponed race" with scenarios {
   lines: List<Text> = [
     "countdown 5m 4m 1m",
@@ -769,7 +745,7 @@ test "--trace tells the story before the signals" with scenarios {
 test "--seed chooses the babble and the delays, and is 1 by default" with scenarios {
   // A lag of half a beat makes a message late or not, according to its delay.
   fault = each("babbles", "lags 500ms")
-  input = "stations A B C D\ndelay 999ms\nuntil 20s\nat 0s D {fault}"
+  input = script(["delay 999ms", "until 20s", "at 0s D {fault}"])
   with_tool(() => {
     stories = [0, 1, 2, -1].map(seed => run_command("--trace --seed {seed}", input).stdout)
     expect Set.of(stories).size == 4
@@ -807,7 +783,7 @@ test "a reader that goes away ends the tool with 141" with scenarios {
 }
 
 test "a first station that babbles gives the start too, if it hears the rest" with scenarios {
-  input = "stations A B C D\ndelay 999ms\nat 0s A babbles\n{ask("B C D", "4s", :start)}\n"
+  input = script(["delay 999ms", "at 0s A babbles", ask("B C D", "4s", :start)])
   stdout = """
     beat  time  A (faulty)  B      C      D
        6    6s  start       start  start  start

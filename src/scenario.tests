@@ -1,4 +1,4 @@
-import ./regattas { Regatta, Seat, Tenths }
+import ./helpers/regattas { Regatta, Seat, Tenths }
 
 const four = "stations A B C D\n"
 

@@ -1,27 +1,9 @@
 import ./agreement { agreed_requests, is_confirmed }
-import ./regattas { BadRadio, Regatta, Seat, Size4To7, Tenths }
+import ./helpers/regattas { BadRadio, Boat, Regatta, Seat, Tenths }
+import ./helpers/runs { beats_of, healthy_give, healthy_logs, play, play_four, troubled }
+import ./helpers/scripts { ask, countdown_from, race_begun, script, three_ask, two_ask }
 import ./scenario { parse }
-import ./timetable { Timetable }
-
-// Returns each station's signals, with the numbers of their beats.
-fn play(scenario: Scenario, seed: Int) -> List<List<(Int, Signal)>> {
-  var logs = List.filled(scenario.names.size, List<(Int, Signal)>())
-  for beat in Simulation.new(scenario, seed) {
-    for at, given in beat.signals {
-      if given is some(signal) { logs[at].push((beat.number, signal)) }
-    }
-  }
-
-  logs
-}
-
-// Plays these lines with four stations, and checks the signals of A, B and C.
-fn healthy_give(lines: [Str], expected: [(Int, Signal)]) -> Bool {
-  logs = play(parse("stations A B C D\nuntil 30s\n{lines.join("\n")}"), 1)
-  logs[..3].all(log => log == expected)
-}
-
-const two_ask: List<Text> = ["at 0.2s A requests start", "at 3s B requests start"]
+import ./helpers/timetable { Timetable }
 
 test "requests that come at different moments give one start" {
   expect healthy_give(two_ask, [])
@@ -34,10 +16,8 @@ test "a lie that reaches two stations counts everywhere, and one that reaches on
 }
 
 test "by default a run lasts until a recall that lost to a postponement has been given" {
-  asks = ["A", "B", "C"].map(
-    name => "at 0.1s {name} requests recall\nat 1s {name} requests postponement"
-  )
-  logs = play(parse("stations A B C D\n{asks.join("\n")}"), 1)
+  asks: List<Text> = [three_ask("0.1s", :recall), three_ask("1s", :postponement)]
+  logs = play_four(asks)
   expect logs.all(log => log == [(3, :postponement), (4, :recall)])
 }
 
@@ -46,8 +26,7 @@ test "a recall that lost, and had needed the liar's vote, is only given if that 
     "quorum 2",
     "at 0s D invents recall",
     "at 0s A requests recall",
-    "at 0s B requests postponement",
-    "at 0s C requests postponement",
+    ask("B C", "0s", :postponement),
   ]
   expect healthy_give(tie, [(2, :postponement), (3, :recall)])
   expect healthy_give(tie + ["at 1s D recovers"], [(2, :postponement)])
@@ -55,8 +34,7 @@ test "a recall that lost, and had needed the liar's vote, is only given if that 
 
 test "the liar's vote for a postponement can cancel a start, or put a recall off by a beat" {
   request = each(Request.start, Request.recall)
-  asks = ["A", "B", "C"].map(name => "at 10s {name} requests {request.name}")
-    + ["A", "B"].map(name => "at 0s {name} requests postponement")
+  asks: List<Text> = [three_ask("10s", request), ask("A B", "0s", :postponement)]
   expect healthy_give(asks, [(12, request.signal())])
 
   lied_to = asks + ["at 10s D invents postponement"]
@@ -76,7 +54,7 @@ test "a lagging station's request counts from when it arrives" {
 test "officials make a quorum only if their requests are at most a lapse apart" {
   request = each(Request.all)
   lapse = each(0, 1, 7)
-  first = ["lapse {lapse}s"] + ["A", "B"].map(name => "at 1s {name} requests {request.name}")
+  first: List<Text> = ["lapse {lapse}s", ask("A B", "1s", request)]
   expect healthy_give(first + ["at {lapse + 1}s C requests {request.name}"], [
     (lapse + 3, request.signal()),
   ])
@@ -84,7 +62,7 @@ test "officials make a quorum only if their requests are at most a lapse apart" 
 }
 
 test "the faulty station's true request lapses, but its lie doesn't" {
-  asks: List<Text> = ["lapse 3s", "at 9s A requests start", "at 9s B requests start"]
+  asks: List<Text> = ["lapse 3s", ask("A B", "9s", :start)]
   expect healthy_give(asks + ["at 0s D hides recall", "at 6s D requests start"], [(11, :start)])
   expect healthy_give(asks + ["at 0s D hides recall", "at 5s D requests start"], [])
   expect healthy_give(asks + ["at 0s D invents start"], [(11, :start)])
@@ -93,13 +71,11 @@ test "the faulty station's true request lapses, but its lie doesn't" {
 test "the liar can complete a quorum of leftover requests, but only until they lapse" {
   asks: List<Text> = [
     "at 0s D invents start",
-    "at 0s A requests start",
-    "at 0s B requests start",
+    ask("A B", "0s", :start),
     "at 3s C requests start",
     "at 10s A requests start",
     "at 11s D recovers",
-    "at 13s B requests start",
-    "at 13s C requests start",
+    ask("B C", "13s", :start),
   ]
   races = [(2, Signal.start), (12, Signal.start)]
   expect healthy_give(asks, races)
@@ -107,31 +83,23 @@ test "the liar can complete a quorum of leftover requests, but only until they l
   expect healthy_give(asks + ["lapse 11s", "at 25s D invents start"], races)
 }
 
-fn three_ask(seconds: Int, request: Request) -> List<Text> {
-  ["A", "B", "C"].map(name => "at {seconds}s {name} requests {request.name}")
-}
-
-// The signals of `countdown 6s 4s 1s`, with its warning on this beat.
-fn countdown_from(beat: Int) -> List<(Int, Signal)> {
-  [(beat, :warning), (beat + 2, :preparatory), (beat + 5, :one_minute), (beat + 6, :start)]
-}
-
-const race_begun: List<Text> = ["countdown 6s 4s 1s"] + three_ask(0, :start)
-
 test "a quorum for a start begins a countdown, which needs no further request" {
   expect healthy_give(race_begun + ["lapse {each("0s", "30s")}"], countdown_from(2))
 }
 
 test "a quorum during a countdown, up to its start's beat, neither restarts it nor queues another" {
-  expect healthy_give(race_begun + three_ask(each(0..=8), :start), countdown_from(2))
-  expect healthy_give(race_begun + three_ask(9, :start), countdown_from(2) + countdown_from(11))
+  expect healthy_give(race_begun + [three_ask("{each(0..=8)}s", :start)], countdown_from(2))
+  expect healthy_give(
+    race_begun + [three_ask("9s", :start)],
+    countdown_from(2) + countdown_from(11),
+  )
 }
 
 test "a postponement or a recall cancels a countdown for good, and replaces the signal that's due" {
   request = each(Request.postponement, Request.recall)
   beat = each(2..=9)
   expect healthy_give(
-    race_begun + three_ask(beat - 2, request),
+    race_begun + [three_ask("{beat - 2}s", request)],
     countdown_from(2).filter(((due, _)) => due < beat) + [(beat, request.signal())],
   )
 }
@@ -146,11 +114,11 @@ test "a countdown's signals leave the requests for a postponement or a recall st
 
 test "while a flag flies, the next countdown begins with resume, and the one after doesn't" {
   request = each(Request.postponement, Request.recall)
-  lines = ["countdown 6s 4s 1s"] + three_ask(0, request) + three_ask(5, :start)
+  lines: List<Text> = ["countdown 6s 4s 1s", three_ask("0s", request), three_ask("5s", :start)]
   flag = [(2, request.signal())]
   notice = each(1, 4)
   expect healthy_give(
-    lines + ["notice {notice}s"] + three_ask(20, :start),
+    lines + ["notice {notice}s", three_ask("20s", :start)],
     flag + [(7, Signal.resume)] + countdown_from(7 + notice) + countdown_from(22),
   )
   expect healthy_give(lines + ["notice 0s"], flag + countdown_from(7))
@@ -159,18 +127,18 @@ test "while a flag flies, the next countdown begins with resume, and the one aft
 test "a countdown can be canceled during its notice, and a flag then flies again" {
   request = each(Request.postponement, Request.recall)
   beat = each(8..=11)
-  lines = race_begun + ["notice 4s"] + three_ask(0, :postponement) + three_ask(5, :start)
+  lines = race_begun + ["notice 4s", three_ask("0s", :postponement), three_ask("5s", :start)]
   expect healthy_give(
-    lines + three_ask(beat - 2, request) + three_ask(12, :start),
+    lines + [three_ask("{beat - 2}s", request), three_ask("12s", :start)],
     [(2, Signal.postponement), (7, :resume), (beat, request.signal()), (14, :resume)]
       + countdown_from(18),
   )
 }
 
 test "a quorum during the notice doesn't hurry or delay the warning" {
-  lines = race_begun + ["notice 4s"] + three_ask(0, :recall) + three_ask(5, :start)
+  lines = race_begun + ["notice 4s", three_ask("0s", :recall), three_ask("5s", :start)]
   expect healthy_give(
-    lines + three_ask(each(6..=11), :start),
+    lines + [three_ask("{each(6..=11)}s", :start)],
     [(2, Signal.recall), (7, :resume)] + countdown_from(11),
   )
 }
@@ -183,8 +151,8 @@ test "a faulty station alone can't begin, stop, hurry or delay a countdown" {
 }
 
 test "a faulty station that misses a postponement doesn't count down alone" {
-  lines = race_begun + three_ask(3, :postponement) + ["at 3s D vanishes", "until 30s"]
-  logs = play(parse("stations A B C D\n{lines.join("\n")}"), 1)
+  lines = race_begun + [three_ask("3s", :postponement), "at 3s D vanishes", "until 30s"]
+  logs = play_four(lines)
   expect logs[0] == [(2, :warning), (4, :preparatory), (5, :postponement)]
   expect logs[3] == [(2, :warning)]
 }
@@ -199,8 +167,7 @@ test "nobody stands down over one broken link, even if the quorum is all the oth
 }
 
 test "a stood-down station's request for a start outlasts the signals that it never learns of" {
-  lines =
-    race_begun + ["at 4s D requests start", "at 9s A requests start", "at 9s B requests start"]
+  lines = race_begun + ["at 4s D requests start", ask("A B", "9s", :start)]
   expect healthy_give(lines, countdown_from(2))
 
   stood_down = lines + ["at 0s D vanishes", "at 1s D recovers"]
@@ -208,12 +175,12 @@ test "a stood-down station's request for a start outlasts the signals that it ne
   expect healthy_give(stood_down + ["lapse 4s"], countdown_from(2))
 
   // It can't tell that the rest are counting down, so their next quorum seems to it to have won.
-  expect healthy_give(stood_down + three_ask(5, :start), countdown_from(2))
+  expect healthy_give(stood_down + [three_ask("5s", :start)], countdown_from(2))
 }
 
 test "a vanished station misses the signals until it recovers" {
-  asks = ["A", "B", "C"].map(name => "at 1s {name} requests start\nat 9s {name} requests recall")
-  logs = play(parse("stations A B C D\nat 0s D vanishes\nat 6s D recovers\n{asks.join("\n")}"), 1)
+  asks: List<Text> = [three_ask("1s", :start), three_ask("9s", :recall)]
+  logs = play_four(asks + ["at 0s D vanishes", "at 6s D recovers"])
   expect logs[0] == [(3, :start), (11, :recall)]
   expect logs[3] == [(11, :recall)]
 }
@@ -247,7 +214,7 @@ fn Simulation.time_messages(edit self) -> Map<(Int, Int), Int> {
 }
 
 test "every link takes every delay from none to the longest, after any lag" {
-  scenario = parse("stations A B C D\nbeat 5us\ndelay 3us\nat 0s C lags 7us for B")
+  scenario = parse(script(["beat 5us", "delay 3us", "at 0s C lags 7us for B"]))
   var simulation = Simulation.new(scenario, 1)
   _ = simulation.next()
   rounds = List.filled_by(100, _ => simulation.time_messages())
@@ -260,16 +227,6 @@ test "every link takes every delay from none to the longest, after any lag" {
 
   // Each message has a delay of its own.
   expect rounds.all(arrivals => Set.of(arrivals.values()).size > 2)
-}
-
-// The delays are as long as they can be.
-fn troubled(regatta: Regatta, lines: [Text]) -> Scenario {
-  parse(regatta.script(["delay 999999us", "until 20s"] + lines))
-}
-
-fn healthy_logs(regatta: Regatta, scenario: Scenario, seed: Int) -> List<List<(Int, Signal)>> {
-  logs = play(scenario, seed)
-  regatta.healthy().map(at => logs[at])
 }
 
 test "with no request at a healthy station, there's no signal" (regatta: Regatta, seed: Int) {
@@ -416,7 +373,7 @@ test "a postponement that's asked for together with a start wins everywhere" (
 }
 
 test "no beat is special: requests that come later get the same signals, that much later" (
-  asks: List<(Tenths, Size4To7, Request)>,
+  asks: List<(Tenths, Boat, Request)>,
   later: Tenths,
 ) {
   settings = each("", "countdown 5s 3s 1s\nnotice 2s")
@@ -425,15 +382,13 @@ test "no beat is special: requests that come later get the same signals, that mu
   expect late == early.map(log => log.map(((beat, signal)) => (beat + later, signal)))
 }
 
-fn asked_after(seconds: Int, settings: Str, asks: [(Tenths, Size4To7, Request)]) -> Scenario {
-  lines = asks.map(
-    ((
-      tenths,
-      boat,
-      request,
-    )) => "at {seconds * 1000 + tenths * 100}ms S{boat} requests {request.name}"
-  )
-  parse("stations S4 S5 S6 S7\nquorum 2\n{settings}\n{lines.join("\n")}")
+fn asked_after(seconds: Int, settings: Str, asks: [(Tenths, Boat, Request)]) -> Scenario {
+  var lines: List<Text> = ["quorum 2", settings]
+  for (tenths, boat, request) in asks {
+    lines.push(ask("S{boat}", "{seconds * 1000 + tenths * 100}ms", request))
+  }
+
+  parse(script(lines, stations: "S0 S1 S2 S3"))
 }
 
 test "a request is confirmed from two beats after it's made until it lapses or is answered" (
@@ -470,18 +425,16 @@ test "a request is confirmed from two beats after it's made until it lapses or i
   }
 }
 
-fn last_beat_of(lines: [Str]) -> Int? {
-  Simulation.new(parse("stations A B C D\n{lines.join("\n")}"), 1).last()?.number
-}
+fn last_beat_of(lines: [Str]) -> Int? { beats_of(lines).last()?.number }
 
 test "a run goes on just while a healthy station's request can count, unless it has an until" {
-  ask = "at 4.5s B requests {each(Request.all).name}"
-  expect last_beat_of([ask]) == 37
-  expect last_beat_of([ask, "at 0s {each("A", "D")} {each("vanishes", "babbles")}"]) == 37
-  expect last_beat_of([ask, "until 9s"]) == 9
-  expect last_beat_of([ask, "lapse 0s"]) == 8
-  expect last_beat_of([ask, "lapse 2s"]) == 9
-  expect last_beat_of([ask, "at 1m D vanishes"]) == 63
+  asked = "at 4.5s B requests {each(Request.all).name}"
+  expect last_beat_of([asked]) == 37
+  expect last_beat_of([asked, "at 0s {each("A", "D")} {each("vanishes", "babbles")}"]) == 37
+  expect last_beat_of([asked, "until 9s"]) == 9
+  expect last_beat_of([asked, "lapse 0s"]) == 8
+  expect last_beat_of([asked, "lapse 2s"]) == 9
+  expect last_beat_of([asked, "at 1m D vanishes"]) == 63
 }
 
 test "neither an answered request nor the faulty station keeps a run going" {
@@ -493,17 +446,21 @@ test "neither an answered request nor the faulty station keeps a run going" {
 test "a run goes on to the end of the healthy stations' countdown, unless it has an until" {
   expect last_beat_of(race_begun + ["at 0s D {each("recovers", "vanishes")}"]) == 8
   expect last_beat_of(race_begun + ["until 5s"]) == 5
-  expect last_beat_of(race_begun + three_ask(0, :recall) + three_ask(3, :start)) == 71
+  expect last_beat_of(race_begun + [three_ask("0s", :recall), three_ask("3s", :start)]) == 71
 
   // A flag doesn't keep it going, and nor does a station that missed the recall and stood down.
-  lines = ["countdown 5m 4m 1m", "quorum 2"] + three_ask(0, :start) + three_ask(3, :recall)
+  lines: List<Text> = [
+    "countdown 5m 4m 1m",
+    "quorum 2",
+    three_ask("0s", :start),
+    three_ask("3s", :recall),
+  ]
   expect last_beat_of(lines + ["at 3s {each("A", "D")} vanishes"]) == 6
 }
 
 test "a run goes on to the end of the faulty station's own countdown, unless it has an until" {
-  lines = race_begun
-    + ["A", "B", "D"].map(name => "at 1s {name} requests recall")
-    + ["at 1s D lags 5s for C", "at 2s D vanishes for A"]
+  lines =
+    race_begun + [ask("A B D", "1s", :recall), "at 1s D lags 5s for C", "at 2s D vanishes for A"]
   expect healthy_give(lines, [(2, :warning), (3, :recall)])
   expect last_beat_of(lines) == 8
   expect last_beat_of(lines + ["until 6s"]) == 6
@@ -515,21 +472,13 @@ test "with no until, a longer run would show no more signals at any station" (
   lapse: Tenths,
   seed: Int,
 ) {
-  lines = ["quorum 2", "lapse {lapse * 200}ms"] + regatta.requests(asks)
-  expect play(parse(regatta.script(lines)), seed)
-    == play(parse(regatta.script(lines + ["until 40s"])), seed)
-}
-
-test "with no until, a longer run would show no more of a countdown" (
-  regatta: Regatta,
-  asks: List<(Tenths, Seat, Request)>,
-  lapse: Tenths,
-  seed: Int,
-) {
-  lines = ["quorum 2", "lapse {lapse * 100}ms", "countdown 9s 5s 2s", "notice 4s"]
-    + regatta.requests(asks)
-  expect play(parse(regatta.script(lines)), seed)
-    == play(parse(regatta.script(lines + ["until 40s"])), seed)
+  without_countdown = "lapse {lapse * 200}ms"
+  with_countdown = "lapse {lapse * 100}ms\ncountdown 9s 5s 2s\nnotice 4s"
+  for settings in [without_countdown, with_countdown] {
+    lines = ["quorum 2", settings] + regatta.requests(asks)
+    expect play(parse(regatta.script(lines)), seed)
+      == play(parse(regatta.script(lines + ["until 40s"])), seed)
+  }
 }
 
 // This model of the faults and the network works from the regatta, and not from the scenario.
@@ -587,7 +536,7 @@ test "each fault changes the messages that it should, from its beat on, and no o
 }
 
 test "a babbling station says something else to each of its targets, and the truth to the rest" {
-  beats = Simulation.new(parse("stations A B C D\nuntil 20s\nat 0s B babbles for A D"), 1).list()
+  beats = beats_of(["until 20s", "at 0s B babbles for A D"])
   expect beats.any(beat => Set.of([0, 1, 3].map(at => beat.inboxes[at][1])).size == 3)
   expect beats.all(beat => beat.inboxes[2][1] == beat.inboxes[1][1])
 }

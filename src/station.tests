@@ -1,9 +1,11 @@
 const start = Requests { start: true }
 const quiet = Requests {}
 
-// Returns an inbox in which all four stations announce a start, and relay this about everyone.
-fn inbox_relaying(heard: Requests) -> List<Message?> {
-  List.filled(4, some(Message { announced: start, relayed: Frozen.of(List.filled(4, heard)) }))
+// Returns an inbox with a message from each station that's marked with a y. They all relay the same
+// requests from everyone, and announce the same of their own.
+fn inbox_from(marks: Str, heard: Requests = quiet, announced: Requests = quiet) -> List<Message?> {
+  message = Message { announced, relayed: Frozen.of(List.filled(marks.size, heard)) }
+  marks.bytes.map(mark => if mark == 'y' { some(message) } else { none })
 }
 
 test "a request is announced on every beat until it's answered" {
@@ -12,8 +14,8 @@ test "a request is announced on every beat until it's answered" {
   expect station.beat([none, none, none, none], quiet) is none
   expect station.message().announced == start
 
-  expect station.beat(inbox_relaying(quiet), quiet) is none
-  expect station.beat(inbox_relaying(start), quiet) == :start
+  expect station.beat(inbox_from("yyyy", announced: start), quiet) is none
+  expect station.beat(inbox_from("yyyy", start, announced: start), quiet) == :start
   expect station.message().announced == quiet
 }
 
@@ -30,7 +32,7 @@ test "a request is announced until it lapses, and asking again renews just that 
 }
 
 test "announcements are relayed on the next beat, and silence is relayed as no request" {
-  var station = Station.new(0, 3, 30, none, 4), inbox = inbox_relaying(quiet)
+  var station = Station.new(0, 3, 30, none, 4), inbox = inbox_from("yyyy", announced: start)
   inbox[2] = none
   expect station.beat(inbox, quiet) is none
   expect station.message().relayed.value == [start, start, quiet, start]
@@ -38,24 +40,18 @@ test "announcements are relayed on the next beat, and silence is relayed as no r
 
 test "a signal wipes what it answered from the agreement that's half done" {
   var station = Station.new(0, 3, 30, none, 4)
-  expect station.beat(inbox_relaying(start), quiet) == :start
+  expect station.beat(inbox_from("yyyy", start, announced: start), quiet) == :start
   expect station.message().relayed.value == [quiet, quiet, quiet, quiet]
 }
 
 test "a request that came just before a signal is answered by it" {
   var station = Station.new(0, 3, 30, none, 4)
-  expect station.beat(inbox_relaying(Requests.only(:postponement)), start) == :postponement
+  expect station.beat(inbox_from("yyyy", Requests.only(:postponement), announced: start), start)
+    == :postponement
   expect station.held == HeldRequests {}
 }
 
 const short_countdown = Countdown { warning: 3, preparatory: 2, one_minute: 1, notice: 1 }
-
-// Returns an inbox with a message from each station that's marked with a y. They all relay these
-// requests from everyone.
-fn inbox_from(marks: Str, heard: Requests = quiet) -> List<Message?> {
-  message = Message { announced: quiet, relayed: Frozen.of(List.filled(marks.size, heard)) }
-  marks.bytes.map(mark => if mark == 'y' { some(message) } else { none })
-}
 
 // Says whether the first station gives the warning that these stations relay a quorum for.
 fn warns(quorum: Quorum, marks: Str) -> Bool {
@@ -89,7 +85,7 @@ test "a station has to hear from the same two others on two beats running" {
 test "a message that says nothing keeps a station in touch" {
   var station = Station.new(0, 2, 30, short_countdown, 4)
   empty = Message { announced: quiet, relayed: Frozen.of([]) }
-  expect station.beat(inbox_relaying(start), quiet) == :warning
+  expect station.beat(inbox_from("yyyy", start, announced: start), quiet) == :warning
   expect station.beat(List.filled(4, some(empty)), quiet) == :preparatory
 }
 
@@ -109,7 +105,7 @@ test "a start that's left out answers just what it would have, and being cut off
   expect station.beat(inbox_from("y..."), both) is none
   expect station.message().announced == both
 
-  expect station.beat(inbox_relaying(start), each(quiet, start)) is none
+  expect station.beat(inbox_from("yyyy", start, announced: start), each(quiet, start)) is none
   expect station.message().announced == Requests.only(:recall)
   expect station.message().relayed.value == [quiet, quiet, quiet, quiet]
 }

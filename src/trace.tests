@@ -1,9 +1,10 @@
-import ./regattas { Regatta, Seat, Tenths }
+import ./helpers/regattas { Regatta, Seat, Tenths }
+import ./helpers/scripts { ask, script }
 import ./scenario { parse }
 import ./simulation { Simulation }
 
 fn story(lines: [Str]) -> Text {
-  scenario = parse("stations A B C D\n{lines.join("\n")}")
+  scenario = parse(script(lines))
   var text = ""
   for beat in Simulation.new(scenario, 1) { text += describe(scenario, beat) }
   text
@@ -86,30 +87,24 @@ test "it tells of babbling and recovering, in the order of their lines" {
 }
 
 test "what a faulty first station misses is still confirmed, and signaled by the others" {
-  expect story([
-    "quorum 2",
-    "beat 2s",
-    "until 4s",
-    "at 0s A vanishes",
-    "at 0s B requests start",
-    "at 0s C requests start",
-  ]) == """
-    beat 0 (0s)
-      A vanishes for B C D
-      B requests start
-      C requests start
-    beat 1 (2s)
-      A tells B C D: nothing
-    beat 2 (4s)
-      A tells B C D: nothing
-      confirmed: start from B C
-      SIGNAL: start at B C D
+  expect story(["quorum 2", "beat 2s", "until 4s", "at 0s A vanishes", ask("B C", "0s", :start)])
+    == """
+      beat 0 (0s)
+        A vanishes for B C D
+        B requests start
+        C requests start
+      beat 1 (2s)
+        A tells B C D: nothing
+      beat 2 (4s)
+        A tells B C D: nothing
+        confirmed: start from B C
+        SIGNAL: start at B C D
 
-    """
+      """
 }
 
 test "a faulty station's countdown has its own line, when it differs from the rest" {
-  asks = ["A", "D"].map(name => "at 0s {name} requests start\nat 1s {name} requests recall")
+  asks: List<Text> = [ask("A D", "0s", :start), ask("A D", "1s", :recall)]
 
   // D stays in touch, but its request for a recall is late to reach C, and it misses A's relay.
   gaps: List<Text> = ["at 1s D lags 5s for C", "at 2s D vanishes for A"]

@@ -1,7 +1,7 @@
 // A model of a countdown, which writes it out as a timetable and crosses off each signal on its
 // beat.
-import ./countdown { Countdown }
-import ./signals { Request, Signal }
+import ../countdown { Countdown }
+import ../signals { Request, Signal }
 
 pub data Timetable { countdown: Countdown?, due: Map<Int, Signal> = Map(), has_flag: Bool = false }
 

@@ -1,10 +1,13 @@
 // Generated fleets and faults, which tests write out as a scenario's text.
 import random
-import ./faults { Conduct }
-import ./signals { Request }
+import ../faults { Conduct }
+import ../signals { Request }
 
-pub type Size4To7 = Int where 4 <= it <= 7
+type Size4To7 = Int where 4 <= it <= 7
 pub type Tenths = Int where 0 <= it <= 100
+
+// A station's position in a fleet of four.
+pub type Boat = Int where 0 <= it <= 3
 
 // This is counted around the fleet, however small that is.
 pub type Seat = Int where 0 <= it <= 6
