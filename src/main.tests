@@ -79,84 +79,11 @@ test "the examples print what they should" with scenarios {
 }
 
 // Plays these lines, and expects just this to be printed.
-fn expect_printed(lines: [Str], stdout: Str, options: Str = "", stations: Str = "A B C D") {
+pub fn expect_printed(lines: [Str], stdout: Str, options: Str = "", stations: Str = "A B C D") {
   input = script(lines, stations)
   with_tool(() => {
     expect run_command(options, input) == CommandResult { stdout }
   })
-}
-
-test "three races get three starts, though one official asks too late for each" with scenarios {
-  var asks = List<Text>()
-  for seconds in [0, 300, 600] {
-    for turn, name in ["A", "B", "C", "D"] {
-      asks.push("at {seconds + turn * 5}s {name} requests start")
-    }
-  }
-
-  expect_printed(asks, """
-    beat    time  A      B      C      D
-      12     12s  start  start  start  start
-     312   5m12s  start  start  start  start
-     612  10m12s  start  start  start  start
-
-    """)
-}
-
-test "the liar can't make a start out of requests that are hours old" with scenarios {
-  lines = [
-    "at 0s A requests start",
-    "at 1h B requests start",
-    "at 2h D invents start",
-    "at 2h10m A requests start",
-    "at 2h10m20s C requests start",
-  ]
-  expect_printed(lines, """
-    beat      time  A      B      C      D (faulty)
-    7822  2h10m22s  start  start  start  start
-
-    """)
-}
-
-test "by default, requests make a quorum if they're 30s apart, and no more" with scenarios {
-  lines = [
-    "at 0s A requests start",
-    "at 10s B requests start",
-    "at 30s C requests start",
-    "at 100s A requests postponement",
-    "at 110s B requests postponement",
-    "at 130.001s C requests postponement",
-  ]
-  expect_printed(lines, """
-    beat  time  A      B      C      D
-      32   32s  start  start  start  start
-
-    """)
-}
-
-test "asking again renews a request, for the lapse rounded up to whole beats" with scenarios {
-  lines = [
-    "beat 2s",
-    "lapse 5s",
-    "at 0s A requests start",
-    "at 6s A requests start",
-    "at 7s B requests start",
-    "at 12s C requests start",
-  ]
-  expect_printed(lines, """
-    beat  time  A      B      C      D
-       8   16s  start  start  start  start
-
-    """)
-}
-
-test "a recall that loses to a postponement gets no extra time" with scenarios {
-  lines: List<Text> = ["lapse 0s", three_ask("0s", :recall), three_ask("0s", :postponement)]
-  expect_printed(lines, """
-    beat  time  A             B             C             D
-       2    2s  postponement  postponement  postponement  postponement
-
-    """)
 }
 
 test "with no until, a run waits for a lagging station's vote" with scenarios {

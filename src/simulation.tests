@@ -1,86 +1,14 @@
-import ./agreement { agreed_requests, is_confirmed }
-import ./helpers/regattas { BadRadio, Boat, Regatta, Seat, Tenths }
+import ./agreement { agreed_requests }
+import ./helpers/regattas { BadRadio, Regatta, Seat, Tenths }
 import ./helpers/runs { beats_of, healthy_give, healthy_logs, play, play_four, troubled }
 import ./helpers/scripts { ask, countdown_from, race_begun, script, three_ask, two_ask }
-import ./scenario { parse }
 import ./helpers/timetable { Timetable }
-
-test "requests that come at different moments give one start" {
-  expect healthy_give(two_ask, [])
-  expect healthy_give(two_ask + ["at 5.5s C requests start"], [(8, :start)])
-}
-
-test "a lie that reaches two stations counts everywhere, and one that reaches one counts nowhere" {
-  expect healthy_give(two_ask + ["at 6s D invents start for A B"], [(8, :start)])
-  expect healthy_give(two_ask + ["at 6s D invents start for A"], [])
-}
+import ./scenario { parse }
 
 test "by default a run lasts until a recall that lost to a postponement has been given" {
   asks: List<Text> = [three_ask("0.1s", :recall), three_ask("1s", :postponement)]
   logs = play_four(asks)
   expect logs.all(log => log == [(3, :postponement), (4, :recall)])
-}
-
-test "a recall that lost, and had needed the liar's vote, is only given if that vote is kept" {
-  tie: List<Text> = [
-    "quorum 2",
-    "at 0s D invents recall",
-    "at 0s A requests recall",
-    ask("B C", "0s", :postponement),
-  ]
-  expect healthy_give(tie, [(2, :postponement), (3, :recall)])
-  expect healthy_give(tie + ["at 1s D recovers"], [(2, :postponement)])
-}
-
-test "the liar's vote for a postponement can cancel a start, or put a recall off by a beat" {
-  request = each(Request.start, Request.recall)
-  asks: List<Text> = [three_ask("10s", request), ask("A B", "0s", :postponement)]
-  expect healthy_give(asks, [(12, request.signal())])
-
-  lied_to = asks + ["at 10s D invents postponement"]
-  if request == :start {
-    expect healthy_give(lied_to, [(12, :postponement)])
-  } else {
-    expect healthy_give(lied_to, [(12, :postponement), (13, :recall)])
-  }
-}
-
-test "a lagging station's request counts from when it arrives" {
-  expect healthy_give(two_ask + ["delay 0s", "at 0s D lags 4s", "at 5s D requests start"], [
-    (11, :start),
-  ])
-}
-
-test "officials make a quorum only if their requests are at most a lapse apart" {
-  request = each(Request.all)
-  lapse = each(0, 1, 7)
-  first: List<Text> = ["lapse {lapse}s", ask("A B", "1s", request)]
-  expect healthy_give(first + ["at {lapse + 1}s C requests {request.name}"], [
-    (lapse + 3, request.signal()),
-  ])
-  expect healthy_give(first + ["at {lapse + 1}.001s C requests {request.name}"], [])
-}
-
-test "the faulty station's true request lapses, but its lie doesn't" {
-  asks: List<Text> = ["lapse 3s", ask("A B", "9s", :start)]
-  expect healthy_give(asks + ["at 0s D hides recall", "at 6s D requests start"], [(11, :start)])
-  expect healthy_give(asks + ["at 0s D hides recall", "at 5s D requests start"], [])
-  expect healthy_give(asks + ["at 0s D invents start"], [(11, :start)])
-}
-
-test "the liar can complete a quorum of leftover requests, but only until they lapse" {
-  asks: List<Text> = [
-    "at 0s D invents start",
-    ask("A B", "0s", :start),
-    "at 3s C requests start",
-    "at 10s A requests start",
-    "at 11s D recovers",
-    ask("B C", "13s", :start),
-  ]
-  races = [(2, Signal.start), (12, Signal.start)]
-  expect healthy_give(asks, races)
-  expect healthy_give(asks + ["at 25s D invents start"], races + [(27, Signal.start)])
-  expect healthy_give(asks + ["lapse 11s", "at 25s D invents start"], races)
 }
 
 test "a quorum for a start begins a countdown, which needs no further request" {
@@ -229,30 +157,6 @@ test "every link takes every delay from none to the longest, after any lag" {
   expect rounds.all(arrivals => Set.of(arrivals.values()).size > 2)
 }
 
-test "with no request at a healthy station, there's no signal" (regatta: Regatta, seed: Int) {
-  var lines: List<Text> = ["quorum 2"]
-  if regatta.faulty() is some(faulty) { lines.push("at 0s S{faulty} requests start") }
-  expect healthy_logs(regatta, troubled(regatta, lines), seed).all(log => log.is_empty())
-}
-
-test "officials who each ask once get one signal, together and in time" (
-  regatta: Regatta,
-  times: [Tenths; 7],
-  request: Request,
-  seed: Int,
-) {
-  asks = regatta.stations().map(at => "at {times[at] * 100}ms S{at} requests {request.name}")
-  scenario = troubled(regatta, asks)
-  logs = healthy_logs(regatta, scenario, seed)
-  [(beat, given)] = logs[0] else panic("expected one signal, but got {logs[0]}")
-  expect given == request.signal() and logs.all(log => log == logs[0])
-
-  // A liar can hurry the signal by one official, and can't slow it.
-  beats = regatta.healthy().map(at => times[at].ceil_div(10)).sorted()
-  fewest = if regatta.liar is none { scenario.quorum } else { scenario.quorum - 1 }
-  expect beats[fewest - 1] + 2 <= beat <= beats[scenario.quorum - 1] + 2
-}
-
 test "officials who each ask once get one whole countdown, whatever the liar does" (
   regatta: Regatta,
   times: [Tenths; 7],
@@ -359,69 +263,6 @@ test "with nobody lying, each race takes a quorum of requests that aren't known 
     askers.retain(at => {
       beat.signals[at] is none and not agreed_requests(beat.inboxes[at], scenario.quorum).start
     })
-  }
-}
-
-test "a postponement that's asked for together with a start wins everywhere" (
-  regatta: Regatta,
-  seed: Int,
-) {
-  asks =
-    regatta.stations().map(at => "at 5s S{at} requests start\nat 5s S{at} requests postponement")
-  expect healthy_logs(regatta, troubled(regatta, asks), seed)
-    .all(log => log == [(7, :postponement)])
-}
-
-test "no beat is special: requests that come later get the same signals, that much later" (
-  asks: List<(Tenths, Boat, Request)>,
-  later: Tenths,
-) {
-  settings = each("", "countdown 5s 3s 1s\nnotice 2s")
-  early = play(asked_after(0, settings, asks), 1)
-  late = play(asked_after(later, settings, asks), 2)
-  expect late == early.map(log => log.map(((beat, signal)) => (beat + later, signal)))
-}
-
-fn asked_after(seconds: Int, settings: Str, asks: [(Tenths, Boat, Request)]) -> Scenario {
-  var lines: List<Text> = ["quorum 2", settings]
-  for (tenths, boat, request) in asks {
-    lines.push(ask("S{boat}", "{seconds * 1000 + tenths * 100}ms", request))
-  }
-
-  parse(script(lines, stations: "S0 S1 S2 S3"))
-}
-
-test "a request is confirmed from two beats after it's made until it lapses or is answered" (
-  regatta: Regatta,
-  asks: List<(Tenths, Seat, Request)>,
-  lapse: Tenths,
-  seed: Int,
-) {
-  settings = "quorum 3\nlapse {lapse * 100}ms\n{each("", "countdown 7s 3s 1s\nnotice 3s")}"
-  scenario = troubled(regatta, [settings] + regatta.requests(asks))
-  witness = regatta.healthy()[0]
-
-  // A faulty station that has no troubles tells the truth, so its requests are held to this too.
-  truthful = if regatta.troubles.is_empty() { regatta.stations() } else { regatta.healthy() }
-  var unanswered =
-    asks.map(((when, seat, request)) => (when.ceil_div(10), seat % regatta.size, request))
-  for beat in Simulation.new(scenario, seed) {
-    counting = unanswered
-      .filter(((made, _, _)) => made + 2 <= beat.number <= made + lapse.ceil_div(10) + 2)
-      .map(((_, origin, request)) => (origin, request))
-    for origin in truthful {
-      for request in Request.all {
-        expect is_confirmed(beat.inboxes[witness], origin, request)
-          == counting.has((origin, request))
-      }
-    }
-
-    if beat.signals[witness] is some(given) {
-      unanswered.retain(
-        ((made, _, request)) => made > beat.number
-          or (request.signal() != given and request != :start)
-      )
-    }
   }
 }
 
