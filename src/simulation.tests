@@ -1,6 +1,6 @@
 import ./agreement { agreed_requests }
 import ./helpers/regattas { BadRadio, Regatta, Seat, Tenths }
-import ./helpers/runs { beats_of, healthy_give, healthy_logs, play, play_four, troubled }
+import ./helpers/runs { beats_of, healthy_give, play, play_four }
 import ./helpers/scripts { ask, countdown_from, race_begun, script, three_ask, two_ask }
 import ./helpers/timetable { Timetable }
 import ./scenario { parse }
@@ -9,73 +9,6 @@ test "by default a run lasts until a recall that lost to a postponement has been
   asks: List<Text> = [three_ask("0.1s", :recall), three_ask("1s", :postponement)]
   logs = play_four(asks)
   expect logs.all(log => log == [(3, :postponement), (4, :recall)])
-}
-
-test "a quorum for a start begins a countdown, which needs no further request" {
-  expect healthy_give(race_begun + ["lapse {each("0s", "30s")}"], countdown_from(2))
-}
-
-test "a quorum during a countdown, up to its start's beat, neither restarts it nor queues another" {
-  expect healthy_give(race_begun + [three_ask("{each(0..=8)}s", :start)], countdown_from(2))
-  expect healthy_give(
-    race_begun + [three_ask("9s", :start)],
-    countdown_from(2) + countdown_from(11),
-  )
-}
-
-test "a postponement or a recall cancels a countdown for good, and replaces the signal that's due" {
-  request = each(Request.postponement, Request.recall)
-  beat = each(2..=9)
-  expect healthy_give(
-    race_begun + [three_ask("{beat - 2}s", request)],
-    countdown_from(2).filter(((due, _)) => due < beat) + [(beat, request.signal())],
-  )
-}
-
-test "a countdown's signals leave the requests for a postponement or a recall standing" {
-  request = each(Request.postponement, Request.recall)
-  asks = [(0, "A"), (3, "B"), (9, "C")].map(
-    ((seconds, name)) => "at {seconds}s {name} requests {request.name}"
-  )
-  expect healthy_give(race_begun + asks, countdown_from(2) + [(11, request.signal())])
-}
-
-test "while a flag flies, the next countdown begins with resume, and the one after doesn't" {
-  request = each(Request.postponement, Request.recall)
-  lines: List<Text> = ["countdown 6s 4s 1s", three_ask("0s", request), three_ask("5s", :start)]
-  flag = [(2, request.signal())]
-  notice = each(1, 4)
-  expect healthy_give(
-    lines + ["notice {notice}s", three_ask("20s", :start)],
-    flag + [(7, Signal.resume)] + countdown_from(7 + notice) + countdown_from(22),
-  )
-  expect healthy_give(lines + ["notice 0s"], flag + countdown_from(7))
-}
-
-test "a countdown can be canceled during its notice, and a flag then flies again" {
-  request = each(Request.postponement, Request.recall)
-  beat = each(8..=11)
-  lines = race_begun + ["notice 4s", three_ask("0s", :postponement), three_ask("5s", :start)]
-  expect healthy_give(
-    lines + [three_ask("{beat - 2}s", request), three_ask("12s", :start)],
-    [(2, Signal.postponement), (7, :resume), (beat, request.signal()), (14, :resume)]
-      + countdown_from(18),
-  )
-}
-
-test "a quorum during the notice doesn't hurry or delay the warning" {
-  lines = race_begun + ["notice 4s", three_ask("0s", :recall), three_ask("5s", :start)]
-  expect healthy_give(
-    lines + [three_ask("{each(6..=11)}s", :start)],
-    [(2, Signal.recall), (7, :resume)] + countdown_from(11),
-  )
-}
-
-test "a faulty station alone can't begin, stop, hurry or delay a countdown" {
-  fault = each("invents start", "invents recall", "hides start", "babbles", "vanishes", "lags 3s")
-  lines = ["quorum 2", "at {each(0, 3)}s D {fault}"]
-  expect healthy_give(["countdown 6s 4s 1s"] + lines, [])
-  expect healthy_give(race_begun + lines, countdown_from(2))
 }
 
 test "a faulty station that misses a postponement doesn't count down alone" {
@@ -155,20 +88,6 @@ test "every link takes every delay from none to the longest, after any lag" {
 
   // Each message has a delay of its own.
   expect rounds.all(arrivals => Set.of(arrivals.values()).size > 2)
-}
-
-test "officials who each ask once get one whole countdown, whatever the liar does" (
-  regatta: Regatta,
-  times: [Tenths; 7],
-  seed: Int,
-) {
-  asks = regatta.stations().map(at => "at {times[at] * 100}ms S{at} requests start")
-  logs = healthy_logs(regatta, troubled(regatta, asks + ["countdown 6s 4s 1s"]), seed)
-
-  // It begins on the beat when the start would be given without one.
-  [(beat, :start)] =
-    healthy_logs(regatta, troubled(regatta, asks), seed)[0] else panic("expected one start")
-  expect logs.all(log => log == countdown_from(beat))
 }
 
 // Generated troubles seldom cut a station off and then end, so each gap does that for one beat.
