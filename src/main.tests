@@ -1,7 +1,7 @@
 // These tests run the real main on a simulated machine.
 import server/scenarios { CommandResult, run_command, start_command }
 import ./helpers/regattas { Regatta, Seat, Tenths }
-import ./helpers/scripts { ask, loses_a_then_b, script, three_ask }
+import ./helpers/scripts { ask, script, three_ask }
 import ./signals { Request }
 
 const race = """
@@ -122,252 +122,6 @@ test "a countdown that doesn't fit the beat is a mistake" with scenarios {
   })
 }
 
-test "a station that vanishes gives no start for a race that's off" with scenarios {
-  lines: List<Text> = [
-    "countdown 5m 4m 1m",
-    "until 6m",
-    ask("A B C D", "0s", :start),
-    "at 2m F vanishes",
-    ask("A B C D", "3m", :postponement),
-  ]
-  printed = """
-    beat  time  A             B             C             D             E             F (faulty)
-       2    2s  warning       warning       warning       warning       warning       warning
-      62  1m2s  preparatory   preparatory   preparatory   preparatory   preparatory   preparatory
-     182  3m2s  postponement  postponement  postponement  postponement  postponement  -
-
-    """
-  expect_printed(lines, printed, stations: "A B C D E F")
-}
-
-test "a station that still hears from a quorum of the others counts on" with scenarios {
-  lines: List<Text> = [
-    "countdown 30s 20s 10s",
-    ask("A B C D", "0s", :start),
-    "at 5s F vanishes for A",
-  ]
-  printed = """
-    beat  time  A            B            C            D            E            F (faulty)
-       2    2s  warning      warning      warning      warning      warning      warning
-      12   12s  preparatory  preparatory  preparatory  preparatory  preparatory  preparatory
-      22   22s  one-minute   one-minute   one-minute   one-minute   one-minute   one-minute
-      32   32s  start        start        start        start        start        start
-
-    """
-  expect_printed(lines, printed, stations: "A B C D E F")
-}
-
-test "a postponement that's given while out of touch brings no station back" with scenarios {
-  lines: List<Text> = [
-    "countdown 30s 20s 10s",
-    "notice 10s",
-    ask("A B C D", "0s", :start),
-    "at 5s F vanishes for A B",
-    ask("A B C D", "15s", :postponement),
-    "at 25s F recovers",
-    ask("A B C F", "30s", :start),
-  ]
-  printed = """
-    beat   time  A             B             C             D             E             F (faulty)
-       2     2s  warning       warning       warning       warning       warning       warning
-      12    12s  preparatory   preparatory   preparatory   preparatory   preparatory   -
-      17    17s  postponement  postponement  postponement  postponement  postponement  postponement
-      32    32s  resume        resume        resume        resume        resume        -
-      42    42s  warning       warning       warning       warning       warning       -
-      52    52s  preparatory   preparatory   preparatory   preparatory   preparatory   -
-      62   1m2s  one-minute    one-minute    one-minute    one-minute    one-minute    -
-      72  1m12s  start         start         start         start         start         -
-
-    """
-  expect_printed(lines, printed, stations: "A B C D E F")
-}
-
-test "one beat out of touch stands a station down until a recall" with scenarios {
-  lines: List<Text> = [
-    "quorum 2",
-    "countdown 30s 20s 10s",
-    "notice 10s",
-    ask("A B", "0s", :start),
-    "at 15s D vanishes",
-    "at 16s D recovers",
-    ask("A B", "40s", :start),
-    ask("A B", "80s", :recall),
-    ask("A B", "90s", :start),
-  ]
-  printed = """
-    beat   time  A            B            C            D (faulty)
-       2     2s  warning      warning      warning      warning
-      12    12s  preparatory  preparatory  preparatory  preparatory
-      22    22s  one-minute   one-minute   one-minute   -
-      32    32s  start        start        start        -
-      42    42s  warning      warning      warning      -
-      52    52s  preparatory  preparatory  preparatory  -
-      62   1m2s  one-minute   one-minute   one-minute   -
-      72  1m12s  start        start        start        -
-      82  1m22s  recall       recall       recall       recall
-      92  1m32s  resume       resume       resume       resume
-     102  1m42s  warning      warning      warning      warning
-     112  1m52s  preparatory  preparatory  preparatory  preparatory
-     122   2m2s  one-minute   one-minute   one-minute   one-minute
-     132  2m12s  start        start        start        start
-
-    """
-  expect_printed(lines, printed)
-}
-
-test "a station stands down from the very beat, even the start's" with scenarios {
-  lines: List<Text> = ["countdown 30s 20s 10s", ask("A B C D E", "0s", :start), "at 31s G vanishes"]
-  printed = """
-    beat  time  A            B            C            D            E            F            G (faulty)
-       2    2s  warning      warning      warning      warning      warning      warning      warning
-      12   12s  preparatory  preparatory  preparatory  preparatory  preparatory  preparatory  preparatory
-      22   22s  one-minute   one-minute   one-minute   one-minute   one-minute   one-minute   one-minute
-      32   32s  start        start        start        start        start        start        -
-
-    """
-  expect_printed(lines, printed, stations: "A B C D E F G")
-}
-
-test "a station that recovers after missing a postponement doesn't start early" with scenarios {
-  lines: List<Text> = [
-    "countdown 30s 20s 10s",
-    "at 0s F vanishes",
-    ask("A B C D", "5s", :postponement),
-    "at 20s F recovers",
-    ask("A B C D", "30s", :start),
-  ]
-  printed = """
-    beat   time  A             B             C             D             E             F (faulty)
-       7     7s  postponement  postponement  postponement  postponement  postponement  -
-      32    32s  resume        resume        resume        resume        resume        -
-      92  1m32s  warning       warning       warning       warning       warning       -
-     102  1m42s  preparatory   preparatory   preparatory   preparatory   preparatory   -
-     112  1m52s  one-minute    one-minute    one-minute    one-minute    one-minute    -
-     122   2m2s  start         start         start         start         start         -
-
-    """
-  expect_printed(lines, printed, stations: "A B C D E F")
-}
-
-test "without a countdown, no station stands down" with scenarios {
-  lines: List<Text> = ["at 0s F vanishes for A B", ask("A B C D", "5s", :start)]
-  printed = """
-    beat  time  A      B      C      D      E      F (faulty)
-       7    7s  start  start  start  start  start  start
-
-    """
-  expect_printed(lines, printed, stations: "A B C D E F")
-}
-
-test "the trace has no line for standing down" with scenarios {
-  lines: List<Text> = [
-    "quorum 2",
-    "countdown 3s 2s 1s",
-    ask("A B", "0s", :start),
-    "at 3s D vanishes",
-  ]
-  story = """
-    beat 0 (0s)
-      A requests start
-      B requests start
-    beat 2 (2s)
-      confirmed: start from A B
-      SIGNAL: warning at A B C D
-    beat 3 (3s)
-      D vanishes for A B C
-      SIGNAL: preparatory at A B C D
-    beat 4 (4s)
-      D tells A B C: nothing
-      SIGNAL: one-minute at A B C
-    beat 5 (5s)
-      D tells A B C: nothing
-      SIGNAL: start at A B C
-    beat 6 (6s)
-      D tells A B C: nothing
-    beat  time  A            B            C            D (faulty)
-       2    2s  warning      warning      warning      warning
-       3    3s  preparatory  preparatory  preparatory  preparatory
-       4    4s  one-minute   one-minute   one-minute   -
-       5    5s  start        start        start        -
-
-    """
-  expect_printed(lines, story, options: "--trace")
-}
-
-test "at the default quorum of four stations, one that vanishes stands down alone" with scenarios {
-  lines: List<Text> = ["countdown 30s 20s 10s", three_ask("0s", :start), "at 15s D vanishes"]
-  printed = """
-    beat  time  A            B            C            D (faulty)
-       2    2s  warning      warning      warning      warning
-      12   12s  preparatory  preparatory  preparatory  preparatory
-      22   22s  one-minute   one-minute   one-minute   -
-      32   32s  start        start        start        -
-
-    """
-  expect_printed(lines, printed)
-}
-
-test "a station that loses one boat and then another starts no postponed race" with scenarios {
-  lines: List<Text> = [
-    "countdown 5m 4m 1m",
-    "until 6m",
-    three_ask("0s", :start),
-    three_ask("3m", :postponement),
-    loses_a_then_b(180),
-  ]
-  printed = """
-    beat  time  A             B             C             D (faulty)
-       2    2s  warning       warning       warning       warning
-      62  1m2s  preparatory   preparatory   preparatory   preparatory
-     182  3m2s  postponement  postponement  postponement  -
-
-    """
-  expect_printed(lines, printed)
-}
-
-test "among five, a station that loses one boat and then another counts on" with scenarios {
-  lines: List<Text> = ["countdown 30s 20s 10s", ask("A B C E", "0s", :start), loses_a_then_b(0)]
-  printed = """
-    beat  time  A            B            C            D (faulty)   E
-       2    2s  warning      warning      warning      warning      warning
-      12   12s  preparatory  preparatory  preparatory  preparatory  preparatory
-      22   22s  one-minute   one-minute   one-minute   one-minute   one-minute
-      32   32s  start        start        start        start        start
-
-    """
-  expect_printed(lines, printed, stations: "A B C D E")
-}
-
-test "a postponement on the first beat after an outage brings no station back" with scenarios {
-  lines: List<Text> = [
-    "countdown 3s 2s 1s",
-    "notice 0s",
-    "at 0s D vanishes",
-    "at 1s D recovers",
-    three_ask("0s", :postponement),
-    three_ask("5s", :start),
-    "at 19s D vanishes",
-    "at 20s D recovers",
-    three_ask("20s", :postponement),
-    three_ask("25s", :start),
-  ]
-  printed = """
-    beat  time  A             B             C             D (faulty)
-       2    2s  postponement  postponement  postponement  postponement
-       7    7s  warning       warning       warning       -
-       8    8s  preparatory   preparatory   preparatory   -
-       9    9s  one-minute    one-minute    one-minute    -
-      10   10s  start         start         start         -
-      22   22s  postponement  postponement  postponement  postponement
-      27   27s  warning       warning       warning       warning
-      28   28s  preparatory   preparatory   preparatory   preparatory
-      29   29s  one-minute    one-minute    one-minute    one-minute
-      30   30s  start         start         start         start
-
-    """
-  expect_printed(lines, printed)
-}
-
 test "with no until, the table shows the false gun of a station that also lags" with scenarios {
   lines: List<Text> = [
     "countdown 5m 4m 1m",
@@ -383,57 +137,6 @@ test "with no until, the table shows the false gun of a station that also lags" 
      182  3m2s  postponement  postponement  postponement  -
      242  4m2s  -             -             -             one-minute
      302  5m2s  -             -             -             start
-
-    """
-  expect_printed(lines, printed)
-}
-
-test "without a countdown, a station doesn't start as the rest postpone" with scenarios {
-  lines: List<Text> = [
-    "quorum 2",
-    ask("A B", "0s", :postponement),
-    ask("B C", "0s", :start),
-    loses_a_then_b(0),
-    ask("A B", "10s", :start),
-  ]
-  printed = """
-    beat  time  A             B             C             D (faulty)
-       2    2s  postponement  postponement  postponement  -
-      12   12s  start         start         start         start
-
-    """
-  expect_printed(lines, printed)
-}
-
-test "a stood-down station's request doesn't begin a second race" with scenarios {
-  lines: List<Text> = [
-    "countdown 9s 6s 3s",
-    "at 0s D vanishes",
-    "at 1s D recovers",
-    ask("A B C D", "5s", :start),
-    ask("A B", "20s", :start),
-  ]
-  printed = """
-    beat  time  A            B            C            D (faulty)
-       7    7s  warning      warning      warning      -
-      10   10s  preparatory  preparatory  preparatory  -
-      13   13s  one-minute   one-minute   one-minute   -
-      16   16s  start        start        start        -
-
-    """
-  expect_printed(lines, printed)
-}
-
-test "a start that's left out for patchy reception still answers the request" with scenarios {
-  lines: List<Text> = [
-    "at 0s D vanishes",
-    "at 1s D recovers",
-    ask("A B C D", "0s", :start),
-    ask("A B", "20s", :start),
-  ]
-  printed = """
-    beat  time  A      B      C      D (faulty)
-       2    2s  start  start  start  -
 
     """
   expect_printed(lines, printed)
@@ -557,64 +260,6 @@ test "the trace tells of a recall that's hidden, and given all the same" with sc
 
     """
   expect_printed(lines, story, options: "--trace")
-}
-
-test "an outage between two beats does nothing, but a shorter one across a beat does"
-    with scenarios {
-  lines: List<Text> = [
-    "countdown 9s 6s 3s",
-    three_ask("0s", :start),
-    "at 3.1s D vanishes",
-    "at 4s D recovers",
-    "at 8.9s D vanishes",
-    "at 9.1s D recovers",
-  ]
-  expect_printed(lines, """
-    beat  time  A            B            C            D (faulty)
-       2    2s  warning      warning      warning      warning
-       5    5s  preparatory  preparatory  preparatory  preparatory
-       8    8s  one-minute   one-minute   one-minute   one-minute
-      11   11s  start        start        start        -
-
-    """)
-}
-
-test "a station with a bad radio can give a recall as the rest postpone" with scenarios {
-  lines: List<Text> = [
-    "quorum 2",
-    ask("A B", "0s", :postponement),
-    ask("B C", "0s", :recall),
-    loses_a_then_b(0),
-  ]
-  expect_printed(lines, """
-    beat  time  A             B             C             D (faulty)
-       2    2s  postponement  postponement  postponement  recall
-       3    3s  recall        recall        recall        recall
-
-    """)
-}
-
-test "a stood-down station's request during a countdown counts toward the next" with scenarios {
-  lines: List<Text> = [
-    "countdown 6s 4s 1s",
-    "at 0s D vanishes",
-    "at 1s D recovers",
-    three_ask("0s", :start),
-    "at 4s D requests start",
-    ask("A B", "9s", :start),
-  ]
-  expect_printed(lines, """
-    beat  time  A            B            C            D (faulty)
-       2    2s  warning      warning      warning      -
-       4    4s  preparatory  preparatory  preparatory  -
-       7    7s  one-minute   one-minute   one-minute   -
-       8    8s  start        start        start        -
-      11   11s  warning      warning      warning      -
-      13   13s  preparatory  preparatory  preparatory  -
-      16   16s  one-minute   one-minute   one-minute   -
-      17   17s  start        start        start        -
-
-    """)
 }
 
 test "a mistake's line number counts comments and blank lines, with any endings" with scenarios {

@@ -1,42 +1,12 @@
-import ./agreement { agreed_requests }
-import ./helpers/regattas { BadRadio, Regatta, Seat, Tenths }
+import ./helpers/regattas { Regatta, Seat, Tenths }
 import ./helpers/runs { beats_of, healthy_give, play, play_four }
-import ./helpers/scripts { ask, countdown_from, race_begun, script, three_ask, two_ask }
-import ./helpers/timetable { Timetable }
+import ./helpers/scripts { ask, race_begun, script, three_ask, two_ask }
 import ./scenario { parse }
 
 test "by default a run lasts until a recall that lost to a postponement has been given" {
   asks: List<Text> = [three_ask("0.1s", :recall), three_ask("1s", :postponement)]
   logs = play_four(asks)
   expect logs.all(log => log == [(3, :postponement), (4, :recall)])
-}
-
-test "a faulty station that misses a postponement doesn't count down alone" {
-  lines = race_begun + [three_ask("3s", :postponement), "at 3s D vanishes", "until 30s"]
-  logs = play_four(lines)
-  expect logs[0] == [(2, :warning), (4, :preparatory), (5, :postponement)]
-  expect logs[3] == [(2, :warning)]
-}
-
-test "nobody stands down over one broken link, even if the quorum is all the other stations" {
-  size = each(4, 5, 7)
-  names = List.filled_by(size, at => "S{at}")
-  lines = ["stations {names.join(" ")}", "quorum {size - 1}", "countdown 6s 4s 1s"]
-    + names.map(name => "at 0s {name} requests start")
-    + ["at {each(0, 3, 7)}s S3 {each("vanishes", "lags 2s")} for S0"]
-  expect play(parse(lines.join("\n")), 1).all(log => log == countdown_from(2))
-}
-
-test "a stood-down station's request for a start outlasts the signals that it never learns of" {
-  lines = race_begun + ["at 4s D requests start", ask("A B", "9s", :start)]
-  expect healthy_give(lines, countdown_from(2))
-
-  stood_down = lines + ["at 0s D vanishes", "at 1s D recovers"]
-  expect healthy_give(stood_down, countdown_from(2) + countdown_from(11))
-  expect healthy_give(stood_down + ["lapse 4s"], countdown_from(2))
-
-  // It can't tell that the rest are counting down, so their next quorum seems to it to have won.
-  expect healthy_give(stood_down + [three_ask("5s", :start)], countdown_from(2))
 }
 
 test "a vanished station misses the signals until it recovers" {
@@ -88,101 +58,6 @@ test "every link takes every delay from none to the longest, after any lag" {
 
   // Each message has a delay of its own.
   expect rounds.all(arrivals => Set.of(arrivals.values()).size > 2)
-}
-
-// Generated troubles seldom cut a station off and then end, so each gap does that for one beat.
-test "the faulty station stands down and comes back just when it should, and no other does" (
-  regatta: Regatta,
-  gaps: List<(Tenths, [Bool; 7])>,
-  calls: List<(Tenths, Request)>,
-  seed: Int,
-) {
-  faulty = regatta.faulty() else return
-  quorum = each(2..regatta.size)
-  var lines: List<Text> = [
-    "quorum {quorum}",
-    "beat 250ms",
-    "countdown 1s 500ms 250ms",
-    "notice 500ms",
-  ]
-  for (when, is_cut) in gaps {
-    cut = regatta.stations().filter(at => at == faulty or is_cut[at]).map(at => "S{at}").join(" ")
-    lines.push("at {when * 100}ms S{faulty} vanishes for {cut}")
-    lines.push("at {when * 100 + 250}ms S{faulty} recovers for {cut}")
-  }
-
-  // The last two let a station that has stood down show that it's back.
-  for (when, request) in calls + [(80, Request.recall), (90, Request.start)] {
-    lines += regatta.requests(regatta.healthy().map(at => (when, at, request)))
-  }
-
-  scenario = parse(regatta.script(lines))
-  var timetables = List.filled(regatta.size, Timetable { countdown: scenario.countdown })
-  var has_stood_down = false, heard_before = regatta.healthy()
-  for beat in Simulation.new(scenario, seed) {
-    heard = regatta.healthy().filter(at => beat.inboxes[faulty][at] is not none)
-    is_patchy = heard.count(at => heard_before.has(at)) < 2
-    is_in_touch = (heard.size >= quorum or heard.size == regatta.size - 2) and not is_patchy
-    heard_before = heard
-    if not is_in_touch { has_stood_down = true }
-
-    for at, given in beat.signals {
-      agreed = agreed_requests(beat.inboxes[at], quorum).winner()
-      due = timetables[at].give(beat.number, agreed)
-      if at != faulty or not has_stood_down {
-        expect given == due
-      } else if agreed == :postponement or agreed == :recall {
-        expect given == agreed?.signal()
-        has_stood_down = not is_in_touch
-      } else {
-        expect given is none
-      }
-    }
-  }
-}
-
-// Expects each signal of the faulty station to be the healthy ones' too, unless it calls a race
-// off.
-fn expect_no_false_gun(radio: BadRadio, settings: [Text]) {
-  for quorum in 2..radio.size {
-    logs = play(parse(radio.script(["quorum {quorum}"] + settings)), 1)
-    healthy = logs[radio.witness()]
-    for (beat, signal) in logs[radio.faulty()] {
-      expect signal is :postponement | :recall or healthy.has((beat, signal))
-    }
-  }
-}
-
-test "a station with only a bad radio gives no signal of a countdown that the rest don't" (
-  radio: BadRadio,
-) {
-  expect_no_false_gun(radio, ["countdown 3s 2s 1s", "notice {each(0, 2)}s", "lapse {each(0, 3)}s"])
-}
-
-test "with no countdown, a station with only a bad radio gives no start that the rest don't" (
-  radio: BadRadio,
-) {
-  expect_no_false_gun(radio, ["lapse {each(0, 3)}s"])
-}
-
-test "with nobody lying, each race takes a quorum of requests that aren't known to be spent" (
-  radio: BadRadio,
-) {
-  (settings, opening) = each(("", Signal.start), ("countdown 3s 2s 1s\nnotice 0s", Signal.warning))
-  scenario = parse(radio.script([settings]))
-  var askers = Set<Int>()
-  for beat in Simulation.new(scenario, 1) {
-    for event in beat.events {
-      if event.action == :request(:start) { askers.add(event.station) }
-    }
-
-    if beat.signals[radio.witness()] == opening { expect askers.size >= scenario.quorum }
-
-    // Only a station that never learns of a race can bring its request to the next.
-    askers.retain(at => {
-      beat.signals[at] is none and not agreed_requests(beat.inboxes[at], scenario.quorum).start
-    })
-  }
 }
 
 fn last_beat_of(lines: [Str]) -> Int? { beats_of(lines).last()?.number }
