@@ -1,4 +1,5 @@
-// These tests run the real main on a simulated machine.
+// These tests run the real main on a simulated machine. They're about the command itself, and
+// by_rule/ has those about the stations' rules.
 import server/scenarios { CommandResult, run_command, start_command }
 import ./helpers/regattas { Regatta, Seat, Tenths }
 import ./helpers/scripts { ask, script, three_ask }
@@ -26,6 +27,14 @@ fn with_tool(scene: fn()) {
   scenarios.run(main, autostart: false, files: [("race", race)], scene)
 }
 
+// Plays these lines, and expects just this to be printed.
+pub fn expect_printed(lines: [Str], stdout: Str, options: Str = "", stations: Str = "A B C D") {
+  input = script(lines, stations)
+  with_tool(() => {
+    expect run_command(options, input) == CommandResult { stdout }
+  })
+}
+
 test "it prints each station's signals, from a file or from standard input" with scenarios {
   with_tool(() => {
     expected = CommandResult { stdout: race_signals }
@@ -33,6 +42,18 @@ test "it prints each station's signals, from a file or from standard input" with
     expect run_command("race --seed 7") == expected
     expect run_command("", input: race) == expected
     expect run_command("-", input: "\u{feff}{race}") == expected
+  })
+}
+
+test "a first station that babbles gives the start too, if it hears the rest" with scenarios {
+  input = script(["delay 999ms", "at 0s A babbles", ask("B C D", "4s", :start)])
+  stdout = """
+    beat  time  A (faulty)  B      C      D
+       6    6s  start       start  start  start
+
+    """
+  scenarios.run(main, autostart: false, files: [("race.txt", input)], () => {
+    expect run_command("race.txt --seed 7") == CommandResult { stdout }
   })
 }
 
@@ -78,68 +99,11 @@ test "the examples print what they should" with scenarios {
   })
 }
 
-// Plays these lines, and expects just this to be printed.
-pub fn expect_printed(lines: [Str], stdout: Str, options: Str = "", stations: Str = "A B C D") {
-  input = script(lines, stations)
+test "it says so when there's no signal" with scenarios {
   with_tool(() => {
-    expect run_command(options, input) == CommandResult { stdout }
+    expect run_command("", input: "stations A B C D\nquorum 2\nat 0s D invents start")
+      == CommandResult { stdout: "No station gave a signal.\n" }
   })
-}
-
-test "with no until, a run waits for a lagging station's vote" with scenarios {
-  lines: List<Text> = ["at 0s D lags 10s", ask("A B", "0s", :start), "at 1s D requests start"]
-  expect_printed(lines, """
-    beat  time  A      B      C      D (faulty)
-      13   13s  start  start  start  start
-
-    """)
-}
-
-test "with no until, the trace follows a request until it lapses" with scenarios {
-  story = """
-    beat 0 (0s)
-      A requests start
-    beat 2 (2s)
-      confirmed: start from A
-    beat 3 (3s)
-      confirmed: start from A
-    beat 4 (4s)
-      confirmed: start from A
-    beat 5 (5s)
-      confirmed: start from A
-    No station gave a signal.
-
-    """
-  expect_printed(["lapse 3s", "at 0s A requests start"], story, options: "--trace")
-}
-
-test "a countdown that doesn't fit the beat is a mistake" with scenarios {
-  with_tool(() => {
-    expect run_command("", input: script(["countdown 5m 4m 1m", "beat 7s"])) == CommandResult {
-      exit_code: 1,
-      stderr: "one-start: each time in the countdown must be a whole number of beats\n",
-    }
-  })
-}
-
-test "with no until, the table shows the false gun of a station that also lags" with scenarios {
-  lines: List<Text> = [
-    "countdown 5m 4m 1m",
-    three_ask("0s", :start),
-    "at 0s D lags 5s for C",
-    ask("A B D", "3m", :postponement),
-    "at 181s D vanishes for A",
-  ]
-  printed = """
-    beat  time  A             B             C             D (faulty)
-       2    2s  warning       warning       warning       warning
-      62  1m2s  preparatory   preparatory   preparatory   preparatory
-     182  3m2s  postponement  postponement  postponement  -
-     242  4m2s  -             -             -             one-minute
-     302  5m2s  -             -             -             start
-
-    """
-  expect_printed(lines, printed)
 }
 
 test "a bare CR ends a line, and its comment" with scenarios {
@@ -152,6 +116,92 @@ test "a bare CR ends a line, and its comment" with scenarios {
     """
   with_tool(() => { expect run_command("", input) == CommandResult { stdout } })
 }
+
+test "--trace tells the story before the signals" with scenarios {
+  with_tool(() => {
+    printed = run_command("race --trace").stdout
+    expect printed.starts_with("beat 1 (1s)\n  Committee requests start\n")
+    expect printed.ends_with(race_signals)
+  })
+}
+
+test "the trace tells of a recall that's hidden, and given all the same" with scenarios {
+  lines: List<Text> = ["until 2s", "at 0s D hides recall for A B", three_ask("0s", :recall)]
+  story = """
+    beat 0 (0s)
+      D hides recall for A B
+      A requests recall
+      B requests recall
+      C requests recall
+    beat 2 (2s)
+      D tells A B: nobody has asked
+      confirmed: recall from A B C
+      SIGNAL: recall at A B C D
+    beat  time  A       B       C       D (faulty)
+       2    2s  recall  recall  recall  recall
+
+    """
+  expect_printed(lines, story, options: "--trace")
+}
+
+test "--seed chooses the babble and the delays, and is 1 by default" with scenarios {
+  // A lag of half a beat makes a message late or not, according to its delay.
+  fault = each("babbles", "lags 500ms")
+  input = script(["delay 999ms", "until 20s", "at 0s D {fault}"])
+  with_tool(() => {
+    stories = [0, 1, 2, -1].map(seed => run_command("--trace --seed {seed}", input).stdout)
+    expect Set.of(stories).size == 4
+    expect run_command("--trace --seed 2", input) == CommandResult { stdout: stories[2] }
+    expect run_command("--trace", input) == CommandResult { stdout: stories[1] }
+  })
+}
+
+test "a mistake in the scenario exits with 1, and one in the command with 2" with scenarios {
+  with_tool(() => {
+    expect run_command("", input: "stations A B C D\n\nat 1s E vanishes")
+      == CommandResult { exit_code: 1, stderr: "one-start: line 3: no station is named E\n" }
+    expect run_command("", input: "")
+      == CommandResult { exit_code: 1, stderr: "one-start: the scenario is empty\n" }
+    expect run_command("x")
+      == CommandResult { exit_code: 2, stderr: "one-start: \"x\": no such file or folder\n" }
+    expect run_command("race --seed soon").exit_code == 2
+    expect run_command("--help").stdout.contains("usage")
+  })
+}
+
+test "a countdown that doesn't fit the beat is a mistake" with scenarios {
+  with_tool(() => {
+    expect run_command("", input: script(["countdown 5m 4m 1m", "beat 7s"])) == CommandResult {
+      exit_code: 1,
+      stderr: "one-start: each time in the countdown must be a whole number of beats\n",
+    }
+  })
+}
+
+test "a mistake's line number counts comments and blank lines, with any endings" with scenarios {
+  input = "stations A B C D\r# two faults\r\n\rat 0s A babbles\nat 9s B vanishes\n"
+  stderr = "one-start: line 5: only one station may be faulty, and A already is\n"
+  with_tool(() => {
+    expect run_command("", input) == CommandResult { exit_code: 1, stderr }
+  })
+}
+
+test "a file that's missing is named, and exits with 2" with scenarios {
+  stderr = "one-start: \"missing.txt\": no such file or folder\n"
+  with_tool(() => {
+    expect run_command("missing.txt") == CommandResult { exit_code: 2, stderr }
+  })
+}
+
+test "a reader that goes away ends the tool with 141" with scenarios {
+  with_tool(() => {
+    process = start_command("race")
+    process.close_output()
+    expect process.wait_for_exit(1m) == 141
+  })
+}
+
+// GENERATED SCENARIOS
 
 // The claims stop at the simulation's beats, and this follows them to what's printed.
 test "the table has each station's signals under its name, and nothing else" (
@@ -180,99 +230,5 @@ test "the table has each station's signals under its name, and nothing else" (
     run = run_command("--seed {seed}", input)
     expect run.exit_code == 0 and run.stderr == ""
     expect run.stdout.lines().map(line => line.words().list().join(" ")) == expected
-  })
-}
-
-test "--trace tells the story before the signals" with scenarios {
-  with_tool(() => {
-    printed = run_command("race --trace").stdout
-    expect printed.starts_with("beat 1 (1s)\n  Committee requests start\n")
-    expect printed.ends_with(race_signals)
-  })
-}
-
-test "--seed chooses the babble and the delays, and is 1 by default" with scenarios {
-  // A lag of half a beat makes a message late or not, according to its delay.
-  fault = each("babbles", "lags 500ms")
-  input = script(["delay 999ms", "until 20s", "at 0s D {fault}"])
-  with_tool(() => {
-    stories = [0, 1, 2, -1].map(seed => run_command("--trace --seed {seed}", input).stdout)
-    expect Set.of(stories).size == 4
-    expect run_command("--trace --seed 2", input) == CommandResult { stdout: stories[2] }
-    expect run_command("--trace", input) == CommandResult { stdout: stories[1] }
-  })
-}
-
-test "it says so when there's no signal" with scenarios {
-  with_tool(() => {
-    expect run_command("", input: "stations A B C D\nquorum 2\nat 0s D invents start")
-      == CommandResult { stdout: "No station gave a signal.\n" }
-  })
-}
-
-test "a mistake in the scenario exits with 1, and one in the command with 2" with scenarios {
-  with_tool(() => {
-    expect run_command("", input: "stations A B C D\n\nat 1s E vanishes")
-      == CommandResult { exit_code: 1, stderr: "one-start: line 3: no station is named E\n" }
-    expect run_command("", input: "")
-      == CommandResult { exit_code: 1, stderr: "one-start: the scenario is empty\n" }
-    expect run_command("x")
-      == CommandResult { exit_code: 2, stderr: "one-start: \"x\": no such file or folder\n" }
-    expect run_command("race --seed soon").exit_code == 2
-    expect run_command("--help").stdout.contains("usage")
-  })
-}
-
-test "a reader that goes away ends the tool with 141" with scenarios {
-  with_tool(() => {
-    process = start_command("race")
-    process.close_output()
-    expect process.wait_for_exit(1m) == 141
-  })
-}
-
-test "a first station that babbles gives the start too, if it hears the rest" with scenarios {
-  input = script(["delay 999ms", "at 0s A babbles", ask("B C D", "4s", :start)])
-  stdout = """
-    beat  time  A (faulty)  B      C      D
-       6    6s  start       start  start  start
-
-    """
-  scenarios.run(main, autostart: false, files: [("race.txt", input)], () => {
-    expect run_command("race.txt --seed 7") == CommandResult { stdout }
-  })
-}
-
-test "the trace tells of a recall that's hidden, and given all the same" with scenarios {
-  lines: List<Text> = ["until 2s", "at 0s D hides recall for A B", three_ask("0s", :recall)]
-  story = """
-    beat 0 (0s)
-      D hides recall for A B
-      A requests recall
-      B requests recall
-      C requests recall
-    beat 2 (2s)
-      D tells A B: nobody has asked
-      confirmed: recall from A B C
-      SIGNAL: recall at A B C D
-    beat  time  A       B       C       D (faulty)
-       2    2s  recall  recall  recall  recall
-
-    """
-  expect_printed(lines, story, options: "--trace")
-}
-
-test "a mistake's line number counts comments and blank lines, with any endings" with scenarios {
-  input = "stations A B C D\r# two faults\r\n\rat 0s A babbles\nat 9s B vanishes\n"
-  stderr = "one-start: line 5: only one station may be faulty, and A already is\n"
-  with_tool(() => {
-    expect run_command("", input) == CommandResult { exit_code: 1, stderr }
-  })
-}
-
-test "a file that's missing is named, and exits with 2" with scenarios {
-  stderr = "one-start: \"missing.txt\": no such file or folder\n"
-  with_tool(() => {
-    expect run_command("missing.txt") == CommandResult { exit_code: 2, stderr }
   })
 }
