@@ -29,9 +29,9 @@ restarts counts as the faulty one. Of the faulty station, only rules 6 to 8 are 
 8. With no `until`, a longer run would show no more signals, at any station.
 
 ## Other rules
-- The default quorum (3 of 4, 4 of 5, 4 of 6, 5 of 7) is the least at which officials who each ask once
-  can't get two starts, unless an earlier race's requests have yet to lapse. With a lower one, those who
-  ask after the signal may be enough for another.
+- The default quorum is the least at which officials who each ask once can't get two starts, unless an
+  earlier race's requests have yet to lapse. With a lower one, those who ask after the signal may be enough
+  for another.
 - A recall needs no earlier start, since that's for the officials to judge.
 - A signal answers even a request that reaches a station on that very beat. So a start that loses is
   canceled, and not put off. A recall that loses is given on the next beat only if it has its quorum then,
@@ -47,9 +47,9 @@ restarts counts as the faulty one. Of the faulty station, only rules 6 to 8 are 
   column shows what the ordinary rules made of the messages that reached it.
 - When the faulty station's signal differs from the rest, the trace has a `SIGNAL:` line for each, in this
   order: postponement, recall, start, resume, warning, preparatory, one-minute.
-- The simulator numbers beats from 0, at time 0s. An event takes effect on the first beat at or after
-  its time, and events at the same time go in the order of their lines. Those after the last beat never
-  happen.
+- The simulator numbers beats from 0, at time 0s. A fault, like a request, takes effect on the first beat
+  at or after its time, and events at the same time go in the order of their lines. Those after the last
+  beat never happen.
 - A message that arrives on the stroke of a beat waits for the next.
 - A scenario is refused as too long if its run could pass about 36,000 years. With no `until`, that
   allows for a whole lapse, notice and countdown after the last event, whether or not they're needed.

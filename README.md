@@ -1,30 +1,63 @@
 # One Start for Every Boat
 
-Race signal stations that sound a start, a postponement or a recall on exactly the same beat, even
-when one of them lies, and that can count down to each start. This is the stations' protocol, with a
-simulator and a command to drive it.
+A regatta's committee wants the horns and lights on several boats to signal at the same moment. This
+program has the rules that each boat's signal station follows, so that they give a start, a postponement
+or a recall together, even when one station lies or loses its radio. It also has a simulator. You write
+down what the officials ask for and what goes wrong, and it prints the signals that each station gives.
+
+## A first run
+
+Build the program, and give it a scenario. In this one, three officials ask for a start at different
+moments, while the Safety boat tells everyone that nobody has.
 
     stet build
-    tmp/main examples/race.txt
+    tmp/main <<'END'
+    stations Committee Pin Mark Safety
+    at 0s Safety hides start
+    at 1s Committee requests start
+    at 2.5s Pin requests start
+    at 4s Mark requests start
+    END
 
-prints each station's signals:
+It prints a row for each moment at which any station gives a signal:
 
-    beat  time  Committee     Pin           Mark          Safety (faulty)
-       7    7s  start         start         start         start
-      14   14s  recall        recall        recall        recall
-      21   21s  postponement  postponement  postponement  -
+    beat  time  Committee  Pin    Mark   Safety (faulty)
+       6    6s  start      start  start  start
 
-`--trace` first tells what happened on each beat: the requests, the lies, and what was confirmed.
-`--seed N` chooses other delays and other babble. With no file, it reads standard input. It exits
-with 1 for a mistake in the scenario, 2 for a bad option or an unreadable file, and 3 if the table or
-the trace couldn't be written.
+This page uses a few words in a special way.
+
+- Each boat has a *station* and an official. Officials make *requests*, and stations give *signals*.
+- The stations share a *beat*, which is a tick that comes once a second by default. They only send
+  messages and give signals on a beat, and they take two beats to agree on a request.
+- A *quorum* is how many stations' officials have to ask before a signal is given. Here it's three, so the
+  start comes two beats after Mark's request.
+- One station may be *faulty*, which means that it lies, lags or loses messages. The others are *healthy*.
+
+To play a file, name it, as in `tmp/main examples/race.txt`. There are four examples.
+
+| File | What it shows |
+|-|-|
+| examples/race.txt | There's a start, a recall, and then a start that loses to a postponement. |
+| examples/lone-liar.txt | A faulty station tries to cause a start by itself, and no station gives a signal. |
+| examples/countdown.txt | A countdown is postponed, and then run again. |
+| examples/stand-down.txt | A station is cut off for a second, and stops counting down. |
+
+With `--trace`, the program first tells what happened on each beat: the requests, the lies, and which
+requests the stations confirmed. `--seed N` chooses other delays for the messages, and other random lies.
+The program exits with 1 for a mistake in the scenario, 2 for a bad option or an unreadable file, and 3 if
+the table or the trace couldn't be written.
+
+Before you rely on these rules, read [the limits](#limits-that-a-committee-must-know). The last two
+sections say [what's proved](#whats-proved) and [what's only tested](#whats-only-tested).
 
 ## Scenarios
 
+A scenario names its stations, and then has any of these settings and any number of events.
+
     stations Committee Pin Mark Safety    # comes first, and names four or more
-    quorum 3                              # how many have to ask (NOTES.md has the default)
+    quorum 3                              # from 2 to one less than the number of stations
     beat 1s                               # the default
-    delay 800ms                           # the longest, below a beat; half of one by default
+    delay 800ms                           # a message's longest, below a beat; half of one by default
     lapse 30s                             # the default, for how long a request lasts
     countdown 5m 4m 1m                    # by default there's none
     notice 1m                             # the default, and only allowed with a countdown
@@ -32,6 +65,8 @@ the trace couldn't be written.
     at 0s Safety invents start for Pin Mark
     at 2.4s Committee requests start      # or postponement, or recall
     at 4.1s Pin requests start
+
+The default quorum is 3 of 4 stations, 4 of 5, 4 of 6, 5 of 7, and so on.
 
 A line, and any comment on it, ends with LF, CRLF or a bare CR. A scenario may mix them.
 
@@ -47,15 +82,16 @@ until another takes its place.
 | `vanishes` | neither sends nor receives |
 | `recovers` | is honest again, though it still counts as the faulty one |
 
-A request counts two beats after it takes effect, and then for the `lapse`, rounded up to whole beats,
-unless a signal answers it first. So officials make a quorum only if they ask within a lapse of each
-other, and with `lapse 0s`, on the same beat. Asking again renews a request, but a station is still one
-vote. A request that comes after its signal counts toward another until it lapses.
+A request takes effect on the first beat at or after it's made. It *counts* two beats later, and then for
+the `lapse`, rounded up to whole beats, unless a signal *answers* it first. A postponement or a recall
+answers the requests for itself, and every signal answers those for a start. So officials make a quorum
+only if they ask within a lapse of each other, and with `lapse 0s`, on the same beat. Asking again renews a
+request, but a station is still one vote. If several quorums come on one beat, a postponement outranks a
+recall, and a recall outranks a start.
 
 With no `until`, a run lasts for three beats after the last event, and then for as long as an unanswered
 request at a healthy station can still count, or any station's countdown runs, even the faulty one's. The
-faulty station's requests don't keep it going. Every one of those beats is played, so a very long lapse or
-countdown can make a very long run. With `until`, a run ends there, even in mid-countdown.
+faulty station's requests don't keep it going. With `until`, a run ends there, even in mid-countdown.
 
 ## Countdowns
 
@@ -76,7 +112,7 @@ examples/countdown.txt, the first countdown is postponed:
     at 10m2s Pin requests start
     at 10m8s Safety requests start
 
-which prints:
+It prints this table:
 
     beat    time  Committee     Pin           Mark          Safety
       10     10s  warning       warning       warning       warning
@@ -102,7 +138,23 @@ which prints:
 ## Standing down
 
 A silent boat is better than a false gun, so with a `countdown`, a station that may have missed a
-postponement stops counting. In examples/stand-down.txt, Safety vanishes at 30s and recovers at 31s:
+postponement stops counting. In examples/stand-down.txt, Safety is cut off for a second:
+
+    stations Committee Pin Mark Safety
+    countdown 5m 4m 1m
+    at 0s Committee requests start
+    at 0s Pin requests start
+    at 0s Mark requests start
+    at 30s Safety vanishes
+    at 31s Safety recovers
+    at 3m Committee requests postponement
+    at 3m Pin requests postponement
+    at 3m Safety requests postponement
+    at 10m Committee requests start
+    at 10m Pin requests start
+    at 10m Mark requests start
+
+It leaves out the preparatory signal, and the postponement brings it back:
 
     beat   time  Committee     Pin           Mark          Safety (faulty)
        2     2s  warning       warning       warning       warning
@@ -138,13 +190,55 @@ patchy, even a start that the rest give. That's for that beat alone, and it stil
 recalls.
 
 When a station finds that a start has won, but leaves out the signal because it has stood down or its
-reception is patchy, its requests for a start are answered just as if it had given it. But a request whose
-signal the station never learns of still lasts until it lapses, and can count toward the next race.
+reception is patchy, its requests for a start are answered just as if it had given it.
 
 Only the faulty station ever stands down or leaves out a signal. If its only faults are `vanishes` and
 `recovers`, it never gives a start, or any signal of a countdown, unless the healthy stations give it on
-that same beat. **A station that also lies or lags may still give a false gun,** since it can miss a
-postponement while its reception is good.
+that same beat.
+
+## Limits that a committee must know
+
+These limits hold even when every station is healthy.
+
+- **The last chance to postpone is two beats before the gun,** since agreement takes that long. If the
+  quorum is made any later, the stations give the start, and then the postponement. A slower beat makes
+  that time longer.
+- **Any recall cancels a running countdown, even the next race's.** A recall doesn't say which race it's
+  for, so the officials have to request the next start again.
+- **Requests for a start don't wait for a running countdown to end.** The next race takes requests made
+  after the start's beat.
+- **A request that comes after its signal counts toward another until it lapses.** So a late request for
+  a postponement or a recall counts toward canceling the next countdown.
+
+These limits come with a faulty station.
+
+- **Only one station may be faulty, among four or more.** Real boats would also have to provide three
+  things. Healthy stations' messages must arrive before the next beat, and nobody may be able to send under
+  another's name. The healthy stations must begin together, with one quorum, lapse, countdown, notice and
+  list of stations, and never restart.
+- **A liar can cast the last vote.** It can stand in for one official, but never for more. If that vote is
+  for a postponement or a recall, it can cancel a start that has a full quorum or a countdown that's
+  running, or make a recall lose.
+- **A station that lies or lags may still give a false gun,** since it can miss a postponement while its
+  reception is good.
+- **A station with only a bad radio may give a false recall,** on the beat when the rest postpone.
+- **One lost beat can silence a boat for the day.** A station that has stood down sits out every countdown
+  until a postponement or a recall brings it back. Without a countdown, patchy reception makes it leave out
+  even a start that the rest give.
+- **A stood-down station's request can count toward the next race.** A request whose signal the station
+  never learns of lasts until it lapses, as does one that's made there during the others' countdown.
+
+These limits are the simulator's.
+
+- **An outage that begins and ends between two beats does nothing,** since both events take effect on the
+  same beat. A shorter one that spans a beat does lose messages, so don't take the first to be harmless on
+  the water.
+- **Idle beats are played too, so a long gap between races makes a long run.** So can a very long lapse or
+  countdown.
+- **A large fleet is slow.** A beat's work grows with the cube of the number of stations: a start among 300
+  takes a second to simulate, and among 1,000 half a minute. With no `until`, a request that goes
+  unanswered for the default lapse makes that about eight times as long, and a five-minute countdown about
+  seventy-five.
 
 ## How it works
 
@@ -160,22 +254,28 @@ A station that loses messages can only undercount, but that's enough to miss a p
 the truth, and hears the same two others in both rounds, they and it are witnesses enough to every request.
 That's why patchy reception is judged over two beats.
 
-src/station.stet, reception.stet, held_requests.stet, countdown.stet, agreement.stet, signals.stet and beats.stet are all that a boat
-would run. src/fleet.stet states the rules for one beat of the whole regatta, and the rest is the
-simulator. A beat's work grows with the cube of the number of stations: a start among 300 takes a second
-to simulate, and among 1,000 half a minute. With no `until`, a request that goes unanswered for the
-default lapse makes that about eight times as long, and a five-minute countdown about seventy-five.
+The source is in src/, and each module's own tests are beside it.
+
+| Files | What they hold |
+|-|-|
+| station, agreement, signals, held_requests, countdown, reception, beats | These are all that a boat would run. Begin at `Station.beat`. |
+| fleet | It takes one beat of the whole regatta, and claims the rules for that. |
+| scenario, simulation, network, faults | These read a scenario and play it. Begin at `Simulation.next`. |
+| main, report, trace | These are the command, and what it prints. |
+| rules | It states each rule of a whole run, in the terms of history and faulty_log. |
+| fleet_lemmas, fleet_bad_radio, counting, simulation_invariants, simulation_lemmas | These say why the claims hold. |
+| by_rule/, helpers/ | These are the tests of whole runs, with a file for each rule, and what tests share. |
 
 ## What's proved
 
-These hold of the simulation that the command runs, for every scenario that it accepts and every seed.
-They're stated in src/rules.stet, and claimed in src/simulation.stet.
+The compiler proves the rules below of the simulation that the command runs, for every scenario that it
+accepts and every seed. src/rules.stet states them, src/simulation.stet claims them, and
+`stet prove --thorough` checks the proofs.
 
-A request takes effect on the first beat at or after it's made, R. It *counts* on beats R+2 to R+L+2,
-where L is the lapse in beats, until a signal *answers* it. A postponement or a recall answers the
-requests for itself, and every signal answers those for a start.
+Say that a request takes effect on beat R. It counts on beats R+2 to R+L+2, where L is the lapse in beats, until a
+signal answers it.
 
-Of the healthy stations, and their signals only:
+These are proved of the healthy stations, and of their signals only:
 
 - They all give the same signal on each beat, or none of them gives any.
 - A signal takes requests that count at a quorum of them, or at one fewer if there's a faulty station.
@@ -197,7 +297,7 @@ Of the healthy stations, and their signals only:
   exactly its time before, with no postponement or recall since that warning.
 - None of them is ever out of touch or has patchy reception, so none stands down or leaves out a signal.
 
-Of the faulty station:
+These are proved of the faulty station:
 
 - If its only faults are `vanishes` and `recovers`, it never gives a start, or any signal of a countdown,
   unless the healthy stations give it on that same beat (src/fleet_bad_radio.stet has the reason). That
@@ -205,7 +305,7 @@ Of the faulty station:
 - With a countdown, and whatever its faults, once it's out of touch it gives no signal of a countdown
   until it gives a postponement or a recall while in touch.
 
-Of the run:
+These are proved of the run:
 
 - Every beat up to the last is reported, in order, with a signal or none for every station.
 - With no `until`, a run misses no station's signal, not even the faulty one's. It goes on while a request
@@ -214,10 +314,8 @@ Of the run:
 These rest on three more proofs:
 
 - The healthy stations keep the rules on each beat against anything at all that one faulty station
-  sends, and not just the faults above (src/fleet.stet). That assumes three things, which real boats
-  would have to provide: healthy stations' messages arrive before the next beat, nobody can send under
-  another's name, and the healthy stations begin together, with one quorum, lapse, countdown, notice and
-  list of stations, and never restart.
+  sends, and not just the faults above (src/fleet.stet). That assumes the three things that the limits
+  ask of real boats: messages in time, no forged names, and healthy stations that begin together.
 - In the simulator all three hold. Of one sender's messages between two beats, a station gets the last
   to arrive, and of those that tie, the last that was sent (src/network.stet).
 - A scenario is only accepted if it has four or more stations, faults at one of them at most, a quorum
@@ -228,6 +326,8 @@ They don't rule out a panic: overflows and indexes that the compiler can't prove
 time.
 
 ## What's only tested
+
+`stet test --thorough --scripts` runs the tests. These things are tested, and not proved:
 
 - That a scenario's text is read as it was meant, with its defaults, and that a good one is accepted.
 - That the lapse and the notice are rounded up to whole beats, and that a countdown's times are turned

@@ -57,6 +57,21 @@ test "a first station that babbles gives the start too, if it hears the rest" wi
   })
 }
 
+test "README.md's first scenario prints what it shows" with scenarios {
+  lines = [
+    "at 0s Safety hides start",
+    "at 1s Committee requests start",
+    "at 2.5s Pin requests start",
+    "at 4s Mark requests start",
+  ]
+  printed = """
+    beat  time  Committee  Pin    Mark   Safety (faulty)
+       6    6s  start      start  start  start
+
+    """
+  expect_printed(lines, printed, stations: "Committee Pin Mark Safety")
+}
+
 const race_example: [u8] = embed "../examples/race.txt"
 const countdown_example: [u8] = embed "../examples/countdown.txt"
 const stand_down_example: [u8] = embed "../examples/stand-down.txt"

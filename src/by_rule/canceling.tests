@@ -57,6 +57,13 @@ test "a postponement that's asked for one beat before the gun comes too late" wi
     """)
 }
 
+test "a recall after one race's start cancels the next race's countdown" {
+  expect healthy_give(
+    race_begun + [three_ask("9s", :start), three_ask("10s", :recall)],
+    countdown_from(2) + [(11, Signal.warning), (12, Signal.recall)],
+  )
+}
+
 test "while a flag flies, the next countdown begins with resume, and the one after doesn't" {
   request = each(Request.postponement, Request.recall)
   lines: List<Text> = ["countdown 6s 4s 1s", three_ask("0s", request), three_ask("5s", :start)]
