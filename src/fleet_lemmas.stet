@@ -70,7 +70,6 @@ proof fn healthy_are_in_touch(fleet: Fleet, inboxes: [Inbox]) {
     if at != fleet.faulty { fleet.stations[at].is_in_touch(inbox) }
   } by {
     reception = fleet.stations[at].reception
-    count_all_but_two(inbox.size, fleet.faulty, at, sender => reception.hears(inbox, sender))
     count_all_but_two(inbox.size, fleet.faulty, at, sender => reception.hears_again(inbox, sender))
   }
 }

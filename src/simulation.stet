@@ -243,10 +243,6 @@ fn Simulation.send_messages(edit self, now: Duration) {
   }
 
   for sender, station in @fleet.stations {
-    invariant every from in 0..sender {
-      has_sent(@network, @conduct, @fleet.faulty, from, @conduct.size)
-    }
-
     truth = station.message()
     for receiver in 0..@conduct.size {
       invariant every from in 0..sender {
