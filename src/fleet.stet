@@ -8,9 +8,9 @@ import ./agreement {
 }
 import ./beats { Beats }
 import ./countdown { Countdown, Phase, longest_countdown }
-import ./signals { Request, Requests, Signal, answers, cancels, grants }
 import ./counting { count_all_but_two, count_at_most, count_only, count_two }
 import ./held_requests { HeldRequests }
+import ./signals { Request, Requests, Signal, answers, cancels, grants }
 import ./station { Quorum, Station }
 
 pub type Fleet {

@@ -6,9 +6,9 @@
 import ./agreement { Message, agreed_requests, confirmed_count }
 import ./beats { Beats }
 import ./countdown { Countdown, Phase }
+import ./held_requests { HeldRequests }
 import ./reception { Reception }
 import ./signals { Request, Requests, Signal, answers, cancels }
-import ./held_requests { HeldRequests }
 
 // How many stations have to ask for a signal. With fewer than two, a liar could do it alone.
 pub type Quorum = Int where it >= 2
