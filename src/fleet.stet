@@ -295,25 +295,23 @@ pub fn Fleet.beat(edit self, inboxes: [Inbox], requests: [Requests]) -> List<Sig
     }
   }
 
-  var stations = List<Station>(), signals = List<Signal?>()
-  for at, station in @stations {
-    invariant stations.size == at and signals.size == at
+  spec before = self
+  var signals = List<Signal?>()
+  for at in 0..@stations.size {
+    invariant signals.size == at and @stations.size == before.stations.size
+    invariant every i in at..@stations.size { identical(@stations[i], before.stations[i]) }
     invariant every i in 0..at {
-      @stations[i].steps_to(stations[i], inboxes[i], requests[i], signals[i])
+      before.stations[i].steps_to(@stations[i], inboxes[i], requests[i], signals[i])
     }
 
-    var next = station
-    signals.push(next.beat(inboxes[at], requests[at]))
-    stations.push(next)
+    signals.push(@stations[at].beat(inboxes[at], requests[at]))
   }
 
-  proof healthy_are_in_touch(self, inboxes)
-  proof healthy_agree(self, stations, inboxes, requests, signals)
-  proof only_when_asked(self, stations, inboxes, requests, signals)
-  proof none_unasked(self, stations, inboxes, requests, signals)
-  proof quorum_is_confirmed(self, inboxes[first_healthy(@faulty)])
-  spec before = self
-  @stations = stations
+  proof healthy_are_in_touch(before, inboxes)
+  proof healthy_agree(before, @stations, inboxes, requests, signals)
+  proof only_when_asked(before, @stations, inboxes, requests, signals)
+  proof none_unasked(before, @stations, inboxes, requests, signals)
+  proof quorum_is_confirmed(before, inboxes[first_healthy(@faulty)])
   proof held_gets_underway(before, self, inboxes, requests, signals)
   proof if @faulty is some(at) and before.keeps_up(at) and before.only_loses_links(inboxes) {
     gives_no_false_gun(before, self, at, inboxes, requests, signals)
