@@ -299,7 +299,6 @@ pub fn Fleet.beat(edit self, inboxes: [Inbox], requests: [Requests]) -> List<Sig
   var signals = List<Signal?>()
   for at in 0..@stations.size {
     invariant signals.size == at and @stations.size == before.stations.size
-    invariant every i in at..@stations.size { identical(@stations[i], before.stations[i]) }
     invariant every i in 0..at {
       before.stations[i].steps_to(@stations[i], inboxes[i], requests[i], signals[i])
     }
